@@ -1,0 +1,40 @@
+// A fake database, for the other tests.
+
+import ./dictionary { Dictionary, Entry, EntryId }
+
+pub data Row { characters: List<Text>, entry: Entry }
+
+// A database with one edition, which is called "test".
+pub data Book { rows: List<Row> }
+
+pub Book is Dictionary {
+  fn readings(self, edition: Str, character: Str) -> List<Entry> {
+    if edition != "test" { return [] }
+    @rows.filter(row => row.characters.has(character)).map(row => row.entry)
+  }
+}
+
+// Reads lines such as "洪紅 戶公", which has the characters of an entry and then its two spellers.
+// A ? is a lost speller. The entries are numbered from 1.
+pub fn book(lines: [Str]) -> Book {
+  var rows = List<Row>()
+  for index, line in lines {
+    [characters, spellers] = line.words().map(word => word.char_list()) else panic("two words")
+    entry = Entry {
+      id: EntryId(index + 1),
+      citation: "line {index + 1}",
+      opening: legible(spellers[0]),
+      ending: legible(spellers[1]),
+    }
+
+    rows.push(Row { characters: characters.map(character => "{character}"), entry })
+  }
+
+  Book { rows }
+}
+
+fn legible(speller: Char) -> Text? {
+  if speller == '?' { none } else { "{speller}" }
+}
+
+pub fn ids(numbers: [Int]) -> List<EntryId> { numbers.map(number => EntryId(number)) }

@@ -1,0 +1,52 @@
+import ./books { Book, Row, book, ids }
+
+fn asked() -> List<Text> uses Dictionary {
+  Dictionary.readings.calls.map(call => copy call.args.character).sorted()
+}
+
+test "only one part's spellers are followed, and each is looked up once"
+    with Dictionary = book(["東 德紅", "德得 多則", "多 得何", "洪紅 戶公"]) {
+  survey = Survey.gather("test", :opening, ["東", "東"])
+  expect survey.entries.keys().sorted() == ids([1, 2, 3])
+  expect asked() == ["多", "得", "德", "東"]
+}
+
+test "every reading of a speller is followed"
+    with Dictionary = book(["都 當孤", "當 都郎", "當 丁浪", "丁 當經"]) {
+  survey = Survey.gather("test", :opening, ["都"])
+  expect survey.readings["當"] == ids([2, 3]) and survey.readings["丁"] == ids([4])
+}
+
+test "a character that the edition lacks has no readings" with Dictionary = book(["東 德紅"]) {
+  expect Survey.gather("test", :ending, ["東"]).readings["紅"].is_empty()
+  expect Survey.gather("other", :ending, ["東"]).readings["東"].is_empty()
+}
+
+test "an entry that's returned twice is one reading" {
+  row = book(["東 德紅"]).rows[0]
+  with Dictionary = Book { rows: [row, row] } {
+    expect Survey.gather("test", :opening, ["東"]).readings["東"] == ids([1])
+  }
+}
+
+test "a blank citation or speller is refused" {
+  blank = each("", " ", "\u{3000}")
+  var uncited = book(["東 德紅"]), unspelled = book(["東 德紅"])
+  uncited.rows[0].entry.citation = blank
+  unspelled.rows[0].entry.opening = blank
+  with Dictionary = uncited {
+    expect Survey.gather("test", :opening, ["東"]) fails :uncited(EntryId(1))
+  }
+
+  with Dictionary = unspelled {
+    expect Survey.gather("test", :opening, ["東"]) fails :blank_speller(EntryId(1))
+  }
+}
+
+test "two different entries with one id are refused" {
+  var clashing = book(["東 德紅", "德 多則"])
+  clashing.rows[1].entry.id = EntryId(1)
+  with Dictionary = clashing {
+    expect Survey.gather("test", :opening, ["東"]) fails :inconsistent(EntryId(1))
+  }
+}
