@@ -1,0 +1,106 @@
+// Connected groups in a graph where each node links to at most one other, as an entry does to its
+// speller. Following links from anywhere in a group ends at the same dead end or the same loop. So
+// each group is a tree, whose root is that dead end, or one node of that loop.
+
+import ./dictionary { EntryId }
+
+// A speller that the edition doesn't list has no entry, but it still links the entries that use it.
+pub type Node = entry(EntryId) | unlisted(Text)
+
+data Place { root: Node, depth: Size }
+
+pub type Forest {
+  pub readonly links: Map<Node, Node>,
+  // Only the nodes that have a link are here, since any other is a root.
+  places: Map<Node, Place>,
+}
+  claim every node, _ in @places { @links.has(node) }
+  claim every node, _ in @links { is_placed(@links, @places, node) }
+
+fn place_in(places: Map<Node, Place>, node: Node) -> Place {
+  places.get(node) else Place { root: node, depth: 0 }
+}
+
+// A node shares its root with the one that it links to, and is one step further from it.
+spec fn is_step(links: Map<Node, Node>, places: Map<Node, Place>, node: Node) -> Bool {
+  target = links.get(node) else return false
+  place = place_in(places, node)
+  above = place_in(places, target)
+  place.root == above.root
+    and if place.depth == 0 { place.root == node } else { place.depth == above.depth + 1 }
+}
+
+// Its place is right, and placing other nodes can't make it wrong.
+spec fn is_placed(links: Map<Node, Node>, places: Map<Node, Place>, node: Node) -> Bool {
+  target = links.get(node) else return false
+  places.has(node)
+    and is_step(links, places, node)
+    and (places.has(target) or not links.has(target))
+}
+
+// Takes time in proportion to the number of links.
+pub fn Forest.new(take links: Map<Node, Node>) -> Forest {
+  claim identical(result.links, old links)
+
+  var places = Map<Node, Place>()
+  for start, _ in links { place_from(links, edit places, start) }
+  Forest { links, places }
+}
+
+// Follows links from `start` as far as they lead to something new, and places the nodes on the way.
+fn place_from(links: Map<Node, Node>, edit places: Map<Node, Place>, start: Node) {
+  proved require every node, _ in places { is_placed(links, places, node) }
+  claim every node, _ in places { is_placed(links, places, node) }
+  claim every node, _ in old places { places.has(node) }
+  claim if links.has(start) { places.has(start) }
+
+  var path = List<Node>(), seen = Set<Node>(), end = start
+  while not places.has(end) and not seen.has(end) and links.get(end) is some(target) {
+    invariant is_trail(links, path, start, end)
+    invariant every i in 0..path.size { seen.has(path[i]) and not places.has(path[i]) }
+    invariant every i in 0..path.size {
+      every j in 0..i { path[i] != path[j] }
+    }
+
+    invariant every node in seen { path.has(node) }
+
+    path.push(end)
+    seen.add(end)
+    end = target
+  }
+
+  // If the path ran into itself, `end` becomes the root of its loop.
+  spec before = places
+  spec root = place_in(places, end).root
+  var place = place_in(places, end)
+  for at, node in reverse path {
+    invariant place.root == root
+    invariant place == place_in(places, if at == path.size { end } else { path[at] })
+    invariant place_in(places, end) == place_in(before, end)
+    invariant every known, value in before { places.get(known) == value }
+    invariant every known, _ in places { before.has(known) or path[at..].has(known) }
+    invariant every i in at..path.size { places.has(path[i]) and is_step(links, places, path[i]) }
+
+    place.depth = if node == end { 0 } else { place.depth + 1 }
+    places[node] = place
+  }
+
+  prove places.has(end) or not links.has(end)
+  prove every i in 0..path.size { is_placed(links, places, path[i]) }
+  prove every node, _ in before { is_placed(links, places, node) }
+}
+
+// Following links from `from` passes the nodes of `trail`, and then reaches `to`.
+pub spec fn is_trail(links: Map<Node, Node>, trail: [Node], from: Node, to: Node) -> Bool {
+  if trail.size == 0 { return from == to }
+  trail[0] == from
+    and links.get(trail[trail.size - 1]) == to
+    and every i in 1..trail.size { links.get(trail[i - 1]) == trail[i] }
+}
+
+// Returns the node that stands for this one's group.
+pub fn Forest.root(self, node: Node) -> Node { place_in(@places, node).root }
+
+pub proof fn linked_nodes_share_a_root(forest: Forest) {
+  claim every node, target in forest.links { forest.root(node) == forest.root(target) }
+}
