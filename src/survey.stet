@@ -22,6 +22,9 @@ BadEntry is Shown {
   }
 }
 
+// One way to read a character, and the entry that gives it.
+pub data Reading { character: Text, entry: EntryId }
+
 // Some characters of one edition, and all that their spellers for one part lead to.
 pub type Survey {
   pub readonly part: Part,
@@ -33,12 +36,12 @@ pub type Survey {
 
 // Looks up each character, and then each speller that turns up, once. It follows every reading of a
 // speller that has several, since any of them may be chosen later.
-pub fn Survey.gather(edition: Str, part: Part, characters: [Str]) -> Survey fails BadEntry {
+pub fn Survey.gather(edition: Str, part: Part, characters: [Text]) -> Survey fails BadEntry {
   claim if succeeds { result.part == part }
   claim before Dictionary.readings(asked_edition, _) { asked_edition == edition }
 
   var survey = Survey { part }
-  var waiting: List<Text> = characters.map(character => copy character)
+  var waiting = copy characters
   while waiting.pop() is some(character) {
     if survey.readings.has(character) { continue }
 
@@ -55,6 +58,21 @@ pub fn Survey.gather(edition: Str, part: Part, characters: [Str]) -> Survey fail
   }
 
   survey
+}
+
+// Returns the readings in order of their entries' ids, and then of their characters.
+pub fn Survey.all_readings(self) -> List<Reading> {
+  claim every character, ids in @readings {
+    every entry in ids { result.has(Reading { character, entry }) }
+  }
+
+  var readings = List<Reading>()
+  for character, ids in @readings {
+    for entry in ids { readings.push(Reading { character, entry }) }
+  }
+
+  readings.sort_by(reading => (reading.entry, reading.character[..]))
+  readings
 }
 
 fn Survey.add(edit self, entry: Entry) fails BadEntry {

@@ -1,4 +1,4 @@
-import ./books { Book, Row, book, ids }
+import /tests/books { Book, Row, book, ids }
 
 fn asked() -> List<Text> uses Dictionary {
   Dictionary.readings.calls.map(call => copy call.args.character).sorted()

@@ -1,6 +1,7 @@
 // A fake database, for the other tests.
 
-import ./dictionary { Dictionary, Entry, EntryId }
+import /src/dictionary { Dictionary, Entry, EntryId, Part }
+import /sound_chains { Class, Grouping }
 
 pub data Row { characters: List<Text>, entry: Entry }
 
@@ -38,3 +39,14 @@ fn legible(speller: Char) -> Text? {
 }
 
 pub fn ids(numbers: [Int]) -> List<EntryId> { numbers.map(number => EntryId(number)) }
+
+// Groups every character of the book.
+pub fn Book.grouped(self, part: Part) -> Grouping {
+  characters = @rows.flat_map(row => row.characters)
+  with Dictionary = self { Grouping.gather("test", part, characters) }
+}
+
+// Returns each class's characters as one word.
+pub fn words(classes: [Class]) -> List<Text> {
+  classes.map(class => class.readings.map(reading => reading.character).join(""))
+}

@@ -1,0 +1,72 @@
+// Small generated dictionaries, and a slow model of the rules that uses none of the library's code.
+
+import /sound_chains { Class }
+import /src/dictionary { Entry, EntryId, Part }
+import ./books { Book, Row }
+
+// With so few characters, they're often shared, missing, or read in several ways.
+pub type Letter = a | b | c | d | e | f | g | h | i | j
+pub data Line { head: Letter, homophone: Letter?, opening: Letter?, ending: Letter? }
+pub type Lines = List<Line> where it.size <= 12
+
+pub fn book_of(lines: [Line]) -> Book {
+  var rows = List<Row>()
+  for index, line in lines {
+    var characters: List<Text> = [line.head.name]
+    if line.homophone is some(letter) { characters.push_unique(letter.name) }
+    entry = Entry {
+      id: EntryId(index + 1),
+      citation: "line {index + 1}",
+      opening: line.opening.map(letter => copy letter.name),
+      ending: line.ending.map(letter => copy letter.name),
+    }
+
+    rows.push(Row { characters, entry })
+  }
+
+  Book { rows }
+}
+
+pub data Model { book: Book, part: Part }
+
+pub fn Model.ids(self) -> List<EntryId> { @book.rows.map(row => row.entry.id) }
+
+pub fn Model.speller(self, id: EntryId) -> Text? {
+  entry = @book.rows[Int(id) - 1].entry
+  if @part is :opening { entry.opening } else { entry.ending }
+}
+
+pub fn Model.readings(self, character: Str) -> List<EntryId> {
+  @book.rows.filter(row => row.characters.has(character)).map(row => row.entry.id)
+}
+
+// Returns the speller, and the readings that it may have here, unless that leaves a doubt.
+fn Model.meaning(self, id: EntryId) -> (Text, List<EntryId>)? {
+  speller = try @speller(id)
+  readings = @readings(speller)
+  if readings.size > 1 { none } else { (speller, readings) }
+}
+
+// The traditional rule: one entry spells the other, or they share a speller.
+pub fn Model.are_neighbors(self, a: EntryId, b: EntryId) -> Bool {
+  (@meaning(a) is some((_, readings)) and readings == [b])
+    or (@meaning(b) is some((_, readings)) and readings == [a])
+    or (@meaning(a) is not none and @meaning(a) == @meaning(b))
+}
+
+// Returns the connected groups among some of the entries.
+pub fn Model.groups(self, among: [EntryId]) -> List<List<EntryId>> {
+  var groups = List<List<EntryId>>()
+  for id in among {
+    touched = groups.filter(group => group.any(other => @are_neighbors(id, other)))
+    groups.retain(group => not touched.has(group))
+    groups.push((touched.flat_map(group => group) + [id]).sorted())
+  }
+
+  groups.sorted()
+}
+
+// Returns the entries of each class.
+pub fn members(classes: [Class]) -> List<List<EntryId>> {
+  classes.map(class => Set.of(class.readings.map(reading => reading.entry)).keys())
+}
