@@ -1,0 +1,57 @@
+use std::collections::HashMap;
+use stet_sound_chains::{stet::BoxError, Dictionary, Entry, EntryId};
+
+/// Stands in for the phonologists' database.
+pub struct Database {
+    editions: HashMap<String, Edition>,
+}
+
+/// The entries of each character.
+type Edition = HashMap<String, Vec<Entry>>;
+
+impl Database {
+    /// Reads a table in the form of sample.tsv. An empty speller is one that's lost.
+    pub fn parse(table: &str) -> Result<Database, BoxError> {
+        let mut editions = HashMap::<String, Edition>::new();
+        for (line, number) in table.lines().zip(1..) {
+            if line.is_empty() || line.starts_with('#') {
+                continue;
+            }
+            let fields: Vec<&str> = line.split('\t').collect();
+            let [edition, id, characters, opening, ending, citation] = fields[..] else {
+                return Err(format!("line {number} doesn't have six fields").into());
+            };
+            let id = id.parse().map_err(|_| format!("line {number} has a bad id"))?;
+            let entry = Entry {
+                id: EntryId(id),
+                citation: citation.into(),
+                opening: legible(opening),
+                ending: legible(ending),
+            };
+            let edition = editions.entry(edition.into()).or_default();
+            for character in characters.split_whitespace() {
+                edition.entry(character.into()).or_default().push(entry.clone());
+            }
+        }
+        Ok(Database { editions })
+    }
+
+    /// Returns every character of an edition.
+    pub fn characters(&self, edition: &str) -> Result<Vec<String>, BoxError> {
+        Ok(self.edition(edition)?.keys().cloned().collect())
+    }
+
+    fn edition(&self, name: &str) -> Result<&Edition, BoxError> {
+        Ok(self.editions.get(name).ok_or_else(|| format!("there's no edition called {name}"))?)
+    }
+}
+
+impl Dictionary for Database {
+    fn readings(&self, edition: String, character: String) -> Result<Vec<Entry>, BoxError> {
+        Ok(self.edition(&edition)?.get(&character).cloned().unwrap_or_default())
+    }
+}
+
+fn legible(speller: &str) -> Option<String> {
+    (!speller.is_empty()).then(|| speller.into())
+}

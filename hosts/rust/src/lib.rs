@@ -1,0 +1,6 @@
+//! A small caller: a database in memory, and reports that a person can read.
+
+mod database;
+pub mod report;
+
+pub use database::Database;

@@ -1,0 +1,34 @@
+use rhyme_report::{report, Database};
+use std::{env, fs, io, io::Write, process::ExitCode};
+use stet_sound_chains::{stet::BoxError, Grouping, Part};
+
+const USAGE: &str = "usage: rhyme_report TABLE EDITION opening|ending COMMAND
+  classes                        list the classes, and the spellers that link nothing";
+
+fn run(args: &[&str]) -> Result<String, BoxError> {
+    let [path, edition, part, command @ ..] = args else { return Err(USAGE.into()) };
+    let part = match *part {
+        "opening" => Part::Opening,
+        "ending" => Part::Ending,
+        _ => return Err(USAGE.into()),
+    };
+    let table = fs::read_to_string(path).map_err(|error| format!("{path}: {error}"))?;
+    let database = Database::parse(&table)?;
+    let grouping = Grouping::gather(edition, part, &database.characters(edition)?, &database)?;
+    match command {
+        ["classes"] => report::classes(&grouping),
+        _ => Err(USAGE.into()),
+    }
+}
+
+fn main() -> ExitCode {
+    let args: Vec<String> = env::args().skip(1).collect();
+    let args: Vec<&str> = args.iter().map(String::as_str).collect();
+    match run(&args).and_then(|report| Ok(io::stdout().write_all(report.as_bytes())?)) {
+        Ok(()) => ExitCode::SUCCESS,
+        Err(error) => {
+            eprintln!("{error}");
+            ExitCode::FAILURE
+        }
+    }
+}

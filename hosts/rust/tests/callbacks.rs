@@ -1,0 +1,76 @@
+//! What passes between the library and the database.
+
+use rhyme_report::Database;
+use std::{cell::RefCell, io};
+use stet_sound_chains::{
+    stet, stet::BoxError, BadEntry, Dictionary, Entry, EntryId, Grouping, Part,
+};
+
+/// Notes what it's asked, and goes down when that's one character.
+struct Watched {
+    database: Database,
+    asked: RefCell<Vec<String>>,
+    fails_on: Option<&'static str>,
+}
+
+impl Watched {
+    fn sample(fails_on: Option<&'static str>) -> Watched {
+        let database = Database::parse(include_str!("../sample.tsv")).unwrap();
+        Watched { database, asked: RefCell::default(), fails_on }
+    }
+}
+
+impl Dictionary for Watched {
+    fn readings(&self, edition: String, character: String) -> Result<Vec<Entry>, BoxError> {
+        if self.fails_on == Some(&character) {
+            return Err(io::Error::from(io::ErrorKind::TimedOut).into());
+        }
+        self.asked.borrow_mut().push(character.clone());
+        self.database.readings(edition, character)
+    }
+}
+
+#[test]
+fn the_database_is_asked_once_about_each_character_on_the_way() {
+    let database = Watched::sample(None);
+    let grouping = Grouping::gather("廣韻", Part::Opening, &["東".into()], &database).unwrap();
+    assert_eq!(grouping.classes().unwrap().len(), 1);
+    assert_eq!(*database.asked.borrow(), ["東", "德", "多", "得"]);
+}
+
+#[test]
+fn a_database_error_comes_back_and_is_not_taken_for_a_missing_character() {
+    let result =
+        Grouping::gather("廣韻", Part::Opening, &["東".into()], &Watched::sample(Some("多")));
+    let Err(stet::Error::Call(error)) = result else { panic!("the call should have ended") };
+    let own: io::Error = error.into_own(|other| io::Error::other(other.to_string()));
+    assert_eq!(own.kind(), io::ErrorKind::TimedOut);
+}
+
+#[test]
+fn an_entry_without_a_citation_is_refused() {
+    let database = Database::parse("a\t7\t東\t德\t紅\t").unwrap();
+    let result = Grouping::gather("a", Part::Ending, &["東".into()], &database);
+    assert!(matches!(result, Err(stet::Error::Failed(BadEntry::Uncited(EntryId(7))))));
+}
+
+#[test]
+fn editions_are_kept_apart() {
+    let table = "a\t1\t東\t德\t紅\tp. 1\na\t2\t德\t多\t則\tp. 2\n\
+                 b\t1\t東\t都\t紅\tp. 1\nb\t2\t德\t多\t則\tp. 2";
+    let database = Database::parse(table).unwrap();
+    let characters = ["東".into(), "德".into()];
+    for (edition, class_count) in [("a", 1), ("b", 2)] {
+        let grouping = Grouping::gather(edition, Part::Opening, &characters, &database).unwrap();
+        assert_eq!(grouping.classes().unwrap().len(), class_count);
+    }
+}
+
+#[test]
+fn a_character_may_be_any_text() {
+    let database = Database::parse("a\t1\t𠀀\t⿰木古\t\tp. 1\na\t2\t⿰木古\t\t\tp. 2").unwrap();
+    let grouping = Grouping::gather("a", Part::Opening, &["𠀀".into()], &database).unwrap();
+    let classes = grouping.classes().unwrap();
+    let characters: Vec<_> = classes[0].readings.iter().map(|reading| &reading.character).collect();
+    assert_eq!(characters, ["𠀀", "⿰木古"]);
+}
