@@ -1,5 +1,6 @@
 // Groups the readings in a rhyme dictionary by sound, by following their spellings.
 
+import ./src/chains { Connection, find_connection }
 import ./src/dictionary { Entry, EntryId, Part }
 import ./src/forest { Forest, Node }
 import ./src/links { Link, are_targets, is_attested, link_targets }
@@ -11,6 +12,13 @@ pub data Class { readings: List<Reading> }
 
 // A speller with several readings, and the entries that it leaves without a link.
 pub data UnresolvedSpeller { speller: Text, readings: List<EntryId>, used_in: List<EntryId> }
+
+// An id that isn't one of the grouping's entries.
+pub data UnknownEntry { id: EntryId }
+
+UnknownEntry is Shown {
+  fn text(self) -> Text { "entry {Int(@id)} wasn't gathered" }
+}
 
 // The classes of one edition, for either opening sounds or endings. It never changes, and doesn't
 // call the database again.
@@ -46,6 +54,22 @@ export fn Grouping.classes(self) -> List<Class> {
 }
 
 fn Grouping.root(self, id: EntryId) -> Node { @forest.root(:entry(id)) }
+
+// Returns a shortest chain of evidence between two entries, if they're in the same class.
+export fn Grouping.connection(self, first: EntryId, second: EntryId) -> Connection
+    fails UnknownEntry {
+  claim succeeds == (@survey.entries.has(first) and @survey.entries.has(second))
+  claim if succeeds { (result is :linked(_)) == (@root(first) == @root(second)) }
+  claim if succeeds and result is :linked(chain) { chain.connects(first, second, @survey) }
+
+  @check_gathered(first)
+  @check_gathered(second)
+  find_connection(first, second, @survey, @forest)
+}
+
+fn Grouping.check_gathered(self, id: EntryId) fails UnknownEntry {
+  if not @survey.entries.has(id) { fail UnknownEntry { id } }
+}
 
 // Returns the entry with this id, if it was gathered.
 export fn Grouping.entry(self, id: EntryId) -> Entry? { @survey.entries.get(id) }

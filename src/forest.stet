@@ -104,3 +104,73 @@ pub fn Forest.root(self, node: Node) -> Node { place_in(@places, node).root }
 pub proof fn linked_nodes_share_a_root(forest: Forest) {
   claim every node, target in forest.links { forest.root(node) == forest.root(target) }
 }
+
+// Two trails of links that lead to the same node, which isn't in either.
+pub data Meeting { first: List<Node>, second: List<Node>, node: Node }
+
+pub spec fn Meeting.joins(self, first: Node, second: Node, links: Map<Node, Node>) -> Bool {
+  is_trail(links, @first, first, @node) and is_trail(links, @second, second, @node)
+}
+
+// Returns a way between two nodes that has the fewest links, if they're in the same group.
+pub fn Forest.meeting(self, first: Node, second: Node) -> Meeting? {
+  claim (result is not none) == (@root(first) == @root(second))
+  claim if result is some(meeting) { meeting.joins(first, second, @links) }
+  claim terminates
+
+  if @root(first) != @root(second) { return none }
+
+  // The tree has every link but the root's own, which either trail may take as a short cut.
+  var best = @meeting_in_tree(first, second)
+  if @meeting_past_root(first, second) is some(way) and way.size() < best.size() { best = way }
+  if @meeting_past_root(second, first) is some(way) and way.size() < best.size() {
+    best = Meeting { first: way.second, second: way.first, node: way.node }
+  }
+
+  best
+}
+
+fn Meeting.size(self) -> Int { @first.size + @second.size }
+
+fn Forest.depth(self, node: Node) -> Size { place_in(@places, node).depth }
+
+fn Forest.meeting_in_tree(self, first: Node, second: Node) -> Meeting {
+  proved require @root(first) == @root(second)
+  claim result.joins(first, second, @links)
+
+  var first_trail = List<Node>(), second_trail = List<Node>(), a = first, b = second
+  while a != b {
+    invariant is_trail(@links, first_trail, first, a) and is_trail(@links, second_trail, second, b)
+    invariant @root(a) == @root(b)
+    decreases @depth(a) + @depth(b)
+
+    prove @depth(a) > 0 or @depth(b) > 0
+    if @depth(a) >= @depth(b) {
+      first_trail.push(a)
+      a = @links[a]
+    } else {
+      second_trail.push(b)
+      b = @links[b]
+    }
+  }
+
+  Meeting { first: first_trail, second: second_trail, node: a }
+}
+
+// Returns the way on which the first trail takes the root's link, if the root has one.
+fn Forest.meeting_past_root(self, first: Node, second: Node) -> Meeting? {
+  proved require @root(first) == @root(second)
+  claim if result is some(meeting) { meeting.joins(first, second, @links) }
+
+  var trail = List<Node>(), node = first
+  while @depth(node) > 0 {
+    invariant is_trail(@links, trail, first, node) and @root(node) == @root(first)
+    decreases @depth(node)
+
+    trail.push(node)
+    node = @links[node]
+  }
+
+  rest = @meeting_in_tree(try @links.get(node), second)
+  Meeting { ..rest, first: trail + [node] + rest.first }
+}

@@ -31,3 +31,36 @@ test "nodes share a root exactly when links connect them" (links: Map<Small, Sma
     }
   }
 }
+
+// Counts the fewest links from `start` to each node, in either direction. It's `node_count` if
+// there's no way.
+fn plain_distances(links: Map<Small, Small>, start: Int) -> List<Int> {
+  var distances = List.filled_by(node_count, number => if number == start { 0 } else { node_count })
+  for _ in 0..node_count {
+    for from, to in links {
+      distances[from] = min(distances[from], distances[to] + 1)
+      distances[to] = min(distances[to], distances[from] + 1)
+    }
+  }
+
+  distances
+}
+
+fn expect_shortest_ways(links: Map<Small, Small>) {
+  forest = forest_of(links)
+  for a in 0..node_count {
+    for b, distance in plain_distances(links, a) {
+      expected = if distance < node_count { some(distance) } else { none }
+      expect forest.meeting(node(a), node(b)).map(meeting => meeting.size()) == expected
+    }
+  }
+}
+
+test "a meeting takes the fewest links" (links: Map<Small, Small>) { expect_shortest_ways(links) }
+
+test "a meeting takes the short way around a loop of any size" {
+  size = each(1..=node_count)
+  var links = Map<Small, Small>()
+  for from in 0..node_count { links[from] = (from + 1) % size }
+  expect_shortest_ways(links)
+}

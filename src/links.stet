@@ -63,7 +63,15 @@ pub fn link_targets(survey: Survey) -> Map<Node, Node> {
   claim are_targets(result, survey)
 
   var targets = Map<Node, Node>()
-  for id, _ in survey.entries {
+
+  // The order settles ties between chains, so it mustn't depend on how the entries were gathered.
+  ids = survey.entries.keys().sorted()
+  for at, id in ids {
+    invariant every node, _ in targets { node is :entry(done) and ids[..at].has(done) }
+    invariant every done in ids[..at] {
+      targets.get(:entry(done)) == link_from(done, survey).map(link => link.target())
+    }
+
     if link_from(id, survey) is some(link) { targets[:entry(id)] = link.target() }
   }
 

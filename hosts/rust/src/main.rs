@@ -1,9 +1,10 @@
 use rhyme_report::{report, Database};
 use std::{env, fs, io, io::Write, process::ExitCode};
-use stet_sound_chains::{stet::BoxError, Grouping, Part};
+use stet_sound_chains::{stet::BoxError, EntryId, Grouping, Part};
 
 const USAGE: &str = "usage: rhyme_report TABLE EDITION opening|ending COMMAND
-  classes                        list the classes, and the spellers that link nothing";
+  classes                        list the classes, and the spellers that link nothing
+  chain ID ID                    cite the entries that link two others";
 
 fn run(args: &[&str]) -> Result<String, BoxError> {
     let [path, edition, part, command @ ..] = args else { return Err(USAGE.into()) };
@@ -17,8 +18,13 @@ fn run(args: &[&str]) -> Result<String, BoxError> {
     let grouping = Grouping::gather(edition, part, &database.characters(edition)?, &database)?;
     match command {
         ["classes"] => report::classes(&grouping),
+        ["chain", first, second] => report::chain(&grouping, id(first)?, id(second)?),
         _ => Err(USAGE.into()),
     }
+}
+
+fn id(word: &str) -> Result<EntryId, BoxError> {
+    Ok(EntryId(word.parse().map_err(|_| format!("{word} isn't an entry's id"))?))
 }
 
 fn main() -> ExitCode {

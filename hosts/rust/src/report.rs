@@ -1,7 +1,9 @@
 //! Puts the library's answers into words.
 
 use std::fmt::Write;
-use stet_sound_chains::{stet::BoxError, Class, EntryId, Grouping};
+use stet_sound_chains::{
+    stet::BoxError, Basis, Class, Connection, Entry, EntryId, Grouping, Link, MeetingPoint,
+};
 
 /// Lists the classes, and the spellers that link nothing.
 pub fn classes(grouping: &Grouping) -> Result<String, BoxError> {
@@ -23,6 +25,35 @@ pub fn classes(grouping: &Grouping) -> Result<String, BoxError> {
         writeln!(out, "Not in this edition: {}", unlisted.join(" "))?;
     }
     Ok(out)
+}
+
+/// Cites the entries that link two others.
+pub fn chain(grouping: &Grouping, first: EntryId, second: EntryId) -> Result<String, BoxError> {
+    let Connection::Linked(chain) = grouping.connection(first, second)? else {
+        return Ok("No link was found. They may still sound the same.\n".into());
+    };
+    let mut out = String::new();
+    for link in chain.from_first.iter().chain(&chain.from_second) {
+        writeln!(out, "{}", step(link))?;
+    }
+    match chain.meeting {
+        MeetingPoint::Entry(entry) => writeln!(out, "They meet at {}", cite(&entry))?,
+        MeetingPoint::Unlisted(speller) => writeln!(out, "They meet at the speller {speller}")?,
+    }
+    Ok(out)
+}
+
+fn step(link: &Link) -> String {
+    let basis = match link.basis {
+        Basis::OnlyReading(id) => format!("whose only reading is #{}", id.0),
+        Basis::Unlisted => "which isn't in this edition".into(),
+    };
+    format!("{} is spelled with {}, {basis}", cite(&link.entry), link.speller)
+}
+
+fn cite(entry: &Entry) -> String {
+    let [opening, ending] = [&entry.opening, &entry.ending].map(|it| it.as_deref().unwrap_or("□"));
+    format!("#{} {opening}{ending}切 ({})", entry.id.0, entry.citation)
 }
 
 fn readings(class: &Class) -> String {

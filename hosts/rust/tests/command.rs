@@ -1,0 +1,46 @@
+//! Runs the built caller on the sample.
+
+use std::process::Command;
+
+/// Returns what the command prints, or its error.
+fn run(args: &str) -> Result<String, String> {
+    let output = Command::new(env!("CARGO_BIN_EXE_rhyme_report"))
+        .args(["sample.tsv", "廣韻"])
+        .args(args.split(' '))
+        .output()
+        .unwrap();
+    if output.status.success() {
+        Ok(String::from_utf8(output.stdout).unwrap())
+    } else {
+        Err(String::from_utf8(output.stderr).unwrap())
+    }
+}
+
+#[test]
+fn the_first_rhyme_has_two_classes_of_endings() {
+    let report = run("ending classes").unwrap();
+    let first: Vec<_> = report.lines().take(2).collect();
+    assert_eq!(first, ["[東#1 同#2 公#8 洪#9 紅#9 烘#10]", "[中#3 終#4 戎#5 宮#6 弓#6 融#7]"]);
+}
+
+#[test]
+fn a_chain_cites_its_entries() {
+    assert_eq!(
+        run("ending chain 10 2").unwrap(),
+        "#10 呼東切 (東韻 烘小韻) is spelled with 東, whose only reading is #1\n\
+         #1 德紅切 (東韻 東小韻) is spelled with 紅, whose only reading is #9\n\
+         #2 徒紅切 (東韻 同小韻) is spelled with 紅, whose only reading is #9\n\
+         They meet at #9 戶公切 (東韻 洪小韻)\n"
+    );
+}
+
+#[test]
+fn unlinked_entries_are_not_said_to_differ() {
+    let report = run("opening chain 1 11").unwrap();
+    assert_eq!(report, "No link was found. They may still sound the same.\n");
+}
+
+#[test]
+fn an_unknown_entry_is_an_error() {
+    assert_eq!(run("opening chain 1 99").unwrap_err(), "entry 99 wasn't gathered\n");
+}
