@@ -2,6 +2,7 @@
 
 import ./src/chains { Connection, find_connection }
 import ./src/dictionary { Entry, EntryId, Part }
+import ./src/evidence { BadChoice, Choice, Evidence }
 import ./src/forest { Forest, Node }
 import ./src/links { Link, are_targets, is_attested, link_targets }
 import ./src/survey { BadEntry, Reading, Survey }
@@ -22,22 +23,35 @@ UnknownEntry is Shown {
 
 // The classes of one edition, for either opening sounds or endings. It never changes, and doesn't
 // call the database again.
-pub type Grouping { survey: Survey, forest: Forest }
-  claim are_targets(@forest.links, @survey)
+pub type Grouping { evidence: Evidence, forest: Forest }
+  claim are_targets(@forest.links, @evidence)
 
 // Groups the readings of `characters`, along with those of every speller that they lead to. The
 // database is asked about each character once.
 export fn Grouping.gather(edition: Str, part: Part, characters: [Text]) -> Grouping fails BadEntry {
-  claim if succeeds { result.survey.part == part }
+  claim if succeeds {
+    result.evidence.survey.part == part and result.evidence.choices.is_empty()
+  }
 
-  survey = Survey.gather(edition, part, characters)
-  Grouping { forest: Forest.new(link_targets(survey)), survey }
+  Grouping.of(Evidence.new(Survey.gather(edition, part, characters)))
+}
+
+// Returns the grouping that has these choices as well as this one's. A choice replaces an earlier
+// one with the same `speller` and `only_in`.
+export fn Grouping.with_choices(self, choices: [Choice]) -> Grouping fails BadChoice {
+  claim if succeeds { identical(result.evidence.survey, @evidence.survey) }
+
+  Grouping.of(@evidence.with_choices(choices))
+}
+
+fn Grouping.of(take evidence: Evidence) -> Grouping {
+  Grouping { forest: Forest.new(link_targets(evidence)), evidence }
 }
 
 // Returns every class, in order of their first entries.
 export fn Grouping.classes(self) -> List<Class> {
   // Each reading is listed, with all those that share its root, and with no others.
-  claim every reading in @survey.all_readings() {
+  claim every reading in @evidence.survey.all_readings() {
     any class in result { class.readings.has(reading) }
   }
 
@@ -49,7 +63,7 @@ export fn Grouping.classes(self) -> List<Class> {
     }
   }
 
-  by_root = @survey.all_readings().group_by(reading => @root(reading.entry))
+  by_root = @evidence.survey.all_readings().group_by(reading => @root(reading.entry))
   by_root.values().map(readings => Class { readings })
 }
 
@@ -58,31 +72,31 @@ fn Grouping.root(self, id: EntryId) -> Node { @forest.root(:entry(id)) }
 // Returns a shortest chain of evidence between two entries, if they're in the same class.
 export fn Grouping.connection(self, first: EntryId, second: EntryId) -> Connection
     fails UnknownEntry {
-  claim succeeds == (@survey.entries.has(first) and @survey.entries.has(second))
+  claim succeeds == (@evidence.survey.entries.has(first) and @evidence.survey.entries.has(second))
   claim if succeeds { (result is :linked(_)) == (@root(first) == @root(second)) }
-  claim if succeeds and result is :linked(chain) { chain.connects(first, second, @survey) }
+  claim if succeeds and result is :linked(chain) { chain.connects(first, second, @evidence) }
 
   @check_gathered(first)
   @check_gathered(second)
-  find_connection(first, second, @survey, @forest)
+  find_connection(first, second, @evidence, @forest)
 }
 
 fn Grouping.check_gathered(self, id: EntryId) fails UnknownEntry {
-  if not @survey.entries.has(id) { fail UnknownEntry { id } }
+  if not @evidence.survey.entries.has(id) { fail UnknownEntry { id } }
 }
 
 // Returns the entry with this id, if it was gathered.
-export fn Grouping.entry(self, id: EntryId) -> Entry? { @survey.entries.get(id) }
+export fn Grouping.entry(self, id: EntryId) -> Entry? { @evidence.survey.entries.get(id) }
 
-// Returns the spellers that link nothing because they have several readings, in order of the first
-// entry that uses each.
+// Returns the spellers that link nothing because they have several readings and none was chosen, in
+// order of the first entry that uses each.
 export fn Grouping.unresolved_spellers(self) -> List<UnresolvedSpeller> {
   var found = Map<Text, UnresolvedSpeller>()
-  for id in @survey.entries.keys().sorted() {
+  for id in @evidence.survey.entries.keys().sorted() {
     if @forest.links.has(:entry(id)) { continue }
-    speller = @survey.entries[id].speller(@survey.part) else continue
+    speller = @evidence.survey.entries[id].speller(@evidence.survey.part) else continue
     edit unresolved = found.get_or_insert_by(speller, () => {
-      UnresolvedSpeller { speller, readings: @survey.readings[speller], used_in: [] }
+      UnresolvedSpeller { speller, readings: @evidence.survey.readings[speller], used_in: [] }
     })
 
     unresolved.used_in.push(id)
@@ -94,11 +108,11 @@ export fn Grouping.unresolved_spellers(self) -> List<UnresolvedSpeller> {
 // Returns the characters that the edition has no entry for, whether they were asked for or turned
 // up as spellers. They're in no class.
 export fn Grouping.unlisted_characters(self) -> List<Text> {
-  @survey.readings.filter((_, ids) => ids.is_empty()).keys().sorted()
+  @evidence.survey.readings.filter((_, ids) => ids.is_empty()).keys().sorted()
 }
 
 // **Nothing lost.** Whatever a spelling links is in one class.
 pub proof fn links_are_followed(grouping: Grouping, link: Link) {
-  require is_attested(link, grouping.survey)
+  require is_attested(link, grouping.evidence)
   claim grouping.root(link.entry.id) == grouping.forest.root(link.target())
 }

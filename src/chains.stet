@@ -1,9 +1,9 @@
 // The evidence that two entries are in one class.
 
 import ./dictionary { Entry, EntryId }
+import ./evidence { Evidence }
 import ./forest { Forest, Node, is_trail }
 import ./links { Link, are_targets, is_attested, link_from }
-import ./survey { Survey }
 
 // There's no case for sounding different, since a dictionary's spellings can leave one sound in
 // several classes.
@@ -21,57 +21,57 @@ pub type MeetingPoint =
   // A speller that the edition has no entry for.
   | unlisted(Text)
 
-// **Always cited.** The chain has no gap, and the edition bears out all of it.
-pub spec fn Chain.connects(self, first: EntryId, second: EntryId, survey: Survey) -> Bool {
+// **Always cited.** The chain has no gap, and the evidence bears out all of it.
+pub spec fn Chain.connects(self, first: EntryId, second: EntryId, evidence: Evidence) -> Bool {
   end: Node = match @meeting {
     :entry(entry) => :entry(entry.id)
     :unlisted(speller) => :unlisted(speller)
   }
 
-  (if @meeting is :entry(entry) { survey.entries.get(entry.id) == entry } else { true })
-    and leads(@from_first, first, end, survey)
-    and leads(@from_second, second, end, survey)
+  (if @meeting is :entry(entry) { evidence.survey.entries.get(entry.id) == entry } else { true })
+    and leads(@from_first, first, end, evidence)
+    and leads(@from_second, second, end, evidence)
 }
 
-spec fn leads(links: [Link], from: EntryId, to: Node, survey: Survey) -> Bool {
+spec fn leads(links: [Link], from: EntryId, to: Node, evidence: Evidence) -> Bool {
   if links.size == 0 { return to == :entry(from) }
   links[0].entry.id == from
     and links[links.size - 1].target() == to
     and (every i in 1..links.size { links[i - 1].target() == :entry(links[i].entry.id) })
-    and every link in links { is_attested(link, survey) }
+    and every link in links { is_attested(link, evidence) }
 }
 
 pub fn find_connection(
   first: EntryId,
   second: EntryId,
-  survey: Survey,
+  evidence: Evidence,
   forest: Forest,
 ) -> Connection {
-  proved require are_targets(forest.links, survey)
+  proved require are_targets(forest.links, evidence)
   claim (result is :linked(_)) == (forest.root(:entry(first)) == forest.root(:entry(second)))
-  claim if result is :linked(chain) { chain.connects(first, second, survey) }
+  claim if result is :linked(chain) { chain.connects(first, second, evidence) }
 
   way = forest.meeting(:entry(first), :entry(second)) else return :no_link_found
   meeting: MeetingPoint = match way.node {
-    :entry(id) => :entry(survey.entries[id])
+    :entry(id) => :entry(evidence.survey.entries[id])
     :unlisted(speller) => :unlisted(speller)
   }
 
   :linked(Chain {
-    from_first: cite(way.first, survey),
-    from_second: cite(way.second, survey),
+    from_first: cite(way.first, evidence),
+    from_second: cite(way.second, evidence),
     meeting,
   })
 }
 
-fn cite(trail: [Node], survey: Survey) -> List<Link> {
+fn cite(trail: [Node], evidence: Evidence) -> List<Link> {
   claim result.size == trail.size
   claim every i in 0..trail.size {
-    trail[i] is :entry(id) and link_from(id, survey) == result[i]
+    trail[i] is :entry(id) and link_from(id, evidence) == result[i]
   }
 
   trail.map(node => {
     :entry(id) = node else panic("only an entry has a link")
-    link_from(id, survey) else panic("a trail only follows links")
+    link_from(id, evidence) else panic("a trail only follows links")
   })
 }

@@ -1,13 +1,15 @@
 // The rule for when a spelling links its entry to something else.
 
 import ./dictionary { Entry, EntryId }
+import ./evidence { Evidence }
 import ./forest { Node }
-import ./survey { Survey }
 
 // What a speller was taken to mean, and why.
 pub type Basis =
   // The edition gives the speller just one reading, which is this entry's.
   | only_reading(EntryId)
+  // The speller has several readings, and this entry's was chosen.
+  | chosen(EntryId)
   // The edition has no entry for the speller, so it only links the entries that share it.
   | unlisted
 
@@ -16,17 +18,17 @@ pub data Link { entry: Entry, speller: Text, basis: Basis }
 
 pub fn Link.target(self) -> Node {
   match @basis {
-    :only_reading(id) => :entry(id)
+    :only_reading(id) | :chosen(id) => :entry(id)
     :unlisted => :unlisted(@speller)
   }
 }
 
-// The edition bears this link out.
-pub spec fn is_attested(link: Link, survey: Survey) -> Bool {
-  readings = survey.readings.get(link.speller) else return false
+// The edition and the choices bear this link out.
+pub spec fn is_attested(link: Link, evidence: Evidence) -> Bool {
+  readings = evidence.survey.readings.get(link.speller) else return false
 
   // **Never mixed.**
-  is_for_this_part = match survey.part {
+  is_for_this_part = match evidence.survey.part {
     :opening => link.entry.opening == link.speller
     :ending => link.entry.ending == link.speller
   }
@@ -34,54 +36,63 @@ pub spec fn is_attested(link: Link, survey: Survey) -> Bool {
   // **No guessing.**
   is_settled = match link.basis {
     :only_reading(id) => readings.size == 1 and readings[0] == id
+    :chosen(id) => readings.size > 1 and readings.has(id) and was_chosen(id, link, evidence)
     :unlisted => readings.size == 0
   }
 
-  survey.entries.get(link.entry.id) == link.entry and is_for_this_part and is_settled
+  evidence.survey.entries.get(link.entry.id) == link.entry and is_for_this_part and is_settled
 }
 
-// Returns none if the entry's speller is lost, or has several readings.
-pub fn link_from(id: EntryId, survey: Survey) -> Link? {
-  claim if result is some(link) { link.entry.id == id and is_attested(link, survey) }
-  claim every link: Link {
-    if link.entry.id == id and is_attested(link, survey) { result == link }
+spec fn was_chosen(reading: EntryId, link: Link, evidence: Evidence) -> Bool {
+  if evidence.choices.get((link.speller, link.entry.id)) is some(chosen) {
+    return chosen == reading
   }
 
-  entry = survey.entries[id]
-  speller = try entry.speller(survey.part)
-  basis: Basis = match survey.readings[speller] {
+  evidence.choices.get((link.speller, none)) == reading
+}
+
+// Returns none if the entry's speller is lost, or has several readings of which none was chosen.
+pub fn link_from(id: EntryId, evidence: Evidence) -> Link? {
+  claim if result is some(link) { link.entry.id == id and is_attested(link, evidence) }
+  claim every link: Link {
+    if link.entry.id == id and is_attested(link, evidence) { result == link }
+  }
+
+  entry = evidence.survey.entries[id]
+  speller = try entry.speller(evidence.survey.part)
+  basis: Basis = match evidence.survey.readings[speller] {
     [] => :unlisted
     [only] => :only_reading(only)
-    else => return none
+    else => :chosen(try evidence.chosen_reading(speller, id))
   }
 
   Link { entry, speller, basis }
 }
 
 // Returns where each entry's link leads, for the entries that have one.
-pub fn link_targets(survey: Survey) -> Map<Node, Node> {
-  claim are_targets(result, survey)
+pub fn link_targets(evidence: Evidence) -> Map<Node, Node> {
+  claim are_targets(result, evidence)
 
   var targets = Map<Node, Node>()
 
   // The order settles ties between chains, so it mustn't depend on how the entries were gathered.
-  ids = survey.entries.keys().sorted()
+  ids = evidence.survey.entries.keys().sorted()
   for at, id in ids {
     invariant every node, _ in targets { node is :entry(done) and ids[..at].has(done) }
     invariant every done in ids[..at] {
-      targets.get(:entry(done)) == link_from(done, survey).map(link => link.target())
+      targets.get(:entry(done)) == link_from(done, evidence).map(link => link.target())
     }
 
-    if link_from(id, survey) is some(link) { targets[:entry(id)] = link.target() }
+    if link_from(id, evidence) is some(link) { targets[:entry(id)] = link.target() }
   }
 
   targets
 }
 
-// `targets` has every link that the edition bears out, and no other.
-pub spec fn are_targets(targets: Map<Node, Node>, survey: Survey) -> Bool {
-  (every node, _ in targets { node is :entry(id) and survey.entries.has(id) })
-    and every id, _ in survey.entries {
-      targets.get(:entry(id)) == link_from(id, survey).map(link => link.target())
+// `targets` has every link that the evidence bears out, and no other.
+pub spec fn are_targets(targets: Map<Node, Node>, evidence: Evidence) -> Bool {
+  (every node, _ in targets { node is :entry(id) and evidence.survey.entries.has(id) })
+    and every id, _ in evidence.survey.entries {
+      targets.get(:entry(id)) == link_from(id, evidence).map(link => link.target())
     }
 }

@@ -2,7 +2,7 @@ import /sound_chains { Grouping, UnknownEntry }
 import /src/dictionary { Dictionary, EntryId, Part }
 import /src/links { Link }
 import ./books { book }
-import ./model { Lines, Model, book_of }
+import ./model { World, model_of }
 
 fn steps(links: [Link]) -> Text {
   links.map(link => "{link.entry.citation} {link.speller}, ").join("")
@@ -49,9 +49,9 @@ test "an entry that wasn't gathered is refused" {
   expect chain_text(grouping, first, second) fails UnknownEntry { id: EntryId(9) }
 }
 
-test "the entries that a chain cites are enough to link its ends" (lines: Lines, part: Part) {
-  model = Model { book: book_of(lines), part }
-  grouping = model.book.grouped(part)
+test "the entries that a chain cites are enough to link its ends" (world: World) {
+  model = model_of(world)
+  grouping = model.grouped()
   for group in model.groups(model.ids()) {
     for first in group {
       for second in model.ids() {

@@ -1,7 +1,7 @@
 import /sound_chains { Grouping, UnresolvedSpeller }
 import /src/dictionary { Dictionary, EntryId, Part }
 import ./books { book, ids, words }
-import ./model { Letter, Lines, Model, book_of, members }
+import ./model { Letter, Lines, Model, World, book_of, members, model_of }
 
 test "shared, mutual and successive spellers all link" {
   shared = book(["冬 都宗", "當 都郎", "都 ??"])
@@ -38,9 +38,9 @@ test "a character that the edition lacks is reported" with Dictionary = book(["�
   expect Grouping.gather("test", :ending, []).classes().is_empty()
 }
 
-test "the classes are the model's, and have each reading once" (lines: Lines, part: Part) {
-  model = Model { book: book_of(lines), part }
-  classes = model.book.grouped(part).classes()
+test "the classes are the model's, and have each reading once" (world: World) {
+  model = model_of(world)
+  classes = model.grouped().classes()
   expect members(classes) == model.groups(model.ids())
 
   listed = classes.flat_map(class => class.readings.map(it => (it.entry, copy it.character)))

@@ -1,7 +1,8 @@
 // Small generated dictionaries, and a slow model of the rules that uses none of the library's code.
 
-import /sound_chains { Class }
+import /sound_chains { Class, Grouping }
 import /src/dictionary { Entry, EntryId, Part }
+import /src/evidence { Choice }
 import ./books { Book, Row }
 
 // With so few characters, they're often shared, missing, or read in several ways.
@@ -27,7 +28,32 @@ pub fn book_of(lines: [Line]) -> Book {
   Book { rows }
 }
 
-pub data Model { book: Book, part: Part }
+pub data Model { book: Book, part: Part, choices: List<Choice> = [] }
+
+// Chooses a reading for the speller of one line, there or everywhere.
+pub data Pick { line: u8, reading: u8, is_everywhere: Bool }
+pub data World { lines: Lines, part: Part, picks: List<Pick> }
+
+pub fn model_of(world: World) -> Model {
+  model = Model { book: book_of(world.lines), part: world.part }
+  Model { ..model, choices: model.choices_of(world.picks) }
+}
+
+// Leaves out the picks whose speller has no reading.
+pub fn Model.choices_of(self, picks: [Pick]) -> List<Choice> {
+  if @book.rows.is_empty() { return [] }
+  picks.filter_map(pick => {
+    id = @ids()[Int(pick.line) % @book.rows.size]
+    speller = try @speller(id)
+    readings = @readings(speller)
+    if readings.is_empty() { return none }
+    only_in = if pick.is_everywhere { none } else { some(id) }
+    Choice { speller, reading: readings[Int(pick.reading) % readings.size], only_in }
+  })
+}
+
+// Returns the library's answer, to compare with the model's.
+pub fn Model.grouped(self) -> Grouping { @book.grouped(@part).with_choices(@choices) }
 
 pub fn Model.ids(self) -> List<EntryId> { @book.rows.map(row => row.entry.id) }
 
@@ -41,10 +67,14 @@ pub fn Model.readings(self, character: Str) -> List<EntryId> {
 }
 
 // Returns the speller, and the readings that it may have here, unless that leaves a doubt.
-fn Model.meaning(self, id: EntryId) -> (Text, List<EntryId>)? {
+pub fn Model.meaning(self, id: EntryId) -> (Text, List<EntryId>)? {
   speller = try @speller(id)
   readings = @readings(speller)
-  if readings.size > 1 { none } else { (speller, readings) }
+  if readings.size <= 1 { return (speller, readings) }
+
+  here = @choices.last_where(choice => choice.only_in == id)
+  everywhere = @choices.last_where(choice => choice.only_in is none and choice.speller == speller)
+  (speller, [(try (here else everywhere)).reading])
 }
 
 // The traditional rule: one entry spells the other, or they share a speller.

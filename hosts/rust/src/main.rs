@@ -1,26 +1,42 @@
 use rhyme_report::{report, Database};
 use std::{env, fs, io, io::Write, process::ExitCode};
-use stet_sound_chains::{stet::BoxError, EntryId, Grouping, Part};
+use stet_sound_chains::{stet::BoxError, Choice, EntryId, Grouping, Part};
 
-const USAGE: &str = "usage: rhyme_report TABLE EDITION opening|ending COMMAND
+const USAGE: &str = "usage: rhyme_report TABLE EDITION opening|ending [CHOICE...] COMMAND
   classes                        list the classes, and the spellers that link nothing
-  chain ID ID                    cite the entries that link two others";
+  chain ID ID                    cite the entries that link two others
+A CHOICE is SPELLER=ID to read a speller as entry ID does, or SPELLER=ID@ID for just one entry.";
 
 fn run(args: &[&str]) -> Result<String, BoxError> {
-    let [path, edition, part, command @ ..] = args else { return Err(USAGE.into()) };
+    let [path, edition, part, rest @ ..] = args else { return Err(USAGE.into()) };
     let part = match *part {
         "opening" => Part::Opening,
         "ending" => Part::Ending,
         _ => return Err(USAGE.into()),
     };
+    let (choices, command) = rest.split_at(rest.iter().take_while(|it| it.contains('=')).count());
     let table = fs::read_to_string(path).map_err(|error| format!("{path}: {error}"))?;
     let database = Database::parse(&table)?;
     let grouping = Grouping::gather(edition, part, &database.characters(edition)?, &database)?;
+    let grouping = grouping.with_choices(&parse_choices(choices)?)?;
     match command {
         ["classes"] => report::classes(&grouping),
         ["chain", first, second] => report::chain(&grouping, id(first)?, id(second)?),
         _ => Err(USAGE.into()),
     }
+}
+
+fn parse_choices(words: &[&str]) -> Result<Vec<Choice>, BoxError> {
+    words.iter().map(|word| parse_choice(word)).collect()
+}
+
+fn parse_choice(word: &str) -> Result<Choice, BoxError> {
+    let (speller, ids) = word.split_once('=').ok_or(USAGE)?;
+    let (reading, only_in) = match ids.split_once('@') {
+        Some((reading, entry)) => (reading, Some(id(entry)?)),
+        None => (ids, None),
+    };
+    Ok(Choice { speller: speller.into(), reading: id(reading)?, only_in })
 }
 
 fn id(word: &str) -> Result<EntryId, BoxError> {

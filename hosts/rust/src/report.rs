@@ -46,6 +46,7 @@ pub fn chain(grouping: &Grouping, first: EntryId, second: EntryId) -> Result<Str
 fn step(link: &Link) -> String {
     let basis = match link.basis {
         Basis::OnlyReading(id) => format!("whose only reading is #{}", id.0),
+        Basis::Chosen(id) => format!("whose reading #{} was chosen", id.0),
         Basis::Unlisted => "which isn't in this edition".into(),
     };
     format!("{} is spelled with {}, {basis}", cite(&link.entry), link.speller)

@@ -44,3 +44,13 @@ fn unlinked_entries_are_not_said_to_differ() {
 fn an_unknown_entry_is_an_error() {
     assert_eq!(run("opening chain 1 99").unwrap_err(), "entry 99 wasn't gathered\n");
 }
+
+#[test]
+fn a_chain_says_which_links_were_chosen() {
+    assert_eq!(
+        run("opening 當=15@17 chain 17 15").unwrap(),
+        "#17 當經切 (青韻 丁小韻) is spelled with 當, whose reading #15 was chosen\n\
+         They meet at #15 都郎切 (唐韻 當小韻)\n"
+    );
+    assert_eq!(run("opening 當=1 classes").unwrap_err(), "entry 1 isn't a reading of 當\n");
+}

@@ -1,0 +1,67 @@
+import /sound_chains { Grouping }
+import /src/dictionary { EntryId }
+import /src/evidence { Choice }
+import ./books { book, ids, words }
+import ./model { World, model_of }
+
+// 當 is read one way in entry 3, and another in entry 4.
+fn sample() -> Grouping {
+  book(["都 當孤", "黨 當朗", "當 多郎", "當 丁浪", "多 ?當", "丁 ??"]).grouped(:opening)
+}
+
+fn everywhere(reading: Int) -> Choice { Choice { speller: "當", reading: EntryId(reading) } }
+
+fn just_in(id: Int, reading: Int) -> Choice {
+  Choice { ..everywhere(reading), only_in: EntryId(id) }
+}
+
+fn words_after(choices: [Choice]) -> List<Text> { words(sample().with_choices(choices).classes()) }
+
+test "a choice links each use of the speller to that reading alone" {
+  expect words_after([]) == ["都", "黨", "當多", "當丁"]
+  expect words_after([everywhere(3)]) == ["都黨當多", "當丁"]
+  expect words_after([everywhere(4)]) == ["都黨當丁", "當多"]
+}
+
+test "a choice for one entry leaves the others unresolved" {
+  grouping = sample().with_choices([just_in(1, 3)])
+  expect words(grouping.classes()) == ["都當多", "黨", "當丁"]
+  expect grouping.unresolved_spellers().map(speller => speller.used_in) == [ids([2])]
+}
+
+test "a choice for one entry outranks a choice for all, in either order" {
+  expect words_after([just_in(1, 3), everywhere(4)]) == ["都當多", "黨當丁"]
+  expect words_after([everywhere(4), just_in(1, 3)]) == ["都當多", "黨當丁"]
+}
+
+test "later choices add to the earlier ones, or replace them" {
+  first = sample().with_choices([just_in(1, 3), just_in(2, 3)])
+  expect words(first.with_choices([just_in(2, 4)]).classes()) == ["都當多", "黨當丁"]
+  expect words(first.classes()) == ["都黨當多", "當丁"]
+}
+
+test "a chain says that a link was chosen" {
+  connection = sample().with_choices([everywhere(4)]).connection(EntryId(1), EntryId(4))
+  expect connection is :linked(chain) and chain.from_first[0].basis == :chosen(EntryId(4))
+}
+
+test "a reading that the speller doesn't have is refused" {
+  choice = each(everywhere(1), everywhere(99), Choice { speller: "西", reading: EntryId(3) })
+  expect words_after([everywhere(3), choice]) fails :not_a_reading(_)
+}
+
+test "an entry that doesn't use the speller for this part is refused" {
+  // Entry 5 has it as its other speller.
+  expect words_after([just_in(each(3, 5, 99), 3)]) fails :not_its_speller(_)
+}
+
+test "the unresolved spellers are those that the model leaves in doubt" (world: World) {
+  model = model_of(world)
+  unresolved = model.grouped().unresolved_spellers()
+  in_doubt = model.ids().filter(id => model.speller(id) is not none and model.meaning(id) is none)
+  expect unresolved.flat_map(it => it.used_in).sorted() == in_doubt
+  for it in unresolved {
+    expect it.readings == model.readings(it.speller)
+    expect it.used_in.all(id => model.speller(id) == it.speller)
+  }
+}
