@@ -1,15 +1,12 @@
 // Groups the readings in a rhyme dictionary by sound, by following their spellings.
 
 import ./src/chains { Connection, find_connection }
+import ./src/classes { Class, Effect, are_classes_of, compare, into_classes }
 import ./src/dictionary { Entry, EntryId, Part }
 import ./src/evidence { BadChoice, Choice, Evidence }
 import ./src/forest { Forest, Node }
 import ./src/links { Link, are_targets, is_attested, link_targets }
 import ./src/survey { BadEntry, Reading, Survey }
-
-// Readings that spellings connect, in order of their entries' ids. Two classes may still sound the
-// same.
-pub data Class { readings: List<Reading> }
 
 // A speller with several readings, and the entries that it leaves without a link.
 pub data UnresolvedSpeller { speller: Text, readings: List<EntryId>, used_in: List<EntryId> }
@@ -44,27 +41,20 @@ export fn Grouping.with_choices(self, choices: [Choice]) -> Grouping fails BadCh
   Grouping.of(@evidence.with_choices(choices))
 }
 
+// Returns how the classes would change with these choices, without making them.
+export fn Grouping.effect_of(self, choices: [Choice]) -> Effect fails BadChoice {
+  compare(@forest, @with_choices(choices).forest, @evidence.survey)
+}
+
 fn Grouping.of(take evidence: Evidence) -> Grouping {
   Grouping { forest: Forest.new(link_targets(evidence)), evidence }
 }
 
 // Returns every class, in order of their first entries.
 export fn Grouping.classes(self) -> List<Class> {
-  // Each reading is listed, with all those that share its root, and with no others.
-  claim every reading in @evidence.survey.all_readings() {
-    any class in result { class.readings.has(reading) }
-  }
+  claim are_classes_of(result, @evidence.survey.all_readings(), @forest)
 
-  claim every i in 0..result.size {
-    every j in 0..result.size {
-      every a in result[i].readings {
-        every b in result[j].readings { (i == j) == (@root(a.entry) == @root(b.entry)) }
-      }
-    }
-  }
-
-  by_root = @evidence.survey.all_readings().group_by(reading => @root(reading.entry))
-  by_root.values().map(readings => Class { readings })
+  into_classes(@evidence.survey.all_readings(), @forest)
 }
 
 fn Grouping.root(self, id: EntryId) -> Node { @forest.root(:entry(id)) }

@@ -60,15 +60,21 @@ pub fn Survey.gather(edition: Str, part: Part, characters: [Text]) -> Survey fai
   survey
 }
 
-// Returns the readings in order of their entries' ids, and then of their characters.
-pub fn Survey.all_readings(self) -> List<Reading> {
+pub fn Survey.all_readings(self) -> List<Reading> { @readings_where(_ => true) }
+
+// Returns the readings of some entries, in order of their ids and then of their characters.
+pub fn Survey.readings_where(self, is_wanted: pure fn(EntryId) -> Bool) -> List<Reading> {
   claim every character, ids in @readings {
-    every entry in ids { result.has(Reading { character, entry }) }
+    every entry in ids {
+      if is_wanted(entry) { result.has(Reading { character, entry }) }
+    }
   }
 
   var readings = List<Reading>()
   for character, ids in @readings {
-    for entry in ids { readings.push(Reading { character, entry }) }
+    for entry in ids {
+      if is_wanted(entry) { readings.push(Reading { character, entry }) }
+    }
   }
 
   readings.sort_by(reading => (reading.entry, reading.character[..]))

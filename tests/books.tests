@@ -1,7 +1,8 @@
 // A fake database, for the other tests.
 
 import /src/dictionary { Dictionary, Entry, EntryId, Part }
-import /sound_chains { Class, Grouping }
+import /sound_chains { Grouping }
+import /src/classes { Class }
 
 pub data Row { characters: List<Text>, entry: Entry }
 

@@ -2,7 +2,7 @@ import /sound_chains { Grouping }
 import /src/dictionary { EntryId }
 import /src/evidence { Choice }
 import ./books { book, ids, words }
-import ./model { World, model_of }
+import ./model { Model, Pick, World, members, model_of }
 
 // 當 is read one way in entry 3, and another in entry 4.
 fn sample() -> Grouping {
@@ -64,4 +64,34 @@ test "the unresolved spellers are those that the model leaves in doubt" (world: 
     expect it.readings == model.readings(it.speller)
     expect it.used_in.all(id => model.speller(id) == it.speller)
   }
+}
+
+test "an effect has just the classes that would be joined" {
+  effect = sample().effect_of([just_in(1, 3)])
+  expect words(effect.before) == ["都", "當多"] and words(effect.after) == ["都當多"]
+}
+
+test "changing a choice can split one class and add to another" {
+  effect = sample().with_choices([everywhere(3)]).effect_of([just_in(2, 4)])
+  expect words(effect.before) == ["都黨當多", "當丁"]
+    and words(effect.after) == ["都當多", "黨當丁"]
+}
+
+test "a choice within one class has no effect, and a bad one is refused" {
+  grouping = book(["都 當孤", "當 都郎", "當 ??"]).grouped(:opening)
+  effect = grouping.effect_of([everywhere(2)])
+  expect effect.before.is_empty() and effect.after.is_empty()
+  expect grouping.effect_of([everywhere(1)]) fails :not_a_reading(_)
+}
+
+test "an effect is the difference that the choices make" (world: World, picks: [Pick]) {
+  model = model_of(world)
+  further = model.choices_of(picks)
+  grouping = model.grouped()
+  effect = grouping.effect_of(further)
+  before = grouping.classes()
+  after = grouping.with_choices(further).classes()
+  expect members(after) == Model { ..model, choices: model.choices + further }.groups(model.ids())
+  expect effect.before == before.filter(class => not after.has(class))
+  expect effect.after == after.filter(class => not before.has(class))
 }

@@ -1,6 +1,7 @@
 // Small generated dictionaries, and a slow model of the rules that uses none of the library's code.
 
-import /sound_chains { Class, Grouping }
+import /sound_chains { Grouping }
+import /src/classes { Class }
 import /src/dictionary { Entry, EntryId, Part }
 import /src/evidence { Choice }
 import ./books { Book, Row }

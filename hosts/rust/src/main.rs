@@ -5,6 +5,7 @@ use stet_sound_chains::{stet::BoxError, Choice, EntryId, Grouping, Part};
 const USAGE: &str = "usage: rhyme_report TABLE EDITION opening|ending [CHOICE...] COMMAND
   classes                        list the classes, and the spellers that link nothing
   chain ID ID                    cite the entries that link two others
+  effect CHOICE...               show how further choices would change the classes
 A CHOICE is SPELLER=ID to read a speller as entry ID does, or SPELLER=ID@ID for just one entry.";
 
 fn run(args: &[&str]) -> Result<String, BoxError> {
@@ -22,6 +23,7 @@ fn run(args: &[&str]) -> Result<String, BoxError> {
     match command {
         ["classes"] => report::classes(&grouping),
         ["chain", first, second] => report::chain(&grouping, id(first)?, id(second)?),
+        ["effect", further @ ..] => report::effect(&grouping, &parse_choices(further)?),
         _ => Err(USAGE.into()),
     }
 }

@@ -2,7 +2,7 @@
 
 use std::fmt::Write;
 use stet_sound_chains::{
-    stet::BoxError, Basis, Class, Connection, Entry, EntryId, Grouping, Link, MeetingPoint,
+    stet::BoxError, Basis, Choice, Class, Connection, Entry, EntryId, Grouping, Link, MeetingPoint,
 };
 
 /// Lists the classes, and the spellers that link nothing.
@@ -41,6 +41,19 @@ pub fn chain(grouping: &Grouping, first: EntryId, second: EntryId) -> Result<Str
         MeetingPoint::Unlisted(speller) => writeln!(out, "They meet at the speller {speller}")?,
     }
     Ok(out)
+}
+
+/// Shows the classes that some choices would change.
+pub fn effect(grouping: &Grouping, choices: &[Choice]) -> Result<String, BoxError> {
+    let effect = grouping.effect_of(choices)?;
+    if effect.before.is_empty() {
+        return Ok("No class would change.\n".into());
+    }
+    Ok(format!("Before: {}\nAfter: {}\n", in_a_row(&effect.before), in_a_row(&effect.after)))
+}
+
+fn in_a_row(classes: &[Class]) -> String {
+    classes.iter().map(readings).collect::<Vec<_>>().join(" ")
 }
 
 fn step(link: &Link) -> String {

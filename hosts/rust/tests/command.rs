@@ -54,3 +54,12 @@ fn a_chain_says_which_links_were_chosen() {
     );
     assert_eq!(run("opening 當=1 classes").unwrap_err(), "entry 1 isn't a reading of 當\n");
 }
+
+#[test]
+fn an_effect_shows_the_classes_that_would_change() {
+    assert_eq!(
+        run("opening effect 當=15").unwrap(),
+        "Before: [冬#11 都#13 當#15] [丁#17]\nAfter: [冬#11 都#13 當#15 丁#17]\n"
+    );
+    assert_eq!(run("opening 當=15 effect 當=15").unwrap(), "No class would change.\n");
+}
