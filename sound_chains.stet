@@ -6,6 +6,7 @@ import ./src/dictionary { Entry, EntryId, Part }
 import ./src/evidence { BadChoice, Choice, Evidence }
 import ./src/forest { Forest, Node }
 import ./src/links { Link, are_targets, is_attested, link_targets }
+import ./src/removal { CriticalEntry, effect_of_removal, find_critical }
 import ./src/survey { BadEntry, Reading, Survey }
 
 // A speller with several readings, and the entries that it leaves without a link.
@@ -69,6 +70,18 @@ export fn Grouping.connection(self, first: EntryId, second: EntryId) -> Connecti
   @check_gathered(first)
   @check_gathered(second)
   find_connection(first, second, @evidence, @forest)
+}
+
+// Returns the entries whose removal would split a class, in order of their ids.
+export fn Grouping.critical_entries(self) -> List<CriticalEntry> {
+  find_critical(@evidence.survey, @forest)
+}
+
+// Returns the entry's class, and what would be left of it without the entry. Every other spelling
+// keeps its meaning, so a removal never resolves a speller.
+export fn Grouping.effect_of_removing(self, id: EntryId) -> Effect fails UnknownEntry {
+  @check_gathered(id)
+  effect_of_removal(id, @evidence.survey, @forest)
 }
 
 fn Grouping.check_gathered(self, id: EntryId) fails UnknownEntry {

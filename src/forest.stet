@@ -174,3 +174,27 @@ fn Forest.meeting_past_root(self, first: Node, second: Node) -> Meeting? {
   rest = @meeting_in_tree(try @links.get(node), second)
   Meeting { ..rest, first: trail + [node] + rest.first }
 }
+
+// Returns the nodes whose links lead back to them.
+pub fn Forest.looped_nodes(self) -> Set<Node> {
+  var looped = Set<Node>()
+  for start, place in @places {
+    if place.depth > 0 { continue }
+
+    // Only a loop gives a root a link.
+    var node = start
+    while not looped.has(node) {
+      looped.add(node)
+      node = @links[node]
+    }
+  }
+
+  looped
+}
+
+// Returns the nodes that have links. Apart from roots, each comes before the one that it links to.
+pub fn Forest.deepest_first(self) -> List<Node> {
+  var nodes = @links.keys()
+  nodes.sort_by_int(node => -@depth(node))
+  nodes
+}

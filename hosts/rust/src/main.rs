@@ -6,6 +6,8 @@ const USAGE: &str = "usage: rhyme_report TABLE EDITION opening|ending [CHOICE...
   classes                        list the classes, and the spellers that link nothing
   chain ID ID                    cite the entries that link two others
   effect CHOICE...               show how further choices would change the classes
+  critical                       list the entries whose removal would split a class
+  without ID                     show what would be left of an entry's class
 A CHOICE is SPELLER=ID to read a speller as entry ID does, or SPELLER=ID@ID for just one entry.";
 
 fn run(args: &[&str]) -> Result<String, BoxError> {
@@ -24,6 +26,8 @@ fn run(args: &[&str]) -> Result<String, BoxError> {
         ["classes"] => report::classes(&grouping),
         ["chain", first, second] => report::chain(&grouping, id(first)?, id(second)?),
         ["effect", further @ ..] => report::effect(&grouping, &parse_choices(further)?),
+        ["critical"] => report::critical(&grouping),
+        ["without", entry] => report::removal(&grouping, id(entry)?),
         _ => Err(USAGE.into()),
     }
 }

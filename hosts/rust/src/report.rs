@@ -2,7 +2,8 @@
 
 use std::fmt::Write;
 use stet_sound_chains::{
-    stet::BoxError, Basis, Choice, Class, Connection, Entry, EntryId, Grouping, Link, MeetingPoint,
+    stet::BoxError, Basis, Choice, Class, Connection, Effect, Entry, EntryId, Grouping, Link,
+    MeetingPoint,
 };
 
 /// Lists the classes, and the spellers that link nothing.
@@ -45,11 +46,29 @@ pub fn chain(grouping: &Grouping, first: EntryId, second: EntryId) -> Result<Str
 
 /// Shows the classes that some choices would change.
 pub fn effect(grouping: &Grouping, choices: &[Choice]) -> Result<String, BoxError> {
-    let effect = grouping.effect_of(choices)?;
-    if effect.before.is_empty() {
-        return Ok("No class would change.\n".into());
+    Ok(change(&grouping.effect_of(choices)?))
+}
+
+/// Lists the entries whose removal would split a class.
+pub fn critical(grouping: &Grouping) -> Result<String, BoxError> {
+    let mut out = String::new();
+    for found in grouping.critical_entries()? {
+        let pieces: Vec<_> = found.pieces.iter().map(i64::to_string).collect();
+        writeln!(out, "{} holds together {} entries", cite(&found.entry), pieces.join(" + "))?;
     }
-    Ok(format!("Before: {}\nAfter: {}\n", in_a_row(&effect.before), in_a_row(&effect.after)))
+    Ok(out)
+}
+
+/// Shows what would be left of an entry's class without it.
+pub fn removal(grouping: &Grouping, id: EntryId) -> Result<String, BoxError> {
+    Ok(change(&grouping.effect_of_removing(id)?))
+}
+
+fn change(effect: &Effect) -> String {
+    if effect.before.is_empty() {
+        return "No class would change.\n".into();
+    }
+    format!("Before: {}\nAfter: {}\n", in_a_row(&effect.before), in_a_row(&effect.after))
 }
 
 fn in_a_row(classes: &[Class]) -> String {

@@ -63,3 +63,15 @@ fn an_effect_shows_the_classes_that_would_change() {
     );
     assert_eq!(run("opening 當=15 effect 當=15").unwrap(), "No class would change.\n");
 }
+
+#[test]
+fn the_critical_entries_are_listed_with_what_they_hold_together() {
+    assert_eq!(
+        run("opening critical").unwrap(),
+        "#22 多則切 (德韻 德小韻) holds together 1 + 1 entries\n"
+    );
+    assert_eq!(
+        run("ending without 1").unwrap(),
+        "Before: [東#1 同#2 公#8 洪#9 紅#9 烘#10]\nAfter: [同#2 公#8 洪#9 紅#9] [烘#10]\n"
+    );
+}

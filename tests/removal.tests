@@ -1,0 +1,88 @@
+import /sound_chains { UnknownEntry }
+import /src/dictionary { EntryId, Part }
+import /src/evidence { Choice }
+import ./books { Book, book, words }
+import ./model { World, members, model_of }
+
+fn critical(lines: [Str]) -> List<(Int, List<Int>)> {
+  book(lines).grouped(:opening).critical_entries().map(it => (Int(it.entry.id), it.pieces))
+}
+
+test "an entry that carries a link onward is critical, and those at the ends aren't" {
+  lines = ["東 德紅", "等 德改", "德 多則", "多 ??"]
+  expect critical(lines) == [(3, [2, 1])]
+
+  effect = book(lines).grouped(:opening).effect_of_removing(EntryId(3))
+  expect words(effect.before) == ["東等德多"] and words(effect.after) == ["東等", "多"]
+}
+
+test "entries that share a speller don't depend on its entry" {
+  expect critical(["東 德紅", "等 德改", each("德 ??", "德 德則", "德 東則", "德 多則")]).is_empty()
+}
+
+test "an entry is critical if it's all that makes two spellers alike" {
+  expect critical(["東 德紅", "多 得何", "德得 ??"]) == [(3, [1, 1])]
+  expect critical(["東 德紅", "多 得何", "德得 多則"]) == [(3, [1, 1])]
+}
+
+test "a loop survives the loss of any entry, but what hangs from it may not" {
+  expect critical(["甲 乙?", "乙 丙?", "丙 甲?"]).is_empty()
+  expect critical(["甲 乙?", "乙 丙?", "丙 甲?", "丁 甲?", "戊 丁?"]) == [(4, [3, 1])]
+}
+
+test "removing one of a speller's readings doesn't move its uses to another" {
+  unresolved = book(["都 當孤", "當 多郎", "當 丁浪", "多 ??"]).grouped(:opening)
+  expect words(unresolved.effect_of_removing(EntryId(2)).after) == ["多"]
+
+  chosen = unresolved.with_choices([Choice { speller: "當", reading: EntryId(2) }])
+  expect words(chosen.effect_of_removing(EntryId(2)).after) == ["都", "多"]
+}
+
+test "removing an entry that's alone leaves nothing, and an unknown one is refused" {
+  grouping = book(["東 德紅"]).grouped(:ending)
+  expect grouping.effect_of_removing(EntryId(1)).after.is_empty()
+  expect grouping.effect_of_removing(EntryId(2)) fails UnknownEntry { id: EntryId(2) }
+}
+
+test "the critical entries are those whose removal splits the model's class" (world: World) {
+  model = model_of(world)
+  grouping = model.grouped()
+  var expected = List<(EntryId, List<Int>)>()
+  for group in model.groups(model.ids()) {
+    for removed in group {
+      pieces = model.groups(group.filter(id => id != removed))
+      effect = grouping.effect_of_removing(removed)
+      expect members(effect.before) == [group] and members(effect.after) == pieces
+      if pieces.size > 1 {
+        expected.push((removed, pieces.map(it => it.size).sorted().reversed()))
+      }
+    }
+  }
+
+  expect grouping.critical_entries().map(it => (it.entry.id, it.pieces)) == expected.sorted()
+}
+
+// Each of four entries has two characters, and is spelled with any of the eight, an unlisted one or
+// none. The first entry needs only four of those, since the rest are the same under other names.
+test "in every small dictionary, deleting an entry splits a class just if it's critical" {
+  set_time_limit(120s)
+  heads = ["ab", "cd", "ef", "gh"]
+  spellers = "acz?bdefgh".char_list()
+  for code in 0..4_000 {
+    picks = [code / 1000, code / 100 % 10, code / 10 % 10, code % 10]
+    lines = List.filled_by(4, at => "{heads[at]} {spellers[picks[at]]}?")
+    whole = book(lines.map(line => line[..]))
+    grouping = whole.grouped(:opening)
+    class_count = grouping.classes().size
+    found = grouping.critical_entries()
+    for row in whole.rows {
+      smaller = Book { rows: whole.rows.filter(other => other != row) }
+      gained = smaller.grouped(:opening).classes().size - class_count
+      if found.first_where(it => it.entry == row.entry) is some(it) {
+        expect gained == it.pieces.size - 1
+      } else {
+        expect gained <= 0
+      }
+    }
+  }
+}
