@@ -66,6 +66,8 @@ export fn Grouping.connection(self, first: EntryId, second: EntryId) -> Connecti
   claim succeeds == (@evidence.survey.entries.has(first) and @evidence.survey.entries.has(second))
   claim if succeeds { (result is :linked(_)) == (@root(first) == @root(second)) }
   claim if succeeds and result is :linked(chain) { chain.connects(first, second, @evidence) }
+  claim never panics
+  claim terminates
 
   @check_gathered(first)
   @check_gathered(second)

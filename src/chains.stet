@@ -3,7 +3,7 @@
 import ./dictionary { Entry, EntryId }
 import ./evidence { Evidence }
 import ./forest { Forest, Node, is_trail }
-import ./links { Link, are_targets, is_attested, link_from }
+import ./links { Link, are_targets, is_attested, link_from, links_stay_inside }
 
 // There's no case for sounding different, since a dictionary's spellings can leave one sound in
 // several classes.
@@ -47,11 +47,13 @@ pub fn find_connection(
   evidence: Evidence,
   forest: Forest,
 ) -> Connection {
-  proved require are_targets(forest.links, evidence)
+  proved require are_targets(forest.links, evidence), evidence.survey.entries.has(first)
+  claim never panics
   claim (result is :linked(_)) == (forest.root(:entry(first)) == forest.root(:entry(second)))
   claim if result is :linked(chain) { chain.connects(first, second, evidence) }
 
   way = forest.meeting(:entry(first), :entry(second)) else return :no_link_found
+  proof links_stay_inside(forest.links, way.first.last() else Node.entry(first), evidence)
   meeting: MeetingPoint = match way.node {
     :entry(id) => :entry(evidence.survey.entries[id])
     :unlisted(speller) => :unlisted(speller)
@@ -65,6 +67,11 @@ pub fn find_connection(
 }
 
 fn cite(trail: [Node], evidence: Evidence) -> List<Link> {
+  proved require every node in trail {
+    node is :entry(id) and evidence.survey.entries.has(id) and link_from(id, evidence) is not none
+  }
+
+  claim never panics
   claim result.size == trail.size
   claim every i in 0..trail.size {
     trail[i] is :entry(id) and link_from(id, evidence) == result[i]

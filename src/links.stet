@@ -96,3 +96,8 @@ pub spec fn are_targets(targets: Map<Node, Node>, evidence: Evidence) -> Bool {
       targets.get(:entry(id)) == link_from(id, evidence).map(link => link.target())
     }
 }
+
+pub proof fn links_stay_inside(targets: Map<Node, Node>, from: Node, evidence: Evidence) {
+  require are_targets(targets, evidence)
+  claim if targets.get(from) is some(:entry(id)) { evidence.survey.entries.has(id) }
+}

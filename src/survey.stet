@@ -28,11 +28,18 @@ pub data Reading { character: Text, entry: EntryId }
 // Some characters of one edition, and all that their spellers for one part lead to.
 pub type Survey {
   pub readonly part: Part,
-  pub readonly entries: Map<EntryId, Entry> = Map(),
+  pub readonly entries: Map<EntryId, Entry>,
   // The entries of each character that was looked up, in order of their ids.
-  pub readonly readings: Map<Text, List<EntryId>> = Map(),
+  pub readonly readings: Map<Text, List<EntryId>>,
 }
   claim every id, entry in @entries { entry.id == id and is_cited(entry) }
+  // Nothing refers to what wasn't gathered.
+  claim every _, entry in @entries {
+    if entry.speller(@part) is some(speller) { @readings.has(speller) }
+  }
+  claim every _, ids in @readings {
+    every id in ids { @entries.has(id) }
+  }
 
 // Looks up each character, and then each speller that turns up, once. It follows every reading of a
 // speller that has several, since any of them may be chosen later.
@@ -40,24 +47,92 @@ pub fn Survey.gather(edition: Str, part: Part, characters: [Text]) -> Survey fai
   claim if succeeds { result.part == part }
   claim before Dictionary.readings(asked_edition, _) { asked_edition == edition }
 
-  var survey = Survey { part }
-  var waiting = copy characters
-  while waiting.pop() is some(character) {
-    if survey.readings.has(character) { continue }
-
-    entries = Dictionary.readings(edition, character)
-    for entry in entries {
-      survey.add(entry)
-      if entry.speller(part) is some(speller) { waiting.push(speller) }
-    }
-
-    // An entry that lists a character twice still gives it only one reading.
-    var ids = entries.map(entry => entry.id).sorted()
-    ids.dedup()
-    survey.readings[character] = ids
+  // **Nothing lost.** If a reading were dropped, a speller with two could pass for having one.
+  claim if succeeds {
+    every character in characters { result.readings.has(character) }
   }
 
-  survey
+  claim if succeeds {
+    every Dictionary.readings(_, character) returned answer {
+      result.readings.get(character) is some(ids)
+        and every entry in answer { ids.has(entry.id) and result.entries.get(entry.id) == entry }
+    }
+  }
+
+  var entries = Map<EntryId, Entry>(), readings = Map<Text, List<EntryId>>()
+  var waiting = copy characters
+  while waiting.pop() is some(character) {
+    invariant every id, entry in entries { entry.id == id and is_cited(entry) }
+    invariant every _, entry in entries {
+      if entry.speller(part) is some(speller) { readings.has(speller) or waiting.has(speller) }
+    }
+
+    invariant every _, ids in readings {
+      every id in ids { entries.has(id) }
+    }
+
+    invariant every asked in characters { readings.has(asked) or waiting.has(asked) }
+    invariant every Dictionary.readings(_, asked) returned given {
+      readings.get(asked) is some(ids)
+        and every entry in given { ids.has(entry.id) and entries.get(entry.id) == entry }
+    }
+
+    if readings.has(character) { continue }
+
+    answer = Dictionary.readings(edition, character)
+    add_entries(edit entries, answer, part)
+    waiting.append(spellers_of(answer, part))
+    readings[character] = ids_of(answer)
+  }
+
+  Survey { part, entries, readings }
+}
+
+fn add_entries(edit entries: Map<EntryId, Entry>, answer: [Entry], part: Part) fails BadEntry {
+  claim if succeeds {
+    every entry in answer { entries.get(entry.id) == entry and is_cited(entry) }
+  }
+
+  claim every id, entry in old entries { entries.get(id) == entry }
+  claim every id, entry in entries {
+    (old entries).has(id) or (entry.id == id and answer.has(entry))
+  }
+
+  for entry in answer {
+    if not is_cited(entry) { fail :uncited(entry.id) }
+
+    // Otherwise all the entries with a blank would be linked, as if they shared a speller.
+    if entry.speller(part) is some(speller) and is_blank(speller) { fail :blank_speller(entry.id) }
+
+    if entries.get(entry.id) is some(known) {
+      if known != entry { fail :inconsistent(entry.id) }
+    } else {
+      entries[entry.id] = entry
+    }
+  }
+}
+
+fn spellers_of(entries: [Entry], part: Part) -> List<Text> {
+  claim every entry in entries {
+    if entry.speller(part) is some(speller) { result.has(speller) }
+  }
+
+  var spellers = List<Text>()
+  for entry in entries {
+    if entry.speller(part) is some(speller) { spellers.push(speller) }
+  }
+
+  spellers
+}
+
+// An entry that lists a character twice still gives it only one reading.
+fn ids_of(entries: [Entry]) -> List<EntryId> {
+  claim every entry in entries { result.has(entry.id) }
+  claim every id in result {
+    any entry in entries { entry.id == id }
+  }
+
+  Set.of(entries.map(entry => entry.id)).keys().sorted()
 }
 
 pub fn Survey.all_readings(self) -> List<Reading> { @readings_where(_ => true) }
@@ -81,20 +156,7 @@ pub fn Survey.readings_where(self, is_wanted: pure fn(EntryId) -> Bool) -> List<
   readings
 }
 
-fn Survey.add(edit self, entry: Entry) fails BadEntry {
-  if not is_cited(entry) { fail :uncited(entry.id) }
-
-  // Otherwise all the entries with a blank would be linked, as if they shared a speller.
-  if entry.speller(@part) is some(speller) and is_blank(speller) { fail :blank_speller(entry.id) }
-
-  if @entries.get(entry.id) is some(known) {
-    if known != entry { fail :inconsistent(entry.id) }
-  } else {
-    @entries[entry.id] = entry
-  }
-}
-
-pub fn is_cited(entry: Entry) -> Bool { not is_blank(entry.citation) }
+fn is_cited(entry: Entry) -> Bool { not is_blank(entry.citation) }
 
 // Chinese text has a space of its own, which `Str.is_blank` doesn't know.
 fn is_blank(text: Str) -> Bool { unicode.trim(text).is_empty() }
