@@ -23,7 +23,10 @@ BadChoice is Shown {
   fn text(self) -> Text {
     match self {
       :not_a_reading(choice) => "entry {Int(choice.reading)} isn't a reading of {choice.speller}"
-      :not_its_speller(choice) => "that entry doesn't spell this part with {choice.speller}"
+      :not_its_speller(choice) => {
+        entry = choice.only_in.map(id => "entry {Int(id)}") else "the entry"
+        "{entry} doesn't spell this part with {choice.speller}"
+      }
     }
   }
 }

@@ -53,6 +53,8 @@ fn a_chain_says_which_links_were_chosen() {
          They meet at #15 都郎切 (唐韻 當小韻)\n"
     );
     assert_eq!(run("opening 當=1 classes").unwrap_err(), "entry 1 isn't a reading of 當\n");
+    let refusal = run("ending 當=15@17 classes").unwrap_err();
+    assert_eq!(refusal, "entry 17 doesn't spell this part with 當\n");
 }
 
 #[test]
