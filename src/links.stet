@@ -17,6 +17,12 @@ pub type Basis =
 pub data Link { entry: Entry, speller: Text, basis: Basis }
 
 pub fn Link.target(self) -> Node {
+  // The claims about chains rely on this function, so it has its own.
+  claim match result {
+    :entry(id) => @basis == :only_reading(id) or @basis == :chosen(id)
+    :unlisted(speller) => @basis is :unlisted and speller == @speller
+  }
+
   match @basis {
     :only_reading(id) | :chosen(id) => :entry(id)
     :unlisted => :unlisted(@speller)
