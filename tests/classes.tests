@@ -1,6 +1,7 @@
+import random
 import /sound_chains { Grouping, UnresolvedSpeller }
 import /src/dictionary { Dictionary, EntryId, Part }
-import ./books { book, ids, words }
+import ./books { Book, book, ids, words }
 import ./model { Letter, Lines, Model, World, book_of, members, model_of }
 
 test "shared, mutual and successive spellers all link" {
@@ -48,6 +49,40 @@ test "the classes are the model's, and have each reading once" (world: World) {
   expect listed.sorted() == given.sorted()
 }
 
+test "an id may be any number" {
+  var dictionary = book(["東 德紅", "德 多則", "多 得何", "得 ??"])
+  numbers = [Int.max_value(), -1, 0, Int.min_value()]
+  for at, number in numbers { dictionary.rows[at].entry.id = EntryId(number) }
+  grouping = dictionary.grouped(:opening)
+  expect words(grouping.classes()) == ["得德多東"]
+  expect grouping.critical_entries().map(it => it.entry.id) == ids([-1, 0])
+  expect words(grouping.effect_of_removing(EntryId(-1)).after) == ["得多", "東"]
+}
+
+test "a class is in order of ids, and then of code points" {
+  dictionary = book(["𠀀\u{FA0C}東 ??", "a 東東"])
+  expect words(dictionary.grouped(each(Part.all)).classes()) == ["東\u{FA0C}𠀀a"]
+}
+
+test "no answer depends on the order of the characters or of the rows" (world: World, seed: u64) {
+  model = model_of(world)
+  var shuffled = copy model.book, rng = random.new(seed)
+  rng.shuffle(edit shuffled.rows)
+  for edit row in shuffled.rows { rng.shuffle(edit row.characters) }
+
+  one = model.grouped()
+  other = Model { ..model, book: shuffled }.grouped()
+  expect one.classes() == other.classes() and one.critical_entries() == other.critical_entries()
+  expect one.unresolved_spellers() == other.unresolved_spellers()
+  expect one.unlisted_characters() == other.unlisted_characters()
+  for first in model.ids() {
+    expect one.effect_of_removing(first) == other.effect_of_removing(first)
+    for second in model.ids() {
+      expect one.connection(first, second) == other.connection(first, second)
+    }
+  }
+}
+
 test "the other part's spellers make no difference" (lines: Lines, part: Part) {
   var erased = book_of(lines)
   for edit row in erased.rows {
@@ -60,10 +95,11 @@ test "the other part's spellers make no difference" (lines: Lines, part: Part) {
 test "asking about fewer characters links them just the same" (lines: Lines, asked: [Letter]) {
   model = Model { book: book_of(lines), part: :opening }
   with Dictionary = model.book {
-    found =
-      members(Grouping.gather("test", :opening, asked.map(letter => copy letter.name)).classes())
+    found = members(
+      Grouping.gather("test", :opening, asked.map(letter => copy letter.character)).classes()
+    )
     gathered = found.flat_map(class => class)
-    expect asked.all(letter => model.readings(letter.name).all(id => gathered.has(id)))
+    expect asked.all(letter => model.readings(letter.character).all(id => gathered.has(id)))
 
     whole = model.groups(model.ids()).map(group => group.filter(id => gathered.has(id)))
     expect found == whole.filter(group => not group.is_empty()).sorted()

@@ -6,21 +6,38 @@ import /src/dictionary { Entry, EntryId, Part }
 import /src/evidence { Choice }
 import ./books { Book, Row }
 
-// With so few characters, they're often shared, missing, or read in several ways.
-pub type Letter = a | b | c | d | e | f | g | h | i | j
-pub data Line { head: Letter, homophone: Letter?, opening: Letter?, ending: Letter? }
+// With so few characters, they're often shared, missing, or read in several ways. Some of them
+// would be confused by any comparison that isn't exact.
+pub table Letter | character: Str {
+  lower          | "a"
+  upper          | "A"
+  east           | "東"
+  spaced         | "東 "
+  selected       | "東\u{E0100}"
+  simplified     | "东"
+  unified        | "兀"
+  compatibility  | "\u{FA0C}"
+  supplementary  | "𠀀"
+  described      | "⿰木古"
+}
+
+pub data Line { id: Int, head: Letter, homophone: Letter?, opening: Letter?, ending: Letter? }
 pub type Lines = List<Line> where it.size <= 12
 
 pub fn book_of(lines: [Line]) -> Book {
   var rows = List<Row>()
   for index, line in lines {
-    var characters: List<Text> = [line.head.name]
-    if line.homophone is some(letter) { characters.push_unique(letter.name) }
+    // An id may be any number, in any order, as long as no other entry has it.
+    var id = line.id
+    while rows.any(row => row.entry.id == EntryId(id)) { id = id +% 1 }
+
+    var characters: List<Text> = [line.head.character]
+    if line.homophone is some(letter) { characters.push_unique(letter.character) }
     entry = Entry {
-      id: EntryId(index + 1),
+      id: EntryId(id),
       citation: "line {index + 1}",
-      opening: line.opening.map(letter => copy letter.name),
-      ending: line.ending.map(letter => copy letter.name),
+      opening: line.opening.map(letter => copy letter.character),
+      ending: line.ending.map(letter => copy letter.character),
     }
 
     rows.push(Row { characters, entry })
@@ -56,15 +73,15 @@ pub fn Model.choices_of(self, picks: [Pick]) -> List<Choice> {
 // Returns the library's answer, to compare with the model's.
 pub fn Model.grouped(self) -> Grouping { @book.grouped(@part).with_choices(@choices) }
 
-pub fn Model.ids(self) -> List<EntryId> { @book.rows.map(row => row.entry.id) }
+pub fn Model.ids(self) -> List<EntryId> { @book.rows.map(row => row.entry.id).sorted() }
 
 pub fn Model.speller(self, id: EntryId) -> Text? {
-  entry = @book.rows[Int(id) - 1].entry
+  entry = @book.rows.first_where(row => row.entry.id == id)?.entry else panic("a known id")
   if @part is :opening { entry.opening } else { entry.ending }
 }
 
 pub fn Model.readings(self, character: Str) -> List<EntryId> {
-  @book.rows.filter(row => row.characters.has(character)).map(row => row.entry.id)
+  @book.rows.filter(row => row.characters.has(character)).map(row => row.entry.id).sorted()
 }
 
 // Returns the speller, and the readings that it may have here, unless that leaves a doubt.
