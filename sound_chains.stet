@@ -1,7 +1,7 @@
 // Groups the readings in a rhyme dictionary by sound, by following their spellings.
 
 import ./src/chains { Connection, find_connection }
-import ./src/classes { Class, Effect, are_classes_of, compare, into_classes }
+import ./src/classes { Class, Effect, compare, into_classes, is_grouped_by, lists_once }
 import ./src/dictionary { Entry, EntryId, Part }
 import ./src/evidence { BadChoice, Choice, Evidence }
 import ./src/forest { Forest, Node }
@@ -53,7 +53,9 @@ fn Grouping.of(take evidence: Evidence) -> Grouping {
 
 // Returns every class, in order of their first entries.
 export fn Grouping.classes(self) -> List<Class> {
-  claim are_classes_of(result, @evidence.survey.all_readings(), @forest)
+  // **Nothing lost.**
+  claim lists_once(result, reading => @evidence.survey.has_reading(reading))
+  claim is_grouped_by(result, (a, b) => @forest.joins(a, b))
 
   into_classes(@evidence.survey.all_readings(), @forest)
 }

@@ -13,26 +13,33 @@ pub data Class { readings: List<Reading> }
 pub data Effect { before: List<Class>, after: List<Class> }
 
 pub fn into_classes(readings: [Reading], forest: Forest) -> List<Class> {
-  claim are_classes_of(result, readings, forest)
+  proved require readings.all_distinct(reading => reading)
+  claim lists_once(result, reading => readings.has(reading))
+  claim is_grouped_by(result, (a, b) => forest.joins(a, b))
 
   by_root = readings.group_by(reading => forest.root(:entry(reading.entry)))
   by_root.values().map(members => Class { readings: members })
 }
 
-// Each reading is listed with all those that share its root, and with no others.
-pub spec fn are_classes_of(classes: [Class], readings: [Reading], forest: Forest) -> Bool {
-  (every reading in readings {
-    any class in classes { class.readings.has(reading) }
+// The classes have all the wanted readings and no others. No class is empty, or repeats a reading.
+pub spec fn lists_once(classes: [Class], is_wanted: fn(Reading) -> Bool) -> Bool {
+  (every reading: Reading {
+    is_wanted(reading) == any class in classes { class.readings.has(reading) }
   })
-    and every i in 0..classes.size {
-      every j in 0..classes.size {
-        every a in classes[i].readings {
-          every b in classes[j].readings {
-            (i == j) == (forest.root(:entry(a.entry)) == forest.root(:entry(b.entry)))
-          }
-        }
+    and every class in classes {
+      class.readings.size > 0 and class.readings.all_distinct(reading => reading)
+    }
+}
+
+// Each reading is listed with all those whose entries are joined to its own, and with no others.
+pub spec fn is_grouped_by(classes: [Class], are_joined: fn(EntryId, EntryId) -> Bool) -> Bool {
+  every i in 0..classes.size {
+    every j in 0..classes.size {
+      every a in classes[i].readings {
+        every b in classes[j].readings { (i == j) == are_joined(a.entry, b.entry) }
       }
     }
+  }
 }
 
 pub fn compare(before: Forest, after: Forest, survey: Survey) -> Effect {

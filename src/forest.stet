@@ -101,6 +101,10 @@ pub spec fn is_trail(links: Map<Node, Node>, trail: [Node], from: Node, to: Node
 // Returns the node that stands for this one's group.
 pub fn Forest.root(self, node: Node) -> Node { place_in(@places, node).root }
 
+pub spec fn Forest.joins(self, a: EntryId, b: EntryId) -> Bool {
+  @root(:entry(a)) == @root(:entry(b))
+}
+
 pub proof fn linked_nodes_share_a_root(forest: Forest) {
   claim every node, target in forest.links { forest.root(node) == forest.root(target) }
 }

@@ -40,6 +40,12 @@ pub type Survey {
   claim every _, ids in @readings {
     every id in ids { @entries.has(id) }
   }
+  // An entry gives a character only one reading.
+  claim every _, ids in @readings { ids.all_distinct(id => id) }
+
+pub spec fn Survey.has_reading(self, reading: Reading) -> Bool {
+  @readings.get(reading.character) is some(ids) and ids.has(reading.entry)
+}
 
 // Looks up each character, and then each speller that turns up, once. It follows every reading of a
 // speller that has several, since any of them may be chosen later.
@@ -71,6 +77,7 @@ pub fn Survey.gather(edition: Str, part: Part, characters: [Text]) -> Survey fai
       every id in ids { entries.has(id) }
     }
 
+    invariant every _, ids in readings { ids.all_distinct(id => id) }
     invariant every asked in characters { readings.has(asked) or waiting.has(asked) }
     invariant every Dictionary.readings(_, asked) returned given {
       readings.get(asked) is some(ids)
@@ -127,6 +134,7 @@ fn spellers_of(entries: [Entry], part: Part) -> List<Text> {
 
 // An entry that lists a character twice still gives it only one reading.
 fn ids_of(entries: [Entry]) -> List<EntryId> {
+  claim result.all_distinct(id => id)
   claim every entry in entries { result.has(entry.id) }
   claim every id in result {
     any entry in entries { entry.id == id }
@@ -145,9 +153,24 @@ pub fn Survey.readings_where(self, is_wanted: pure fn(EntryId) -> Bool) -> List<
     }
   }
 
+  claim every reading in result { @has_reading(reading) and is_wanted(reading.entry) }
+  claim result.all_distinct(reading => reading)
+
   var readings = List<Reading>()
   for character, ids in @readings {
-    for entry in ids {
+    invariant every reading in readings {
+      @has_reading(reading) and is_wanted(reading.entry) and not _rest.has(reading.character)
+    }
+
+    invariant readings.all_distinct(reading => reading)
+
+    for at, entry in ids {
+      invariant every reading in readings {
+        if reading.character == character { ids[..at].has(reading.entry) }
+      }
+
+      invariant readings.all_distinct(reading => reading)
+
       if is_wanted(entry) { readings.push(Reading { character, entry }) }
     }
   }
