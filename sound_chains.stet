@@ -2,12 +2,14 @@
 
 import ./src/chains { Connection, find_connection }
 import ./src/classes { Class, Effect, compare, into_classes, is_grouped_by, lists_once }
-import ./src/dictionary { Entry, EntryId, Part }
+import ./src/dictionary { Dictionary, Entry, EntryId, Part }
 import ./src/evidence { BadChoice, Choice, Evidence }
 import ./src/forest { Forest, Node }
 import ./src/links { Link, are_targets, is_attested, link_targets }
 import ./src/removal { CriticalEntry, effect_of_removal, find_critical }
-import ./src/survey { BadEntry, Reading, Survey }
+import ./src/survey { BadEntry, Reading, Survey, came_from_database, keeps_every_answer }
+
+claim never uses Dictionary.readings except [Grouping.gather]
 
 // A speller with several readings, and the entries that it leaves without a link.
 pub data UnresolvedSpeller { speller: Text, readings: List<EntryId>, used_in: List<EntryId> }
@@ -29,6 +31,17 @@ pub type Grouping { evidence: Evidence, forest: Forest }
 export fn Grouping.gather(edition: Str, part: Part, characters: [Text]) -> Grouping fails BadEntry {
   claim if succeeds {
     result.evidence.survey.part == part and result.evidence.choices.is_empty()
+  }
+
+  claim before Dictionary.readings(asked_edition, _) { asked_edition == edition }
+  claim if succeeds {
+    every character in characters { Dictionary.readings(character: character) called }
+  }
+
+  // **Nothing lost,** and nothing made up.
+  claim if succeeds {
+    keeps_every_answer(result.evidence.survey.entries, result.evidence.survey.readings)
+      and came_from_database(result.evidence.survey.readings)
   }
 
   Grouping.of(Evidence.new(Survey.gather(edition, part, characters)))

@@ -40,11 +40,38 @@ pub type Survey {
   claim every _, ids in @readings {
     every id in ids { @entries.has(id) }
   }
-  // An entry gives a character only one reading.
+  // An entry gives at least one character a reading, and gives none of them two.
+  claim every id, _ in @entries { is_read_somewhere(id, @readings) }
   claim every _, ids in @readings { ids.all_distinct(id => id) }
+
+spec fn is_read_somewhere(id: EntryId, readings: Map<Text, List<EntryId>>) -> Bool {
+  any _, ids in readings { ids.has(id) }
+}
 
 pub spec fn Survey.has_reading(self, reading: Reading) -> Bool {
   @readings.get(reading.character) is some(ids) and ids.has(reading.entry)
+}
+
+// **Nothing lost.** If a reading were dropped, a speller with two could pass for having one.
+pub spec fn keeps_every_answer(
+  entries: Map<EntryId, Entry>,
+  readings: Map<Text, List<EntryId>>,
+) -> Bool {
+  every Dictionary.readings(_, character) returned answer {
+    readings.get(character) is some(ids)
+      and every entry in answer { ids.has(entry.id) and entries.get(entry.id) == entry }
+  }
+}
+
+// The database was asked about each of these characters, and gave each of their readings.
+pub spec fn came_from_database(readings: Map<Text, List<EntryId>>) -> Bool {
+  every character, ids in readings {
+    any Dictionary.readings(_, asked) returned answer {
+      asked == character and every id in ids {
+        any entry in answer { entry.id == id }
+      }
+    }
+  }
 }
 
 // Looks up each character, and then each speller that turns up, once. It follows every reading of a
@@ -52,18 +79,12 @@ pub spec fn Survey.has_reading(self, reading: Reading) -> Bool {
 pub fn Survey.gather(edition: Str, part: Part, characters: [Text]) -> Survey fails BadEntry {
   claim if succeeds { result.part == part }
   claim before Dictionary.readings(asked_edition, _) { asked_edition == edition }
-
-  // **Nothing lost.** If a reading were dropped, a speller with two could pass for having one.
   claim if succeeds {
     every character in characters { result.readings.has(character) }
   }
 
-  claim if succeeds {
-    every Dictionary.readings(_, character) returned answer {
-      result.readings.get(character) is some(ids)
-        and every entry in answer { ids.has(entry.id) and result.entries.get(entry.id) == entry }
-    }
-  }
+  claim if succeeds { keeps_every_answer(result.entries, result.readings) }
+  claim if succeeds { came_from_database(result.readings) }
 
   var entries = Map<EntryId, Entry>(), readings = Map<Text, List<EntryId>>()
   var waiting = copy characters
@@ -79,10 +100,9 @@ pub fn Survey.gather(edition: Str, part: Part, characters: [Text]) -> Survey fai
 
     invariant every _, ids in readings { ids.all_distinct(id => id) }
     invariant every asked in characters { readings.has(asked) or waiting.has(asked) }
-    invariant every Dictionary.readings(_, asked) returned given {
-      readings.get(asked) is some(ids)
-        and every entry in given { ids.has(entry.id) and entries.get(entry.id) == entry }
-    }
+    invariant every id, _ in entries { is_read_somewhere(id, readings) }
+    invariant keeps_every_answer(entries, readings)
+    invariant came_from_database(readings)
 
     if readings.has(character) { continue }
 
