@@ -7,7 +7,9 @@ import ./src/evidence { BadChoice, Choice, Evidence }
 import ./src/forest { Forest, Node }
 import ./src/links { Link, are_targets, is_attested, link_targets }
 import ./src/removal { CriticalEntry, effect_of_removal, find_critical }
-import ./src/survey { BadEntry, Reading, Survey, came_from_database, keeps_every_answer }
+import ./src/survey {
+  BadEntry, Reading, Survey, came_from_database, had_bad_entry, keeps_every_answer,
+}
 
 claim never uses Dictionary.readings except [Grouping.gather]
 
@@ -29,11 +31,13 @@ pub type Grouping { evidence: Evidence, forest: Forest }
 // Groups the readings of `characters`, along with those of every speller that they lead to. The
 // database is asked about each character once.
 export fn Grouping.gather(edition: Str, part: Part, characters: [Text]) -> Grouping fails BadEntry {
+  claim fails == had_bad_entry(part)
   claim if succeeds {
     result.evidence.survey.part == part and result.evidence.choices.is_empty()
   }
 
   claim before Dictionary.readings(asked_edition, _) { asked_edition == edition }
+  claim before Dictionary.readings(_, asked) { Dictionary.readings(character: asked) never called }
   claim if succeeds {
     every character in characters { Dictionary.readings(character: character) called }
   }

@@ -74,9 +74,30 @@ pub spec fn came_from_database(readings: Map<Text, List<EntryId>>) -> Bool {
   }
 }
 
+spec fn was_returned(entry: Entry) -> Bool {
+  any Dictionary.readings(_, _) returned answer { answer.has(entry) }
+}
+
+// The database returned an entry with a blank citation or speller, or two with the same id.
+pub spec fn had_bad_entry(part: Part) -> Bool {
+  any Dictionary.readings(_, _) returned answer {
+    any entry in answer {
+      is_incomplete(entry, part)
+        or any Dictionary.readings(_, _) returned other_answer {
+          any other in other_answer { other.id == entry.id and other != entry }
+        }
+    }
+  }
+}
+
+spec fn is_incomplete(entry: Entry, part: Part) -> Bool {
+  is_blank(entry.citation) or (entry.speller(part) is some(speller) and is_blank(speller))
+}
+
 // Looks up each character, and then each speller that turns up, once. It follows every reading of a
 // speller that has several, since any of them may be chosen later.
 pub fn Survey.gather(edition: Str, part: Part, characters: [Text]) -> Survey fails BadEntry {
+  claim fails == had_bad_entry(part)
   claim if succeeds { result.part == part }
   claim before Dictionary.readings(asked_edition, _) { asked_edition == edition }
   claim if succeeds {
@@ -89,7 +110,8 @@ pub fn Survey.gather(edition: Str, part: Part, characters: [Text]) -> Survey fai
   var entries = Map<EntryId, Entry>(), readings = Map<Text, List<EntryId>>()
   var waiting = copy characters
   while waiting.pop() is some(character) {
-    invariant every id, entry in entries { entry.id == id and is_cited(entry) }
+    invariant every id, entry in entries { entry.id == id and not is_incomplete(entry, part) }
+    invariant every _, entry in entries { was_returned(entry) }
     invariant every _, entry in entries {
       if entry.speller(part) is some(speller) { readings.has(speller) or waiting.has(speller) }
     }
@@ -117,7 +139,15 @@ pub fn Survey.gather(edition: Str, part: Part, characters: [Text]) -> Survey fai
 
 fn add_entries(edit entries: Map<EntryId, Entry>, answer: [Entry], part: Part) fails BadEntry {
   claim if succeeds {
-    every entry in answer { entries.get(entry.id) == entry and is_cited(entry) }
+    every entry in answer {
+      entries.get(entry.id) == entry and not is_incomplete(entry, part)
+    }
+  }
+
+  claim if fails {
+    any entry in answer {
+      is_incomplete(entry, part) or (entries.get(entry.id) is some(known) and known != entry)
+    }
   }
 
   claim every id, entry in old entries { entries.get(id) == entry }

@@ -50,3 +50,12 @@ test "two different entries with one id are refused" {
     expect Survey.gather("test", :opening, ["東"]) fails :inconsistent(EntryId(1))
   }
 }
+
+test "a blank speller for the other part isn't refused" {
+  var dictionary = book(["東 德紅"])
+  dictionary.rows[0].entry.ending = some("")
+  with Dictionary = dictionary {
+    expect Survey.gather("test", :opening, ["東"]) succeeds
+    expect Survey.gather("test", :ending, ["東"]) fails :blank_speller(EntryId(1))
+  }
+}
