@@ -3,7 +3,7 @@
 import ./src/chains { Connection, find_connection }
 import ./src/classes { Class, Effect, compare, into_classes, is_grouped_by, lists_once }
 import ./src/dictionary { Dictionary, Entry, EntryId, Part }
-import ./src/evidence { BadChoice, Choice, Evidence }
+import ./src/evidence { BadChoice, Choice, Evidence, has_choices_added }
 import ./src/forest { Forest, Node }
 import ./src/links { Link, are_targets, is_attested, link_targets }
 import ./src/removal { CriticalEntry, effect_of_removal, find_critical }
@@ -54,7 +54,22 @@ export fn Grouping.gather(edition: Str, part: Part, characters: [Text]) -> Group
 // Returns the grouping that has these choices as well as this one's. A choice replaces an earlier
 // one with the same `speller` and `only_in`.
 export fn Grouping.with_choices(self, choices: [Choice]) -> Grouping fails BadChoice {
+  claim succeeds == every choice in choices { choice.fits(@evidence.survey) }
   claim if succeeds { identical(result.evidence.survey, @evidence.survey) }
+  claim if succeeds {
+    has_choices_added(result.evidence.choices, @evidence.choices, choices)
+  }
+
+  // **No guessing.** An entry keeps its link, or its lack of one, unless a choice is about it.
+  claim if succeeds {
+    every id, entry in @evidence.survey.entries {
+      result.forest.links.get(:entry(id)) == @forest.links.get(:entry(id))
+        or any choice in choices {
+          entry.speller(@evidence.survey.part) == choice.speller
+            and (choice.only_in is none or choice.only_in == id)
+        }
+    }
+  }
 
   Grouping.of(@evidence.with_choices(choices))
 }

@@ -1,7 +1,7 @@
 // What links may rest on: the edition's entries, and the scholar's choices among readings.
 
 import ./dictionary { EntryId }
-import ./survey { Survey }
+import ./survey { Reading, Survey }
 
 // A decision that a speller is to be read as the entry `reading` gives it.
 pub data Choice {
@@ -31,11 +31,16 @@ BadChoice is Shown {
   }
 }
 
+// A choice's `speller` and `only_in`.
+pub type Scope = (Text, EntryId?)
+
+// The chosen reading for each scope.
+pub type Chosen = Map<Scope, EntryId>
+
 pub type Evidence {
   // Each set of choices shares the same survey.
   pub readonly survey: Frozen<Survey>,
-  // The chosen reading for each `speller` and `only_in`.
-  pub readonly choices: Map<(Text, EntryId?), EntryId>,
+  pub readonly choices: Chosen,
 }
   claim every scope, reading in @choices { is_reading_of(scope.0, reading, @survey) }
 
@@ -45,9 +50,40 @@ pub fn Evidence.new(take survey: Survey) -> Evidence {
   Evidence { survey: Frozen.of(survey), choices: Map() }
 }
 
+// The choice names one of its speller's readings, and any entry that it names uses that speller for
+// the survey's own part.
+pub spec fn Choice.fits(self, survey: Survey) -> Bool {
+  if not survey.has_reading(Reading { character: @speller, entry: @reading }) { return false }
+  id = @only_in else return true
+  entry = survey.entries.get(id) else return false
+  match survey.part {
+    :opening => entry.opening == @speller
+    :ending => entry.ending == @speller
+  }
+}
+
+// **No guessing.** Each scope has the last reading that the scholar chose for it, or is as it was.
+pub spec fn has_choices_added(after: Chosen, before: Chosen, choices: [Choice]) -> Bool {
+  every scope: Scope {
+    after.get(scope) == (last_choice(choices, scope) else before.get(scope))
+  }
+}
+
+spec fn last_choice(choices: [Choice], scope: Scope) -> EntryId? {
+  claim if result is some(reading) {
+    choices.has(Choice { speller: scope.0, reading, only_in: scope.1 })
+  }
+
+  last = choices.last() else return none
+  if (last.speller, last.only_in) == scope { return last.reading }
+  last_choice(choices[..choices.size - 1], scope)
+}
+
 // Adds choices to those already made. Each replaces any earlier one with the same scope.
 pub fn Evidence.with_choices(self, choices: [Choice]) -> Evidence fails BadChoice {
+  claim succeeds == every choice in choices { choice.fits(@survey) }
   claim if succeeds { identical(result.survey, @survey) }
+  claim if succeeds { has_choices_added(result.choices, @choices, choices) }
 
   // **No guessing.** Nothing is chosen unless the scholar chose it.
   claim if succeeds {
@@ -58,7 +94,9 @@ pub fn Evidence.with_choices(self, choices: [Choice]) -> Evidence fails BadChoic
   }
 
   var chosen = copy @choices
-  for choice in choices {
+  for at, choice in choices {
+    invariant has_choices_added(chosen, @choices, choices[..at])
+
     if not is_reading_of(choice.speller, choice.reading, @survey) { fail :not_a_reading(choice) }
     if choice.only_in is some(id) and not is_speller_of(id, choice.speller, @survey) {
       fail :not_its_speller(choice)
