@@ -76,6 +76,11 @@ export fn Grouping.with_choices(self, choices: [Choice]) -> Grouping fails BadCh
 
 // Returns how the classes would change with these choices, without making them.
 export fn Grouping.effect_of(self, choices: [Choice]) -> Effect fails BadChoice {
+  claim succeeds == every choice in choices { choice.fits(@evidence.survey) }
+  claim if succeeds {
+    result.is_difference(@forest, @with_choices(choices).forest, @evidence.survey)
+  }
+
   compare(@forest, @with_choices(choices).forest, @evidence.survey)
 }
 
