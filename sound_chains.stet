@@ -5,8 +5,8 @@ import ./src/classes { Class, Effect, compare, into_classes, is_grouped_by, list
 import ./src/dictionary { Dictionary, Entry, EntryId, Part }
 import ./src/evidence { BadChoice, Choice, Evidence, has_choices_added }
 import ./src/forest { Forest, Node }
-import ./src/links { Link, are_targets, is_attested, link_targets }
-import ./src/removal { CriticalEntry, effect_of_removal, find_critical }
+import ./src/links { Link, are_targets, is_attested, link_targets, targets_are_spelled }
+import ./src/removal { CriticalEntry, Removal, effect_of_removal, find_critical }
 import ./src/survey {
   BadEntry, Reading, Survey, came_from_database, had_bad_entry, keeps_every_answer,
 }
@@ -121,8 +121,16 @@ export fn Grouping.critical_entries(self) -> List<CriticalEntry> {
 // Returns the entry's class, and what would be left of it without the entry. Every other spelling
 // keeps its meaning, so a removal never resolves a speller.
 export fn Grouping.effect_of_removing(self, id: EntryId) -> Effect fails UnknownEntry {
+  claim succeeds == @evidence.survey.entries.has(id)
+  claim if succeeds { @without(id).has_effect(result) }
+
   @check_gathered(id)
+  proof targets_are_spelled(@forest.links, @evidence)
   effect_of_removal(id, @evidence.survey, @forest)
+}
+
+spec fn Grouping.without(self, id: EntryId) -> Removal {
+  Removal { removed: id, survey: @evidence.survey, forest: @forest }
 }
 
 fn Grouping.check_gathered(self, id: EntryId) fails UnknownEntry {

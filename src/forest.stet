@@ -136,7 +136,8 @@ pub fn Forest.meeting(self, first: Node, second: Node) -> Meeting? {
 
 fn Meeting.size(self) -> Int { @first.size + @second.size }
 
-fn Forest.depth(self, node: Node) -> Size { place_in(@places, node).depth }
+// Counts the links from a node to its root.
+pub fn Forest.depth(self, node: Node) -> Size { place_in(@places, node).depth }
 
 fn Forest.meeting_in_tree(self, first: Node, second: Node) -> Meeting {
   proved require @root(first) == @root(second)

@@ -3,6 +3,7 @@
 import ./dictionary { Entry, EntryId }
 import ./evidence { Evidence }
 import ./forest { Node }
+import ./survey { Survey }
 
 // What a speller was taken to mean, and why.
 pub type Basis =
@@ -106,4 +107,32 @@ pub spec fn are_targets(targets: Map<Node, Node>, evidence: Evidence) -> Bool {
 pub proof fn links_stay_inside(targets: Map<Node, Node>, from: Node, evidence: Evidence) {
   require are_targets(targets, evidence)
   claim if targets.get(from) is some(:entry(id)) { evidence.survey.entries.has(id) }
+}
+
+// Each link is from an entry that has a speller, and leads to an entry just if that's listed.
+pub spec fn are_spelled(targets: Map<Node, Node>, survey: Survey) -> Bool {
+  every node, target in targets {
+    speller_at(node, survey) is some(speller) and match target {
+      :entry(id) => survey.entries.has(id) and is_listed(speller, survey)
+      :unlisted(name) => not is_listed(name, survey)
+    }
+  }
+}
+
+pub spec fn speller_at(node: Node, survey: Survey) -> Text? {
+  :entry(id) = node else return none
+  entry = try survey.entries.get(id)
+  match survey.part {
+    :opening => entry.opening
+    :ending => entry.ending
+  }
+}
+
+pub spec fn is_listed(character: Str, survey: Survey) -> Bool {
+  survey.readings.get(character) is some(ids) and ids.size > 0
+}
+
+pub proof fn targets_are_spelled(targets: Map<Node, Node>, evidence: Evidence) {
+  require are_targets(targets, evidence)
+  claim are_spelled(targets, evidence.survey)
 }
