@@ -2,6 +2,8 @@
 // speller. Following links from anywhere in a group ends at the same dead end or the same loop. So
 // each group is a tree, whose root is that dead end, or one node of that loop.
 
+part proofs/loops
+
 import ./dictionary { EntryId }
 
 // A speller that the edition doesn't list has no entry, but it still links the entries that use it.
@@ -180,18 +182,58 @@ fn Forest.meeting_past_root(self, first: Node, second: Node) -> Meeting? {
   Meeting { ..rest, first: trail + [node] + rest.first }
 }
 
+// Going from `node` toward its root passes `above`, or starts there.
+spec fn Forest.is_under(self, node: Node, above: Node) -> Bool {
+  claim if result { node == above or @depth(node) > @depth(above) }
+  claim if result { @root(node) == @root(above) }
+  decreases @depth(node)
+
+  node == above or (@depth(node) > 0 and @links.get(node) is some(next) and @is_under(next, above))
+}
+
+// A root's link leads down into its own tree, and the way back up from there is the loop.
+pub spec fn Forest.is_looped(self, node: Node) -> Bool {
+  opaque
+  @links.get(@root(node)) is some(bottom) and @is_under(bottom, node)
+}
+
 // Returns the nodes whose links lead back to them.
 pub fn Forest.looped_nodes(self) -> Set<Node> {
+  claim every node: Node { result.has(node) == @is_looped(node) }
+
   var looped = Set<Node>()
   for start, place in @places {
+    invariant every known in looped {
+      @is_looped(known) and @links.get(known) is some(next) and looped.has(next)
+    }
+
+    invariant every done, _ in @places {
+      if @depth(done) == 0 and not _rest.has(done) { looped.has(done) }
+    }
+
     if place.depth > 0 { continue }
 
     // Only a loop gives a root a link.
+    spec before = looped
     var node = start
+    proof loop_goes_on(self, start)
     while not looped.has(node) {
+      invariant @is_looped(node) and (node == start or looped.has(start))
+      invariant every known in before { looped.has(known) }
+      invariant every known in looped {
+        @is_looped(known) and @links.get(known) is some(next) and (next == node or looped.has(next))
+      }
+
+      proof loop_goes_on(self, node)
       looped.add(node)
       node = @links[node]
     }
+  }
+
+  prove every node: Node {
+    if @is_looped(node) { looped.has(node) }
+  } by {
+    loop_is_covered(self, looped, node)
   }
 
   looped
@@ -199,6 +241,10 @@ pub fn Forest.looped_nodes(self) -> Set<Node> {
 
 // Returns the nodes that have links. Apart from roots, each comes before the one that it links to.
 pub fn Forest.deepest_first(self) -> List<Node> {
+  claim every node: Node { result.has(node) == @links.has(node) }
+  claim result.all_distinct(node => node)
+  claim result.sorted((a, b) => @depth(a) > @depth(b))
+
   var nodes = @links.keys()
   nodes.sort_by_int(node => -@depth(node))
   nodes
