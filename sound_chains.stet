@@ -115,6 +115,7 @@ export fn Grouping.connection(self, first: EntryId, second: EntryId) -> Connecti
 
 // Returns the entries whose removal would split a class, in order of their ids.
 export fn Grouping.critical_entries(self) -> List<CriticalEntry> {
+  proof targets_are_spelled(@forest.links, @evidence)
   find_critical(@evidence.survey, @forest)
 }
 

@@ -1,11 +1,11 @@
 // What would become of a class without one of its entries. The entries that were spelled with one
 // of its characters then share an unlisted speller, so they stay together, but lose the rest.
 
-part proofs/pieces
+part proofs/pieces, proofs/weights
 
 import ./classes { Effect, into_classes, is_grouped_by, lists_once }
 import ./dictionary { Entry, EntryId }
-import ./forest { Forest, Node }
+import ./forest { Forest, Node, loop_goes_on }
 import ./links { are_spelled, is_listed, speller_at }
 import ./survey { Reading, Survey }
 
@@ -59,6 +59,8 @@ pub spec fn Removal.has_effect(self, effect: Effect) -> Bool {
 // Finds them all in a few passes over the links, where trying each removal would take quadratic
 // time.
 pub fn find_critical(survey: Survey, forest: Forest) -> List<CriticalEntry> {
+  proved require are_spelled(forest.links, survey)
+
   looped = forest.looped_nodes()
   weights = weigh(survey, forest, looped)
   var class_sizes = Map<Node, Int>()
@@ -90,10 +92,44 @@ pub fn find_critical(survey: Survey, forest: Forest) -> List<CriticalEntry> {
 
 // Counts the entries that lead to each entry without following a link of a loop, including itself.
 fn weigh(survey: Survey, forest: Forest, looped: Set<Node>) -> Map<Node, Int> {
+  spec ids = survey.entries.keys()
+
+  proved require are_spelled(forest.links, survey)
+  proved require every node: Node { looped.has(node) == forest.is_looped(node) }
+  claim every id, _ in survey.entries {
+    result.get(:entry(id)) is some(found) and found == weight(forest, ids, :entry(id))
+  }
+
   var weights = Map.of(survey.entries.keys(), id => (Node.entry(id), 1))
-  for node in forest.deepest_first() {
+  order = forest.deepest_first()
+  prove every id, _ in survey.entries { weight_through([], forest, ids, :entry(id)) == 1 } by {
+    weight_starts_at_one(forest, ids, id)
+  }
+
+  for at, node in order {
+    invariant every id, _ in survey.entries {
+      weights.get(:entry(id)) is some(so_far)
+        and so_far == weight_through(order[..at], forest, ids, :entry(id))
+    }
+
+    proof weight_is_ready(order, at, forest, ids)
+    prove every id, _ in survey.entries {
+      weight_through(order[..at + 1], forest, ids, :entry(id))
+        == weight_through(order[..at], forest, ids, :entry(id))
+          + if hangs_on(forest, node, :entry(id)) { weight(forest, ids, node) } else { 0 }
+    } by {
+      weight_is_passed_on(order, at, forest, ids, :entry(id))
+    }
+
+    proof loop_goes_on(forest, node)
     target = forest.links[node]
     if target is :entry(_) and not looped.has(node) { weights[target] += weights[node] }
+  }
+
+  prove every id, _ in survey.entries {
+    weight_through(order, forest, ids, :entry(id)) == weight(forest, ids, :entry(id))
+  } by {
+    weight_is_complete(order, forest, ids, :entry(id))
   }
 
   weights

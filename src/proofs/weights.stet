@@ -1,0 +1,130 @@
+// Says which entries a node's weight counts, and shows that adding weights from the deepest node
+// upward counts each of them once.
+
+part of removal
+
+// The node's link leads toward its root, and isn't part of a loop.
+spec fn is_hanging(forest: Forest, node: Node) -> Bool {
+  forest.depth(node) > 0 and not forest.is_looped(node)
+}
+
+spec fn hangs_on(forest: Forest, node: Node, above: Node) -> Bool {
+  is_hanging(forest, node) and forest.links.get(node) == above
+}
+
+// Returns the last node on the way from `node` to `above`, if there's a way that avoids loops.
+spec fn branch(forest: Forest, node: Node, above: Node) -> Node? {
+  claim if result is some(last) {
+    hangs_on(forest, last, above)
+      and forest.depth(node) > forest.depth(above)
+      and forest.root(node) == forest.root(above)
+  }
+
+  decreases forest.depth(node)
+
+  if not is_hanging(forest, node) { return none }
+  next = try forest.links.get(node)
+  if next == above { node } else { branch(forest, next, above) }
+}
+
+spec fn is_below(forest: Forest, id: EntryId, above: Node) -> Bool {
+  above == :entry(id) or branch(forest, :entry(id), above) is not none
+}
+
+spec fn weight(forest: Forest, ids: [EntryId], node: Node) -> Int {
+  opaque
+  ids.count(id => is_below(forest, id, node))
+}
+
+spec fn comes_through(done: [Node], forest: Forest, id: EntryId, above: Node) -> Bool {
+  above == :entry(id) or (branch(forest, :entry(id), above) is some(last) and done.has(last))
+}
+
+// The part of a weight that has been added once the nodes of `done` have passed theirs on.
+spec fn weight_through(done: [Node], forest: Forest, ids: [EntryId], node: Node) -> Int {
+  opaque
+  ids.count(id => comes_through(done, forest, id, node))
+}
+
+proof fn branches_are_apart(forest: Forest, node: Node, last: Node, above: Node) {
+  require hangs_on(forest, last, above)
+  claim (branch(forest, node, above) == last)
+    == (node == last or branch(forest, node, last) is not none)
+  decreases forest.depth(node)
+
+  if is_hanging(forest, node) { branches_are_apart(forest, forest.links[node], last, above) }
+}
+
+proof fn counts_add(
+  ids: [EntryId],
+  whole: fn(EntryId) -> Bool,
+  one: fn(EntryId) -> Bool,
+  other: fn(EntryId) -> Bool,
+) {
+  require every id in ids {
+    whole(id) == (one(id) or other(id)) and not (one(id) and other(id))
+  }
+
+  claim ids.count(whole) == ids.count(one) + ids.count(other)
+}
+
+proof fn weight_starts_at_one(forest: Forest, ids: [EntryId], id: EntryId) {
+  require ids.all_distinct(it => it), ids.has(id)
+  claim weight_through([], forest, ids, :entry(id)) == 1
+
+  if ids.find(id) is some(at) {
+    count_differs_at(ids, at, it => comes_through([], forest, it, :entry(id)), _ => false)
+  }
+}
+
+proof fn weight_is_complete(done: [Node], forest: Forest, ids: [EntryId], above: Node) {
+  require every node, _ in forest.links {
+    if hangs_on(forest, node, above) { done.has(node) }
+  }
+
+  claim weight_through(done, forest, ids, above) == weight(forest, ids, above)
+
+  count_same(ids, id => comes_through(done, forest, id, above), id => is_below(forest, id, above))
+}
+
+// Whatever hangs on a node is deeper, and so has had its turn.
+proof fn weight_is_ready(order: [Node], at: Int, forest: Forest, ids: [EntryId]) {
+  require 0 <= at < order.size, order.sorted((a, b) => forest.depth(a) > forest.depth(b))
+  require every node, _ in forest.links { order.has(node) }
+  claim weight_through(order[..at], forest, ids, order[at]) == weight(forest, ids, order[at])
+
+  weight_is_complete(order[..at], forest, ids, order[at])
+}
+
+proof fn weight_is_passed_on(order: [Node], at: Int, forest: Forest, ids: [EntryId], above: Node) {
+  require 0 <= at < order.size, order.all_distinct(node => node)
+  claim weight_through(order[..at + 1], forest, ids, above)
+    == weight_through(order[..at], forest, ids, above)
+      + if hangs_on(forest, order[at], above) { weight(forest, ids, order[at]) } else { 0 }
+
+  node = order[at]
+  before = order[..at]
+  after = order[..at + 1]
+  prove not before.has(node)
+  prove every other: Node { after.has(other) == (before.has(other) or other == node) }
+  if hangs_on(forest, node, above) {
+    prove every id in ids {
+      (branch(forest, :entry(id), above) == node) == is_below(forest, id, node)
+    } by {
+      branches_are_apart(forest, :entry(id), node, above)
+    }
+
+    counts_add(
+      ids,
+      id => comes_through(after, forest, id, above),
+      id => comes_through(before, forest, id, above),
+      id => is_below(forest, id, node),
+    )
+  } else {
+    count_same(
+      ids,
+      id => comes_through(after, forest, id, above),
+      id => comes_through(before, forest, id, above),
+    )
+  }
+}
