@@ -6,7 +6,7 @@ import ./src/dictionary { Dictionary, Entry, EntryId, Part }
 import ./src/evidence { BadChoice, Choice, Evidence, has_choices_added }
 import ./src/forest { Forest, Node }
 import ./src/links { Link, are_targets, is_attested, link_targets, targets_are_spelled }
-import ./src/removal { CriticalEntry, Removal, effect_of_removal, find_critical }
+import ./src/removal { CriticalEntry, Removal, are_critical, effect_of_removal, find_critical }
 import ./src/survey {
   BadEntry, Reading, Survey, came_from_database, had_bad_entry, keeps_every_answer,
 }
@@ -115,6 +115,8 @@ export fn Grouping.connection(self, first: EntryId, second: EntryId) -> Connecti
 
 // Returns the entries whose removal would split a class, in order of their ids.
 export fn Grouping.critical_entries(self) -> List<CriticalEntry> {
+  claim are_critical(result, @evidence.survey, @forest)
+
   proof targets_are_spelled(@forest.links, @evidence)
   find_critical(@evidence.survey, @forest)
 }

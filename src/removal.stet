@@ -1,11 +1,14 @@
 // What would become of a class without one of its entries. The entries that were spelled with one
 // of its characters then share an unlisted speller, so they stay together, but lose the rest.
 
-part proofs/pieces, proofs/weights
+part proofs/pieces, proofs/ways, proofs/weights
 
 import ./classes { Effect, into_classes, is_grouped_by, lists_once }
 import ./dictionary { Entry, EntryId }
-import ./forest { Forest, Node, loop_goes_on }
+import ./forest {
+  Forest, Node, loop_comes_around, loop_goes_on, loop_has_previous, previous_is_unique,
+  root_has_no_depth,
+}
 import ./links { are_spelled, is_listed, speller_at }
 import ./survey { Reading, Survey }
 
@@ -56,38 +59,136 @@ pub spec fn Removal.has_effect(self, effect: Effect) -> Bool {
     and is_grouped_by(effect.after, (a, b) => @joins(a, b))
 }
 
+// Two other entries of the class have no chain left between them.
+pub spec fn Removal.splits_class(self) -> Bool {
+  opaque
+  any a, _ in @survey.entries {
+    any b, _ in @survey.entries { @leaves(a) and @leaves(b) and not @joins(a, b) }
+  }
+}
+
+// **Weak points are exact.**
+pub spec fn are_critical(found: [CriticalEntry], survey: Survey, forest: Forest) -> Bool {
+  (every it in found { survey.entries.get(it.entry.id) == it.entry })
+    and found.all_distinct(it => it.entry.id)
+    and every removed, _ in survey.entries {
+      Removal { removed, survey, forest }.splits_class()
+        == any it in found { it.entry.id == removed }
+    }
+}
+
 // Finds them all in a few passes over the links, where trying each removal would take quadratic
 // time.
 pub fn find_critical(survey: Survey, forest: Forest) -> List<CriticalEntry> {
   proved require are_spelled(forest.links, survey)
+  claim are_critical(result, survey, forest)
 
   looped = forest.looped_nodes()
   weights = weigh(survey, forest, looped)
-  var class_sizes = Map<Node, Int>()
-  for id, _ in survey.entries { class_sizes.increment(forest.root(:entry(id))) }
+  class_sizes = count_classes(survey, forest)
+  users_of = users_of_entries(survey, forest)
 
   var critical = List<CriticalEntry>()
-  for id, users in users_of_entries(survey, forest) {
-    node = Node.entry(id)
-    onward = class_sizes[forest.root(node)] - weights[node]
-
-    // If the entry is on a loop, the entries that its own link leads to come back to it through one
-    // of its characters. Otherwise they're a piece by themselves.
-    var by_speller = Map<Text, Int>()
-    for user in users {
-      weight = if looped.has(:entry(user)) { onward } else { weights[:entry(user)] }
-      by_speller.get_or_insert(linking_speller(user, survey), 0) += weight
+  for id, users in users_of {
+    invariant every it in critical {
+      survey.entries.get(it.entry.id) == it.entry
+        and not _rest.has(it.entry.id)
+        and Removal { removed: it.entry.id, survey, forest }.splits_class()
     }
 
-    var pieces = by_speller.values()
-    if not looped.has(node) { pieces.push(onward) }
-    pieces.retain(size => size > 0)
+    invariant critical.all_distinct(it => it.entry.id)
+    invariant every removed, _ in users_of {
+      if not _rest.has(removed) and Removal { removed, survey, forest }.splits_class() {
+        any it in critical { it.entry.id == removed }
+      }
+    }
+
+    onward = class_sizes[forest.root(:entry(id))] - weights[:entry(id)]
+    proof onward_is_the_rest(Removal { removed: id, survey, forest })
+    pieces = count_pieces(id, users, onward, survey, forest, looped, weights)
+    proof split_has_several_pieces(Removal { removed: id, survey, forest }, pieces)
     if pieces.size > 1 {
-      critical.push(CriticalEntry { entry: survey.entries[id], pieces: pieces.sorted().reversed() })
+      critical.push(CriticalEntry {
+        entry: survey.entries[id],
+        pieces: pieces.values().sorted().reversed(),
+      })
     }
   }
 
+  prove every removed, _ in survey.entries {
+    if not users_of.has(removed) { not Removal { removed, survey, forest }.splits_class() }
+  } by {
+    unused_entry_splits_nothing(Removal { removed, survey, forest })
+  }
+
   critical.sorted_by(found => found.entry.id)
+}
+
+// Returns the size of each piece, under the speller through which its entries led to the removed
+// one, or under none if they didn't. `onward` counts those of the class that aren't in its weight.
+fn count_pieces(
+  removed: EntryId,
+  users: [EntryId],
+  onward: Int,
+  survey: Survey,
+  forest: Forest,
+  looped: Set<Node>,
+  weights: Map<Node, Int>,
+) -> Map<Text?, Int> {
+  spec removal = Removal { removed, survey, forest }
+
+  proved require removal.is_spelled(), are_users(users, removed, forest), onward == removal.onward()
+  proved require every node: Node { looped.has(node) == forest.is_looped(node) }
+  proved require are_weights(weights, survey, forest)
+  claim removal.has_pieces(result)
+
+  var pieces = Map<Text?, Int>()
+  proof nothing_is_counted_yet(removal)
+  for at, user in users {
+    invariant every way: Text? {
+      (pieces.get(way) else 0) == removal.size_through(users[..at], way)
+    }
+
+    prove every way: Text? {
+      removal.size_through(users[..at + 1], way)
+        == removal.size_through(users[..at], way)
+          + if way == speller_at(:entry(user), survey) { removal.user_weight(user) } else { 0 }
+    } by {
+      user_adds_its_weight(removal, users, at, way)
+    }
+
+    // If the entry is on a loop, the entries that its own link leads to come back to it through one
+    // of its characters. Otherwise they're a piece by themselves.
+    added = if looped.has(:entry(user)) { onward } else { weights[:entry(user)] }
+    pieces.get_or_insert(linking_speller(user, survey), 0) += added
+  }
+
+  if not looped.has(:entry(removed)) { pieces[none] = onward }
+  prove every way: Text? { (pieces.get(way) else 0) == removal.size(way) } by {
+    users_cover_the_pieces(removal, users, way)
+  }
+
+  pieces.retain((_, size) => size > 0)
+  pieces
+}
+
+// Counts the entries that have each root.
+fn count_classes(survey: Survey, forest: Forest) -> Map<Node, Int> {
+  claim every root: Node {
+    (result.get(root) else 0) == survey.entries.keys().count(id => forest.root(:entry(id)) == root)
+  }
+
+  var sizes = Map<Node, Int>()
+  ids = survey.entries.keys()
+  for at, id in ids {
+    invariant every root: Node {
+      (sizes.get(root) else 0) == ids[..at].count(done => forest.root(:entry(done)) == root)
+    }
+
+    sizes.increment(forest.root(:entry(id)))
+  }
+
+  sizes
 }
 
 // Counts the entries that lead to each entry without following a link of a loop, including itself.
@@ -96,9 +197,7 @@ fn weigh(survey: Survey, forest: Forest, looped: Set<Node>) -> Map<Node, Int> {
 
   proved require are_spelled(forest.links, survey)
   proved require every node: Node { looped.has(node) == forest.is_looped(node) }
-  claim every id, _ in survey.entries {
-    result.get(:entry(id)) is some(found) and found == weight(forest, ids, :entry(id))
-  }
+  claim are_weights(result, survey, forest)
 
   var weights = Map.of(survey.entries.keys(), id => (Node.entry(id), 1))
   order = forest.deepest_first()
@@ -137,8 +236,27 @@ fn weigh(survey: Survey, forest: Forest, looped: Set<Node>) -> Map<Node, Int> {
 
 // Returns the entries that link to each entry, for those that have any.
 fn users_of_entries(survey: Survey, forest: Forest) -> Map<EntryId, List<EntryId>> {
+  proved require are_spelled(forest.links, survey)
+  claim every id, users in result { survey.entries.has(id) and are_users(users, id, forest) }
+  claim every _, target in forest.links {
+    if target is :entry(id) { result.has(id) }
+  }
+
   var users = Map<EntryId, List<EntryId>>()
   for user, _ in survey.entries {
+    invariant every id, found in users { survey.entries.has(id) and found.all_distinct(it => it) }
+    invariant every id, found in users {
+      every it in found {
+        forest.links.get(:entry(it)) == Node.entry(id) and not _rest.has(it)
+      }
+    }
+
+    invariant every done, _ in survey.entries {
+      if not _rest.has(done) and forest.links.get(:entry(done)) is some(:entry(id)) {
+        users.get(id) is some(found) and found.has(done)
+      }
+    }
+
     if forest.links.get(:entry(user)) is some(:entry(id)) { users.get_or_insert(id, []).push(user) }
   }
 

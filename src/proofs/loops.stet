@@ -44,7 +44,7 @@ proof fn path_is_covered(forest: Forest, nodes: Set<Node>, bottom: Node, node: N
   if bottom != node { path_is_covered(forest, nodes, forest.links[bottom], node) }
 }
 
-proof fn root_has_no_depth(forest: Forest, node: Node) {
+pub proof fn root_has_no_depth(forest: Forest, node: Node) {
   claim forest.depth(forest.root(node)) == 0
   decreases forest.depth(node)
 

@@ -36,6 +36,13 @@ spec fn weight(forest: Forest, ids: [EntryId], node: Node) -> Int {
   ids.count(id => is_below(forest, id, node))
 }
 
+spec fn are_weights(weights: Map<Node, Int>, survey: Survey, forest: Forest) -> Bool {
+  every id, _ in survey.entries {
+    weights.get(:entry(id)) is some(found)
+      and found == weight(forest, survey.entries.keys(), :entry(id))
+  }
+}
+
 spec fn comes_through(done: [Node], forest: Forest, id: EntryId, above: Node) -> Bool {
   above == :entry(id) or (branch(forest, :entry(id), above) is some(last) and done.has(last))
 }

@@ -1,0 +1,316 @@
+// Shows that an entry's piece depends only on the speller through which it led to the removed
+// entry, and that the weights count the entries that came each way.
+
+part of removal
+
+// `users` has each entry that links to this one, once.
+spec fn are_users(users: [EntryId], id: EntryId, forest: Forest) -> Bool {
+  users.all_distinct(user => user)
+    and (every user in users { forest.links.get(:entry(user)) == Node.entry(id) })
+    and every node, target in forest.links {
+      if target == :entry(id) { node is :entry(user) and users.has(user) }
+    }
+}
+
+spec fn Removal.node(self) -> Node { :entry(@removed) }
+
+// Returns the last node on the way from an entry of the class to the removed one, if it leads
+// there.
+spec fn Removal.gate(self, id: EntryId) -> Node? {
+  if branch(@forest, :entry(id), @node()) is some(last) { return last }
+  if @forest.is_looped(@node()) { @forest.previous(@node()) } else { none }
+}
+
+spec fn Removal.way(self, id: EntryId) -> Text? { speller_at(try @gate(id), @survey) }
+
+proof fn branch_is_cut_off(removal: Removal, node: Node) {
+  require removal.is_spelled()
+  claim if branch(removal.forest, node, removal.node()) is some(last) {
+    speller_at(last, removal.survey) is some(speller) and removal.end(node) == :unlisted(speller)
+  }
+
+  decreases removal.forest.depth(node)
+
+  if is_hanging(removal.forest, node) { branch_is_cut_off(removal, removal.forest.links[node]) }
+}
+
+// The node is in the removed entry's class, but doesn't hang from it.
+spec fn Removal.is_onward(self, node: Node) -> Bool {
+  node != @node()
+    and @forest.root(node) == @forest.root(@node())
+    and branch(@forest, node, @node()) is none
+}
+
+proof fn onward_ends_at_root(removal: Removal, node: Node) {
+  require removal.is_spelled(),
+    removal.is_onward(node),
+    not removal.forest.is_looped(removal.node())
+  claim removal.end(node) == removal.forest.root(node)
+  decreases removal.forest.depth(node)
+
+  loop_goes_on(removal.forest, node)
+  if removal.forest.depth(node) > 0 { onward_ends_at_root(removal, removal.forest.links[node]) }
+}
+
+proof fn onward_keeps_the_root(removal: Removal, node: Node) {
+  require removal.is_spelled(),
+    removal.is_onward(node),
+    not removal.forest.is_looped(removal.node())
+  claim removal.piece(node) == removal.forest.root(node)
+
+  root = removal.forest.root(node)
+  onward_ends_at_root(removal, node)
+  root_has_no_depth(removal.forest, node)
+  loop_goes_on(removal.forest, root)
+  if removal.forest.links.get(root) is some(next) { onward_ends_at_root(removal, next) }
+}
+
+proof fn loop_is_cut_open(removal: Removal, node: Node) {
+  require removal.is_spelled(), removal.is_onward(node)
+  require removal.forest.is_looped(removal.node()), removal.forest.is_looped(node)
+  claim removal.piece(node) == removal.piece(removal.forest.previous(removal.node()))
+    and removal.forest.previous(removal.node()) != removal.node()
+  decreases removal.forest.distance_around(node, removal.node())
+
+  loop_goes_on(removal.forest, node)
+  loop_comes_around(removal.forest, node, removal.node())
+  previous_is_unique(removal.forest, node)
+  link_stays_in_piece(removal, node)
+  next = removal.forest.links[node]
+  if next != removal.node() { loop_is_cut_open(removal, next) }
+}
+
+proof fn onward_joins_the_loop(removal: Removal, node: Node) {
+  require removal.is_spelled(), removal.is_onward(node), removal.forest.is_looped(removal.node())
+  claim removal.piece(node) == removal.piece(removal.forest.previous(removal.node()))
+    and removal.forest.previous(removal.node()) != removal.node()
+  decreases removal.forest.depth(node)
+
+  if is_hanging(removal.forest, node) {
+    link_stays_in_piece(removal, node)
+    onward_joins_the_loop(removal, removal.forest.links[node])
+  } else {
+    loop_goes_on(removal.forest, node)
+    loop_is_cut_open(removal, node)
+  }
+}
+
+proof fn unlisted_root_is_not_listed(removal: Removal, node: Node) {
+  require removal.is_spelled(), node is :entry(_)
+  claim if removal.forest.root(node) is :unlisted(name) { not is_listed(name, removal.survey) }
+  decreases removal.forest.depth(node)
+
+  if removal.forest.depth(node) > 0 and removal.forest.links[node] is :entry(id) {
+    unlisted_root_is_not_listed(removal, :entry(id))
+  }
+}
+
+proof fn way_decides_piece(removal: Removal, id: EntryId) {
+  require removal.is_spelled(), removal.leaves(id)
+  claim if removal.way(id) is some(speller) {
+    removal.piece(:entry(id)) == :unlisted(speller) and is_listed(speller, removal.survey)
+  } else {
+    removal.piece(:entry(id)) == removal.forest.root(removal.node())
+  }
+
+  if not removal.is_onward(:entry(id)) {
+    branch_is_cut_off(removal, :entry(id))
+  } else if removal.forest.is_looped(removal.node()) {
+    loop_has_previous(removal.forest, removal.node())
+    onward_joins_the_loop(removal, :entry(id))
+  } else {
+    onward_keeps_the_root(removal, :entry(id))
+  }
+}
+
+proof fn ways_match_chains(removal: Removal, a: EntryId, b: EntryId) {
+  require removal.is_spelled(), removal.leaves(a), removal.leaves(b)
+  claim removal.joins(a, b) == (removal.way(a) == removal.way(b))
+
+  pieces_match_chains(removal, a, b)
+  way_decides_piece(removal, a)
+  way_decides_piece(removal, b)
+  unlisted_root_is_not_listed(removal, removal.node())
+}
+
+proof fn unused_entry_splits_nothing(removal: Removal) {
+  require removal.is_spelled(), every _, target in removal.forest.links { target != removal.node() }
+  claim not removal.splits_class()
+
+  if removal.forest.is_looped(removal.node()) { loop_has_previous(removal.forest, removal.node()) }
+  prove every a, _ in removal.survey.entries {
+    every b, _ in removal.survey.entries {
+      if removal.leaves(a) and removal.leaves(b) { removal.joins(a, b) }
+    }
+  } by {
+    ways_match_chains(removal, a, b)
+  }
+}
+
+spec fn Removal.ids(self) -> [EntryId] { @survey.entries.keys() }
+
+// Counts the entries of the piece that came this way.
+spec fn Removal.size(self, way: Text?) -> Int {
+  opaque
+  @ids().count(id => @leaves(id) and @way(id) == way)
+}
+
+spec fn Removal.has_pieces(self, pieces: Map<Text?, Int>) -> Bool {
+  (every way, size in pieces { size == @size(way) and size > 0 })
+    and every way: Text? { pieces.has(way) or @size(way) <= 0 }
+}
+
+spec fn Removal.onward(self) -> Int {
+  opaque
+  @ids().count(id => @is_onward(:entry(id)))
+}
+
+proof fn onward_is_the_rest(removal: Removal) {
+  claim removal.onward() + weight(removal.forest, removal.ids(), removal.node())
+    == removal.ids()
+      .count(id => removal.forest.root(:entry(id)) == removal.forest.root(removal.node()))
+
+  counts_add(
+    removal.ids(),
+    id => removal.forest.root(:entry(id)) == removal.forest.root(removal.node()),
+    id => removal.is_onward(:entry(id)),
+    id => is_below(removal.forest, id, removal.node()),
+  )
+}
+
+spec fn Removal.user_weight(self, user: EntryId) -> Int {
+  if @forest.is_looped(:entry(user)) { @onward() } else { weight(@forest, @ids(), :entry(user)) }
+}
+
+spec fn Removal.came_through(self, users: [EntryId], id: EntryId) -> Bool {
+  @leaves(id) and @gate(id) is some(:entry(user)) and users.has(user)
+}
+
+spec fn Removal.size_through(self, users: [EntryId], way: Text?) -> Int {
+  opaque
+  @ids().count(id => @came_through(users, id) and @way(id) == way)
+}
+
+proof fn nothing_is_counted_yet(removal: Removal) {
+  claim every way: Text? { removal.size_through([], way) == 0 }
+}
+
+proof fn weight_counts_the_gate(removal: Removal, user: EntryId) {
+  require removal.forest.links.get(:entry(user)) == removal.node()
+  claim removal.user_weight(user)
+    == removal.ids().count(id => removal.leaves(id) and removal.gate(id) == Node.entry(user))
+
+  node = Node.entry(user)
+  loop_goes_on(removal.forest, node)
+  if removal.forest.is_looped(removal.node()) { loop_has_previous(removal.forest, removal.node()) }
+  if removal.forest.is_looped(node) {
+    previous_is_unique(removal.forest, node)
+    count_same(
+      removal.ids(),
+      id => removal.is_onward(:entry(id)),
+      id => removal.leaves(id) and removal.gate(id) == node,
+    )
+  } else {
+    prove every id in removal.ids() {
+      is_below(removal.forest, id, node) == (removal.leaves(id) and removal.gate(id) == node)
+    } by {
+      branches_are_apart(removal.forest, :entry(id), node, removal.node())
+    }
+
+    count_same(
+      removal.ids(),
+      id => is_below(removal.forest, id, node),
+      id => removal.leaves(id) and removal.gate(id) == node,
+    )
+  }
+}
+
+proof fn user_adds_its_weight(removal: Removal, users: [EntryId], at: Int, way: Text?) {
+  require 0 <= at < users.size, are_users(users, removal.removed, removal.forest)
+  claim removal.size_through(users[..at + 1], way)
+    == removal.size_through(users[..at], way)
+      + if way == speller_at(:entry(users[at]), removal.survey) {
+        removal.user_weight(users[at])
+      } else {
+        0
+      }
+
+  user = users[at]
+  before = users[..at]
+  after = users[..at + 1]
+  prove not before.has(user)
+  prove every other: EntryId { after.has(other) == (before.has(other) or other == user) }
+  if way == speller_at(:entry(user), removal.survey) {
+    weight_counts_the_gate(removal, user)
+    counts_add(
+      removal.ids(),
+      id => removal.came_through(after, id) and removal.way(id) == way,
+      id => removal.came_through(before, id) and removal.way(id) == way,
+      id => removal.leaves(id) and removal.gate(id) == Node.entry(user),
+    )
+  } else {
+    count_same(
+      removal.ids(),
+      id => removal.came_through(after, id) and removal.way(id) == way,
+      id => removal.came_through(before, id) and removal.way(id) == way,
+    )
+  }
+}
+
+proof fn users_cover_the_pieces(removal: Removal, users: [EntryId], way: Text?) {
+  require removal.is_spelled(), are_users(users, removal.removed, removal.forest)
+  claim removal.size(way)
+    == if way is none and not removal.forest.is_looped(removal.node()) {
+      removal.onward()
+    } else {
+      removal.size_through(users, way)
+    }
+
+  if removal.forest.is_looped(removal.node()) { loop_has_previous(removal.forest, removal.node()) }
+  if way is none and not removal.forest.is_looped(removal.node()) {
+    count_same(
+      removal.ids(),
+      id => removal.leaves(id) and removal.way(id) == way,
+      id => removal.is_onward(:entry(id)),
+    )
+  } else {
+    count_same(
+      removal.ids(),
+      id => removal.leaves(id) and removal.way(id) == way,
+      id => removal.came_through(users, id) and removal.way(id) == way,
+    )
+  }
+}
+
+proof fn piece_has_an_entry(removal: Removal, way: Text?) {
+  claim (removal.size(way) > 0)
+    == any id, _ in removal.survey.entries { removal.leaves(id) and removal.way(id) == way }
+
+  count_range(removal.ids(), id => removal.leaves(id) and removal.way(id) == way)
+}
+
+proof fn split_has_several_pieces(removal: Removal, pieces: Map<Text?, Int>) {
+  require removal.is_spelled(), removal.has_pieces(pieces)
+  claim removal.splits_class() == (pieces.size > 1)
+
+  prove every a, _ in removal.survey.entries {
+    every b, _ in removal.survey.entries {
+      if removal.leaves(a) and removal.leaves(b) {
+        removal.joins(a, b) == (removal.way(a) == removal.way(b))
+      }
+    }
+  } by {
+    ways_match_chains(removal, a, b)
+  }
+
+  if pieces.size > 1 {
+    piece_has_an_entry(removal, pieces.keys()[0])
+    piece_has_an_entry(removal, pieces.keys()[1])
+  } else {
+    prove every id, _ in removal.survey.entries {
+      if removal.leaves(id) { pieces.has(removal.way(id)) }
+    } by {
+      piece_has_an_entry(removal, removal.way(id))
+    }
+  }
+}
