@@ -1,7 +1,7 @@
 // What would become of a class without one of its entries. The entries that were spelled with one
 // of its characters then share an unlisted speller, so they stay together, but lose the rest.
 
-part proofs/pieces, proofs/ways, proofs/weights
+part proofs/pieces, proofs/sizes, proofs/ways, proofs/weights
 
 import ./classes { Effect, into_classes, is_grouped_by, lists_once }
 import ./dictionary { Entry, EntryId }
@@ -67,9 +67,32 @@ pub spec fn Removal.splits_class(self) -> Bool {
   }
 }
 
+// The entry has the lowest id in its piece, and so stands for it.
+spec fn Removal.is_first(self, id: EntryId) -> Bool {
+  @leaves(id) and every other, _ in @survey.entries {
+    if @leaves(other) and @joins(id, other) { id <= other }
+  }
+}
+
+spec fn Removal.size_around(self, id: EntryId) -> Int {
+  @survey.entries.keys().count(other => @leaves(other) and @joins(id, other))
+}
+
+// `sizes` has the number of entries in each piece, largest first.
+spec fn Removal.has_sizes(self, sizes: [Int]) -> Bool {
+  opaque
+  firsts = @survey.entries.keys().filter(id => @is_first(id))
+  is_permutation(sizes, firsts.map(id => @size_around(id))) and sizes.sorted((a, b) => a > b)
+}
+
+spec fn is_described(critical: CriticalEntry, survey: Survey, forest: Forest) -> Bool {
+  survey.entries.get(critical.entry.id) == critical.entry
+    and Removal { removed: critical.entry.id, survey, forest }.has_sizes(critical.pieces)
+}
+
 // **Weak points are exact.**
 pub spec fn are_critical(found: [CriticalEntry], survey: Survey, forest: Forest) -> Bool {
-  (every it in found { survey.entries.get(it.entry.id) == it.entry })
+  (every it in found { is_described(it, survey, forest) })
     and found.all_distinct(it => it.entry.id)
     and every removed, _ in survey.entries {
       Removal { removed, survey, forest }.splits_class()
@@ -91,7 +114,7 @@ pub fn find_critical(survey: Survey, forest: Forest) -> List<CriticalEntry> {
   var critical = List<CriticalEntry>()
   for id, users in users_of {
     invariant every it in critical {
-      survey.entries.get(it.entry.id) == it.entry
+      is_described(it, survey, forest)
         and not _rest.has(it.entry.id)
         and Removal { removed: it.entry.id, survey, forest }.splits_class()
     }
@@ -108,10 +131,9 @@ pub fn find_critical(survey: Survey, forest: Forest) -> List<CriticalEntry> {
     pieces = count_pieces(id, users, onward, survey, forest, looped, weights)
     proof split_has_several_pieces(Removal { removed: id, survey, forest }, pieces)
     if pieces.size > 1 {
-      critical.push(CriticalEntry {
-        entry: survey.entries[id],
-        pieces: pieces.values().sorted().reversed(),
-      })
+      sizes = largest_first(pieces)
+      proof sizes_are_the_pieces(Removal { removed: id, survey, forest }, pieces, sizes)
+      critical.push(CriticalEntry { entry: survey.entries[id], pieces: sizes })
     }
   }
 
@@ -170,6 +192,14 @@ fn count_pieces(
 
   pieces.retain((_, size) => size > 0)
   pieces
+}
+
+fn largest_first(pieces: Map<Text?, Int>) -> List<Int> {
+  claim is_permutation(result, pieces.values()) and result.sorted((a, b) => a > b)
+
+  var sizes = pieces.values()
+  sizes.sort_with((a, b) => a > b)
+  sizes
 }
 
 // Counts the entries that have each root.
