@@ -1,6 +1,6 @@
 // Groups the readings in a rhyme dictionary by sound, by following their spellings.
 
-import ./src/chains { Connection, find_connection }
+import ./src/chains { Chain, Connection, chain_keeps_the_root, find_connection }
 import ./src/classes { Class, Effect, compare, into_classes, is_grouped_by, lists_once }
 import ./src/dictionary { Dictionary, Entry, EntryId, Part }
 import ./src/evidence { BadChoice, Choice, Evidence, has_choices_added }
@@ -170,4 +170,13 @@ export fn Grouping.unlisted_characters(self) -> List<Text> {
 pub proof fn links_are_followed(grouping: Grouping, link: Link) {
   require is_attested(link, grouping.evidence)
   claim grouping.root(link.entry.id) == grouping.forest.root(link.target())
+}
+
+// **Unlinked isn't different,** and it isn't an oversight either: if the evidence bears out any
+// chain between two entries, they're in one class, and so `connection` finds one.
+pub proof fn no_chain_is_missed(grouping: Grouping, chain: Chain, first: EntryId, second: EntryId) {
+  require chain.connects(first, second, grouping.evidence)
+  claim grouping.root(first) == grouping.root(second)
+
+  chain_keeps_the_root(chain, first, second, grouping.evidence, grouping.forest)
 }

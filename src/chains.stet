@@ -23,14 +23,16 @@ pub type MeetingPoint =
 
 // **Always cited.** The chain has no gap, and the evidence bears out all of it.
 pub spec fn Chain.connects(self, first: EntryId, second: EntryId, evidence: Evidence) -> Bool {
-  end: Node = match @meeting {
+  (if @meeting is :entry(entry) { evidence.survey.entries.get(entry.id) == entry } else { true })
+    and leads(@from_first, first, @end(), evidence)
+    and leads(@from_second, second, @end(), evidence)
+}
+
+spec fn Chain.end(self) -> Node {
+  match @meeting {
     :entry(entry) => :entry(entry.id)
     :unlisted(speller) => :unlisted(speller)
   }
-
-  (if @meeting is :entry(entry) { evidence.survey.entries.get(entry.id) == entry } else { true })
-    and leads(@from_first, first, end, evidence)
-    and leads(@from_second, second, end, evidence)
 }
 
 spec fn leads(links: [Link], from: EntryId, to: Node, evidence: Evidence) -> Bool {
@@ -39,6 +41,43 @@ spec fn leads(links: [Link], from: EntryId, to: Node, evidence: Evidence) -> Boo
     and links[links.size - 1].target() == to
     and (every i in 1..links.size { links[i - 1].target() == :entry(links[i].entry.id) })
     and every link in links { is_attested(link, evidence) }
+}
+
+// Whatever the evidence links, step by step, has one root.
+proof fn links_keep_the_root(
+  links: [Link],
+  from: EntryId,
+  to: Node,
+  evidence: Evidence,
+  forest: Forest,
+) {
+  require are_targets(forest.links, evidence), leads(links, from, to, evidence)
+  claim forest.root(:entry(from)) == forest.root(to)
+  decreases links.size
+
+  if links.size > 1 {
+    links_keep_the_root(
+      links[..links.size - 1],
+      from,
+      :entry(links[links.size - 1].entry.id),
+      evidence,
+      forest,
+    )
+  }
+}
+
+pub proof fn chain_keeps_the_root(
+  chain: Chain,
+  first: EntryId,
+  second: EntryId,
+  evidence: Evidence,
+  forest: Forest,
+) {
+  require are_targets(forest.links, evidence), chain.connects(first, second, evidence)
+  claim forest.joins(first, second)
+
+  links_keep_the_root(chain.from_first, first, chain.end(), evidence, forest)
+  links_keep_the_root(chain.from_second, second, chain.end(), evidence, forest)
 }
 
 pub fn find_connection(

@@ -60,6 +60,8 @@ spec fn was_chosen(reading: EntryId, link: Link, evidence: Evidence) -> Bool {
 
 // Returns none if the entry's speller is lost, or has several readings of which none was chosen.
 pub fn link_from(id: EntryId, evidence: Evidence) -> Link? {
+  require evidence.survey.entries.has(id)
+  claim never panics
   claim if result is some(link) { link.entry.id == id and is_attested(link, evidence) }
   claim every link: Link {
     if link.entry.id == id and is_attested(link, evidence) { result == link }
