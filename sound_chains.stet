@@ -5,7 +5,7 @@ import ./src/classes { Class, Effect, compare, into_classes, is_grouped_by, list
 import ./src/dictionary { Dictionary, Entry, EntryId, Part }
 import ./src/evidence { BadChoice, Choice, Evidence, has_choices_added }
 import ./src/forest { Forest, Node }
-import ./src/links { Link, are_targets, is_attested, link_targets, targets_are_spelled }
+import ./src/links { Link, are_targets, is_attested, link_targets, speller_at, targets_are_spelled }
 import ./src/removal { CriticalEntry, Removal, are_critical, effect_of_removal, find_critical }
 import ./src/survey {
   BadEntry, Reading, Survey, came_from_database, had_bad_entry, keeps_every_answer,
@@ -143,11 +143,43 @@ fn Grouping.check_gathered(self, id: EntryId) fails UnknownEntry {
 // Returns the entry with this id, if it was gathered.
 export fn Grouping.entry(self, id: EntryId) -> Entry? { @evidence.survey.entries.get(id) }
 
+// Returns the entry's speller, if that has several readings and none was chosen for the entry.
+spec fn Grouping.speller_in_doubt(self, id: EntryId) -> Text? {
+  speller = try speller_at(:entry(id), @evidence.survey)
+  readings = try @evidence.survey.readings.get(speller)
+  is_chosen = @evidence.choices.has((speller, id)) or @evidence.choices.has((speller, none))
+  if readings.size > 1 and not is_chosen { speller } else { none }
+}
+
+spec fn Grouping.is_unresolved(self, unresolved: UnresolvedSpeller) -> Bool {
+  @evidence.survey.readings.get(unresolved.speller) == unresolved.readings
+    and unresolved.used_in.size > 0
+    and every id in unresolved.used_in { @speller_in_doubt(id) == unresolved.speller }
+}
+
 // Returns the spellers that link nothing because they have several readings and none was chosen, in
 // order of the first entry that uses each.
 export fn Grouping.unresolved_spellers(self) -> List<UnresolvedSpeller> {
+  claim every unresolved in result { @is_unresolved(unresolved) }
+  claim every id, _ in @evidence.survey.entries {
+    if @speller_in_doubt(id) is not none {
+      any unresolved in result { unresolved.used_in.has(id) }
+    }
+  }
+
   var found = Map<Text, UnresolvedSpeller>()
-  for id in @evidence.survey.entries.keys().sorted() {
+  ids = @evidence.survey.entries.keys().sorted()
+  for at, id in ids {
+    invariant every speller, unresolved in found {
+      unresolved.speller == speller and @is_unresolved(unresolved)
+    }
+
+    invariant every done in ids[..at] {
+      if @speller_in_doubt(done) is some(speller) {
+        found.get(speller) is some(unresolved) and unresolved.used_in.has(done)
+      }
+    }
+
     if @forest.links.has(:entry(id)) { continue }
     speller = @evidence.survey.entries[id].speller(@evidence.survey.part) else continue
     edit unresolved = found.get_or_insert_by(speller, () => {
@@ -163,6 +195,11 @@ export fn Grouping.unresolved_spellers(self) -> List<UnresolvedSpeller> {
 // Returns the characters that the edition has no entry for, whether they were asked for or turned
 // up as spellers. They're in no class.
 export fn Grouping.unlisted_characters(self) -> List<Text> {
+  claim every character: Text {
+    result.has(character)
+      == (@evidence.survey.readings.get(character) is some(ids) and ids.size == 0)
+  }
+
   @evidence.survey.readings.filter((_, ids) => ids.is_empty()).keys().sorted()
 }
 

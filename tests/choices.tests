@@ -95,3 +95,14 @@ test "an effect is the difference that the choices make" (world: World, picks: [
   expect effect.before == before.filter(class => not after.has(class))
   expect effect.after == after.filter(class => not before.has(class))
 }
+
+test "the unresolved spellers are listed once each, in order of the entries that use them" {
+  grouping = book(["甲 當?", "乙 丁?", "丙 當?", "當丁 ??", "當丁 ??"]).grouped(:opening)
+  expect grouping.unresolved_spellers().map(it => (it.speller, it.used_in))
+    == [("當", ids([1, 3])), ("丁", ids([2]))]
+}
+
+test "the later of two choices wins within one call" {
+  expect words_after([everywhere(3), everywhere(4)]) == words_after([everywhere(4)])
+  expect words_after([just_in(1, 4), just_in(1, 3)]) == words_after([just_in(1, 3)])
+}

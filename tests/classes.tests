@@ -105,3 +105,23 @@ test "asking about fewer characters links them just the same" (lines: Lines, ask
     expect found == whole.filter(group => not group.is_empty()).sorted()
   }
 }
+
+test "the unlisted characters are those asked for or used as spellers that have no entry" (
+  lines: Lines,
+  asked: [Letter],
+) {
+  model = Model { book: book_of(lines), part: :ending }
+  characters =
+    asked.map(letter => copy letter.character) + model.book.rows.flat_map(row => row.characters)
+  met = Set.of(characters + model.ids().filter_map(id => model.speller(id))).keys()
+  with Dictionary = model.book {
+    expect Grouping.gather("test", :ending, characters).unlisted_characters()
+      == met.filter(character => model.readings(character).is_empty()).sorted()
+  }
+}
+
+test "each entry is given back as the database has it" (world: World) {
+  model = model_of(world)
+  grouping = model.grouped()
+  for row in model.book.rows { expect grouping.entry(row.entry.id) == row.entry }
+}
