@@ -117,6 +117,7 @@ export fn Grouping.connection(self, first: EntryId, second: EntryId) -> Connecti
 export fn Grouping.critical_entries(self) -> List<CriticalEntry> {
   claim are_critical(result, @evidence.survey, @forest)
 
+  // Removing an entry relies on each link having a speller.
   proof targets_are_spelled(@forest.links, @evidence)
   find_critical(@evidence.survey, @forest)
 }

@@ -76,6 +76,7 @@ pub proof fn chain_keeps_the_root(
   require are_targets(forest.links, evidence), chain.connects(first, second, evidence)
   claim forest.joins(first, second)
 
+  // Both halves have the root of the place where they meet.
   links_keep_the_root(chain.from_first, first, chain.end(), evidence, forest)
   links_keep_the_root(chain.from_second, second, chain.end(), evidence, forest)
 }

@@ -151,8 +151,4 @@ fn changed_blocks(pairs: [Roots]) -> List<Roots> {
 proof fn has_another(pairs: [Roots], pair: Roots, is_counted: fn(Roots) -> Bool) {
   require pairs.all_distinct(other => other), pairs.has(pair), is_counted(pair)
   claim (pairs.count(is_counted) > 1) == any other in pairs { other != pair and is_counted(other) }
-
-  if pairs.find(pair) is some(at) {
-    count_differs_at(pairs, at, is_counted, other => other != pair and is_counted(other))
-  }
 }

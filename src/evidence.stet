@@ -94,9 +94,7 @@ pub fn Evidence.with_choices(self, choices: [Choice]) -> Evidence fails BadChoic
   }
 
   var chosen = copy @choices
-  for at, choice in choices {
-    invariant has_choices_added(chosen, @choices, choices[..at])
-
+  for choice in choices {
     if not is_reading_of(choice.speller, choice.reading, @survey) { fail :not_a_reading(choice) }
     if choice.only_in is some(id) and not is_speller_of(id, choice.speller, @survey) {
       fail :not_its_speller(choice)

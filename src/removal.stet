@@ -7,7 +7,6 @@ import ./classes { Effect, into_classes, is_grouped_by, lists_once }
 import ./dictionary { Entry, EntryId }
 import ./forest {
   Forest, Node, loop_comes_around, loop_goes_on, loop_has_previous, previous_is_unique,
-  root_has_no_depth,
 }
 import ./links { are_spelled, is_listed, speller_at }
 import ./survey { Reading, Survey }

@@ -219,8 +219,6 @@ pub fn Survey.readings_where(self, is_wanted: pure fn(EntryId) -> Bool) -> List<
         if reading.character == character { ids[..at].has(reading.entry) }
       }
 
-      invariant readings.all_distinct(reading => reading)
-
       if is_wanted(entry) { readings.push(Reading { character, entry }) }
     }
   }

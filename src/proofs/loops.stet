@@ -44,7 +44,7 @@ proof fn path_is_covered(forest: Forest, nodes: Set<Node>, bottom: Node, node: N
   if bottom != node { path_is_covered(forest, nodes, forest.links[bottom], node) }
 }
 
-pub proof fn root_has_no_depth(forest: Forest, node: Node) {
+proof fn root_has_no_depth(forest: Forest, node: Node) {
   claim forest.depth(forest.root(node)) == 0
   decreases forest.depth(node)
 
@@ -87,7 +87,6 @@ pub proof fn loop_comes_around(forest: Forest, from: Node, to: Node) {
   claim forest.links.get(from) is some(next)
     and 0 <= forest.distance_around(next, to) < forest.distance_around(from, to)
 
-  loop_goes_on(forest, from)
   if forest.depth(from) == forest.depth(to) {
     one_node_at_each_depth(forest, forest.links[forest.root(to)], from, to)
   }
@@ -115,7 +114,6 @@ pub proof fn loop_has_previous(forest: Forest, node: Node) {
   require forest.is_looped(node)
   claim forest.is_looped(forest.previous(node)) and forest.links.get(forest.previous(node)) == node
 
-  root_has_no_depth(forest, node)
   loop_goes_on(forest, forest.root(node))
 }
 

@@ -141,8 +141,12 @@ proof fn roots_match_chains(removal: Removal, rest: Forest, a: EntryId, b: Entry
   claim rest.joins(a, b) == removal.joins(a, b)
 
   pieces_match_chains(removal, a, b)
+
+  // Entries with one root are in one piece.
   root_is_in_piece(removal, rest, :entry(a))
   root_is_in_piece(removal, rest, :entry(b))
+
+  // Entries of one piece have the root of the node that names it.
   chain_reaches_piece(removal, :entry(a))
   chain_reaches_piece(removal, :entry(b))
   chain_keeps_root(removal, rest, :entry(a), removal.steps_to_piece(:entry(a)))

@@ -40,28 +40,12 @@ proof fn size_is_around(removal: Removal, id: EntryId) {
   } by {
     ways_match_chains(removal, id, other)
   }
-
-  count_same(
-    removal.ids(),
-    other => removal.leaves(other) and removal.way(other) == removal.way(id),
-    other => removal.leaves(other) and removal.joins(id, other),
-  )
-}
-
-proof fn appears_once(ways: [Text?], way: Text?) {
-  require ways.all_distinct(it => it)
-  claim ways.count_of(way) == if ways.has(way) { 1 } else { 0 }
 }
 
 proof fn same_ways(a: [Text?], b: [Text?]) {
   require a.all_distinct(way => way), b.all_distinct(way => way)
   require (every way in a { b.has(way) }), every way in b { a.has(way) }
   claim is_permutation(a, b)
-
-  prove every way in a + b { a.count_of(way) == b.count_of(way) } by {
-    appears_once(a, way)
-    appears_once(b, way)
-  }
 }
 
 proof fn firsts_cover_the_ways(removal: Removal, pieces: Map<Text?, Int>, firsts: [EntryId]) {
@@ -75,7 +59,6 @@ proof fn firsts_cover_the_ways(removal: Removal, pieces: Map<Text?, Int>, firsts
   ways = firsts.map(id => removal.way(id))
   prove every way in ways { pieces.has(way) } by { piece_has_an_entry(removal, way) }
   prove every way in pieces.keys() { ways.has(way) } by {
-    piece_has_an_entry(removal, way)
     prove removal.lowest(removal.ids(), way) is some(id) and firsts.has(id)
   }
 

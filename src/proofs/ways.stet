@@ -60,7 +60,6 @@ proof fn onward_keeps_the_root(removal: Removal, node: Node) {
 
   root = removal.forest.root(node)
   onward_ends_at_root(removal, node)
-  root_has_no_depth(removal.forest, node)
   loop_goes_on(removal.forest, root)
   if removal.forest.links.get(root) is some(next) { onward_ends_at_root(removal, next) }
 }
@@ -137,7 +136,6 @@ proof fn unused_entry_splits_nothing(removal: Removal) {
   require removal.is_spelled(), every _, target in removal.forest.links { target != removal.node() }
   claim not removal.splits_class()
 
-  if removal.forest.is_looped(removal.node()) { loop_has_previous(removal.forest, removal.node()) }
   prove every a, _ in removal.survey.entries {
     every b, _ in removal.survey.entries {
       if removal.leaves(a) and removal.leaves(b) { removal.joins(a, b) }
@@ -169,13 +167,6 @@ proof fn onward_is_the_rest(removal: Removal) {
   claim removal.onward() + weight(removal.forest, removal.ids(), removal.node())
     == removal.ids()
       .count(id => removal.forest.root(:entry(id)) == removal.forest.root(removal.node()))
-
-  counts_add(
-    removal.ids(),
-    id => removal.forest.root(:entry(id)) == removal.forest.root(removal.node()),
-    id => removal.is_onward(:entry(id)),
-    id => is_below(removal.forest, id, removal.node()),
-  )
 }
 
 spec fn Removal.user_weight(self, user: EntryId) -> Int {
@@ -216,13 +207,20 @@ proof fn weight_counts_the_gate(removal: Removal, user: EntryId) {
     } by {
       branches_are_apart(removal.forest, :entry(id), node, removal.node())
     }
-
-    count_same(
-      removal.ids(),
-      id => is_below(removal.forest, id, node),
-      id => removal.leaves(id) and removal.gate(id) == node,
-    )
   }
+}
+
+proof fn counts_add(
+  ids: [EntryId],
+  whole: fn(EntryId) -> Bool,
+  one: fn(EntryId) -> Bool,
+  other: fn(EntryId) -> Bool,
+) {
+  require every id in ids {
+    whole(id) == (one(id) or other(id)) and not (one(id) and other(id))
+  }
+
+  claim ids.count(whole) == ids.count(one) + ids.count(other)
 }
 
 proof fn user_adds_its_weight(removal: Removal, users: [EntryId], at: Int, way: Text?) {
@@ -239,7 +237,6 @@ proof fn user_adds_its_weight(removal: Removal, users: [EntryId], at: Int, way: 
   before = users[..at]
   after = users[..at + 1]
   prove not before.has(user)
-  prove every other: EntryId { after.has(other) == (before.has(other) or other == user) }
   if way == speller_at(:entry(user), removal.survey) {
     weight_counts_the_gate(removal, user)
     counts_add(
@@ -247,12 +244,6 @@ proof fn user_adds_its_weight(removal: Removal, users: [EntryId], at: Int, way: 
       id => removal.came_through(after, id) and removal.way(id) == way,
       id => removal.came_through(before, id) and removal.way(id) == way,
       id => removal.leaves(id) and removal.gate(id) == Node.entry(user),
-    )
-  } else {
-    count_same(
-      removal.ids(),
-      id => removal.came_through(after, id) and removal.way(id) == way,
-      id => removal.came_through(before, id) and removal.way(id) == way,
     )
   }
 }
@@ -273,20 +264,12 @@ proof fn users_cover_the_pieces(removal: Removal, users: [EntryId], way: Text?) 
       id => removal.leaves(id) and removal.way(id) == way,
       id => removal.is_onward(:entry(id)),
     )
-  } else {
-    count_same(
-      removal.ids(),
-      id => removal.leaves(id) and removal.way(id) == way,
-      id => removal.came_through(users, id) and removal.way(id) == way,
-    )
   }
 }
 
 proof fn piece_has_an_entry(removal: Removal, way: Text?) {
   claim (removal.size(way) > 0)
     == any id, _ in removal.survey.entries { removal.leaves(id) and removal.way(id) == way }
-
-  count_range(removal.ids(), id => removal.leaves(id) and removal.way(id) == way)
 }
 
 proof fn split_has_several_pieces(removal: Removal, pieces: Map<Text?, Int>) {
@@ -309,8 +292,6 @@ proof fn split_has_several_pieces(removal: Removal, pieces: Map<Text?, Int>) {
   } else {
     prove every id, _ in removal.survey.entries {
       if removal.leaves(id) { pieces.has(removal.way(id)) }
-    } by {
-      piece_has_an_entry(removal, removal.way(id))
     }
   }
 }

@@ -62,26 +62,9 @@ proof fn branches_are_apart(forest: Forest, node: Node, last: Node, above: Node)
   if is_hanging(forest, node) { branches_are_apart(forest, forest.links[node], last, above) }
 }
 
-proof fn counts_add(
-  ids: [EntryId],
-  whole: fn(EntryId) -> Bool,
-  one: fn(EntryId) -> Bool,
-  other: fn(EntryId) -> Bool,
-) {
-  require every id in ids {
-    whole(id) == (one(id) or other(id)) and not (one(id) and other(id))
-  }
-
-  claim ids.count(whole) == ids.count(one) + ids.count(other)
-}
-
 proof fn weight_starts_at_one(forest: Forest, ids: [EntryId], id: EntryId) {
   require ids.all_distinct(it => it), ids.has(id)
   claim weight_through([], forest, ids, :entry(id)) == 1
-
-  if ids.find(id) is some(at) {
-    count_differs_at(ids, at, it => comes_through([], forest, it, :entry(id)), _ => false)
-  }
 }
 
 proof fn weight_is_complete(done: [Node], forest: Forest, ids: [EntryId], above: Node) {
@@ -90,8 +73,6 @@ proof fn weight_is_complete(done: [Node], forest: Forest, ids: [EntryId], above:
   }
 
   claim weight_through(done, forest, ids, above) == weight(forest, ids, above)
-
-  count_same(ids, id => comes_through(done, forest, id, above), id => is_below(forest, id, above))
 }
 
 // Whatever hangs on a node is deeper, and so has had its turn.
@@ -112,7 +93,6 @@ proof fn weight_is_passed_on(order: [Node], at: Int, forest: Forest, ids: [Entry
   node = order[at]
   before = order[..at]
   after = order[..at + 1]
-  prove not before.has(node)
   prove every other: Node { after.has(other) == (before.has(other) or other == node) }
   if hangs_on(forest, node, above) {
     prove every id in ids {
@@ -120,18 +100,5 @@ proof fn weight_is_passed_on(order: [Node], at: Int, forest: Forest, ids: [Entry
     } by {
       branches_are_apart(forest, :entry(id), node, above)
     }
-
-    counts_add(
-      ids,
-      id => comes_through(after, forest, id, above),
-      id => comes_through(before, forest, id, above),
-      id => is_below(forest, id, node),
-    )
-  } else {
-    count_same(
-      ids,
-      id => comes_through(after, forest, id, above),
-      id => comes_through(before, forest, id, above),
-    )
   }
 }
