@@ -59,3 +59,35 @@ test "a blank speller for the other part isn't refused" {
     expect Survey.gather("test", :ending, ["東"]) fails :blank_speller(EntryId(1))
   }
 }
+
+test "a citation or speller with anything visible in it is accepted, as it is" (
+  before: Text,
+  after: Text,
+) {
+  text = each("{before}東{after}", "\u{3000}.\u{3000}", "東韻 ".repeat(1_000))
+  var dictionary = book(["東 德紅"])
+  dictionary.rows[0].entry.citation = text
+  dictionary.rows[0].entry.opening = text
+  with Dictionary = dictionary {
+    expect Survey.gather("test", :opening, ["東"]).entries[EntryId(1)] == dictionary.rows[0].entry
+  }
+}
+
+test "a refusal names the bad entry, and not another reading of its character" {
+  sound = book(["東 德紅", "東 都紅", "東 多紅"])
+  var uncited = copy sound, unspelled = copy sound, clashing = copy sound
+  uncited.rows[1].entry.citation = ""
+  unspelled.rows[1].entry.opening = some("")
+  clashing.rows[2].entry.id = EntryId(2)
+  with Dictionary = uncited {
+    expect Survey.gather("test", :opening, ["東"]) fails :uncited(EntryId(2))
+  }
+
+  with Dictionary = unspelled {
+    expect Survey.gather("test", :opening, ["東"]) fails :blank_speller(EntryId(2))
+  }
+
+  with Dictionary = clashing {
+    expect Survey.gather("test", :opening, ["東"]) fails :inconsistent(EntryId(2))
+  }
+}

@@ -55,6 +55,18 @@ test "an entry that doesn't use the speller for this part is refused" {
   expect words_after([just_in(each(3, 5, 99), 3)]) fails :not_its_speller(_)
 }
 
+test "a refusal names the bad choice, and not another in the list" {
+  expect words_after([everywhere(3), everywhere(1), everywhere(4)]) fails :not_a_reading(Choice {
+    reading: EntryId(1),
+    ..,
+  })
+
+  expect words_after([just_in(1, 3), just_in(5, 3), just_in(2, 3)]) fails :not_its_speller(Choice {
+    only_in: some(EntryId(5)),
+    ..,
+  })
+}
+
 test "the unresolved spellers are those that the model leaves in doubt" (world: World) {
   model = model_of(world)
   unresolved = model.grouped().unresolved_spellers()
