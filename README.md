@@ -71,15 +71,30 @@ hosts/rust is a small caller that reads a table of entries. Once the crate is bu
 test/hosts.sh builds the crate and runs the caller's tests. On a generated dictionary of 54,000 readings in 4,500 entries, gathering takes about 50 ms, listing the classes 16 ms, and finding the critical entries or one effect under 5 ms.
 
 ## What's proved
-- Gathering looks up each character that you ask for and each speller that turns up, in the edition that you name, and keeps every reading that the database returns.
-- Each of those readings is in just one class, and entries that a spelling links are in the same class.
-- Any two entries of a class have an unbroken chain of gathered entries, and `connection` always finds one. It finds none between classes.
-- Every link of a chain is its entry's speller for the grouping's own part, so opening sounds and endings are never mixed.
-- A speller with several readings links only to the one that the grouping's choices name, which is a reading of that speller. A new grouping has no choices.
+These are claimed of the functions that Rust calls, in sound_chains.stet, for any dictionary and any choices.
 
-No answer can say that two classes sound different, since the types have no such case.
+- **Gathering** asks the database about each character that you give and each speller that turns up, once, in the edition that you name. It keeps every reading that comes back, and makes none up. It refuses the answers if, and only if, an entry has a blank citation, a blank speller for this part, or the id of a different entry.
+- **Classes.** Each gathered reading is listed exactly once, and nothing else is. Two entries are in one class if, and only if, the evidence has a chain between them.
+- **Chains.** `connection` always finds an unbroken chain of gathered entries within a class, and finds none between classes. Every link is its entry's speller for the grouping's own part, so opening sounds and endings are never mixed.
+- **No guessing.** A speller with several readings links only to the one that was chosen. A new grouping has no choices, and `with_choices` adds exactly those that you give, with the later of two winning. It changes no link of an entry that they aren't about.
+- **Choices are accepted** if, and only if, each names a reading of its speller, and any entry that it names uses that speller for this part.
+- **Critical entries.** An entry is listed if, and only if, two others of its class have no chain left without it. Its `pieces` are the sizes of the classes that would be left, largest first.
+- **Effects.** `effect_of` accepts the same choices as `with_choices`, and shows exactly the classes that would differ, whole, before and after. `effect_of_removing` shows the entry's class, and then the rest of it, divided by the chains that remain.
+- **What's reported.** `unresolved_spellers` has just the entries whose speller has several readings and no choice, each under that speller and its readings. `unlisted_characters` has just the characters that were looked up and had no entry.
+
+The compiler also checks that only gathering calls the database, and that no method changes a grouping. No answer can say that two classes sound different, since the types have no such case.
+
+## Where the proofs stop
+- They take your database's answers as the truth about the edition, and don't cover your Rust code or the generated crate that passes values to and from it.
+- They're about calls that return. Only `connection` is proved always to end without a panic. In the other methods, lookups and sums are checked at run time, and one that failed would end that call with an error.
+- "Without an entry" means that every other spelling keeps its meaning, as NOTES.md says. Deleting the entry from the database can also leave one of its characters with a single reading, and so make new links.
+- The claims about gathering use the code's own test of what's blank.
 
 ## What's only tested
-The critical entries, the effects of choices and removals, that your choices are the ones applied, and the list of unresolved spellers are compared with a slow model on generated dictionaries. So are the classes, which also shows that no reading is invented or listed twice. The critical entries are checked too by really deleting each entry from 4,000 small dictionaries.
+- That a chain is the shortest.
+- The order of results, other than `pieces`, and that it doesn't depend on the order of the characters or of the database's rows.
+- What counts as blank, and which reason, entry or choice a refusal names.
+- That gathering looks up nothing more than it needs, that an unresolved speller and its uses are listed only once, and `entry`.
+- Speed, use from several threads, that a database's error comes back to you, and the Rust caller.
 
-That a chain is the shortest, the order of results, the refusal of blank citations, bad entries and bad choices, and the Rust caller are only tested.
+The classes, chains, effects and critical entries are also compared with a slow model, on generated dictionaries with any ids and with characters that look alike. The critical entries are checked too by really deleting each entry from 4,000 small dictionaries.
