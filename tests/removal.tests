@@ -38,6 +38,14 @@ test "removing one of a speller's readings doesn't move its uses to another" {
   expect words(chosen.effect_of_removing(EntryId(2)).after) == ["都", "多"]
 }
 
+test "without its chosen reading, a speller that still has several joins nothing" {
+  lines = ["都 當孤", "黨 當朗", "當 ??", "當 ??", "當 ??"]
+  choice = Choice { speller: "當", reading: EntryId(3) }
+  grouping = book(lines).grouped(:opening).with_choices([choice])
+  expect words(grouping.effect_of_removing(EntryId(3)).after) == ["都", "黨"]
+  expect grouping.critical_entries().map(it => (it.entry.id, it.pieces)) == [(EntryId(3), [1, 1])]
+}
+
 test "removing an entry that's alone leaves nothing, and an unknown one is refused" {
   grouping = book(["東 德紅"]).grouped(:ending)
   expect grouping.effect_of_removing(EntryId(1)).after.is_empty()
