@@ -27,11 +27,18 @@ pub spec fn Removal.leaves(self, id: EntryId) -> Bool {
   @survey.entries.has(id) and id != @removed and @forest.joins(id, @removed)
 }
 
-// Returns where a node's link leads now. The removed entry's characters have become unlisted.
+// Returns where a node's link leads now.
 spec fn Removal.target(self, node: Node) -> Node? {
   if node == :entry(@removed) { return none }
   target = try @forest.links.get(node)
-  if target == :entry(@removed) { :unlisted(try speller_at(node, @survey)) } else { target }
+  if target != :entry(@removed) { return target }
+  speller = try speller_at(node, @survey)
+  if @is_left_in_doubt(speller) { none } else { :unlisted(speller) }
+}
+
+// **No guessing.** A character of the removed entry still has several readings without it.
+spec fn Removal.is_left_in_doubt(self, character: Str) -> Bool {
+  @survey.readings.get(character) is some(ids) and ids.size - 1 > 1
 }
 
 spec fn Removal.follow(self, node: Node, steps: Int) -> Node {

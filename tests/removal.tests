@@ -2,7 +2,7 @@ import /sound_chains { UnknownEntry }
 import /src/dictionary { EntryId, Part }
 import /src/evidence { Choice }
 import ./books { Book, book, words }
-import ./model { World, members, model_of }
+import ./model { Letter, Line, Model, Pick, World, members, model_of }
 
 fn critical(lines: [Str]) -> List<(Int, List<Int>)> {
   book(lines).grouped(:opening).critical_entries().map(it => (Int(it.entry.id), it.pieces))
@@ -93,4 +93,64 @@ test "in every small dictionary, deleting an entry splits a class just if it's c
       }
     }
   }
+}
+
+// Returns what a scholar has after deleting the entry from the database, and dropping the choices
+// that name it.
+fn deleted(model: Model, id: EntryId) -> Model {
+  Model {
+    book: Book { rows: model.book.rows.filter(row => row.entry.id != id) },
+    part: model.part,
+    choices: model.choices.filter(choice => choice.reading != id and choice.only_in != id),
+  }
+}
+
+// Deleting an entry can settle a speller on another reading, and so join pieces. Apart from that,
+// it leaves just the pieces that were shown.
+fn expect_to_match_deletion(model: Model) {
+  grouping = model.grouped()
+  critical_ids = grouping.critical_entries().map(it => it.entry.id)
+  for removed in model.ids() {
+    effect = grouping.effect_of_removing(removed)
+    shown = members(effect.after)
+    smaller = deleted(model, removed)
+    left = members(smaller.grouped().classes())
+      .map(class => class.filter(id => members(effect.before)[0].has(id)))
+      .filter(class => not class.is_empty())
+      .sorted()
+
+    expect left.size <= 1 or critical_ids.has(removed)
+    expect shown.all(piece => left.any(class => piece.all(id => class.has(id))))
+
+    has_new_link = smaller.ids().any(id => {
+      smaller.meaning(id) is some((_, [_])) and smaller.meaning(id) != model.meaning(id)
+    })
+
+    expect has_new_link or shown == left
+  }
+}
+
+test "a removal shows every split that really deleting the entry makes" (world: World) {
+  expect_to_match_deletion(model_of(world))
+}
+
+// With only three characters, most spellers have several readings.
+type Few = Int where 0 <= it < 3
+data CrowdedLine { head: Few, homophone: Few?, speller: Few, pick: Pick? }
+type Crowd = List<CrowdedLine> where it.size <= 10
+
+fn crowded_model(crowd: Crowd) -> Model {
+  lines = crowd.map(line => Line {
+    id: 0,
+    head: Letter.all[line.head],
+    homophone: line.homophone.map(at => Letter.all[at]),
+    opening: Letter.all[line.speller],
+    ending: none,
+  })
+
+  model_of(World { lines, part: :opening, picks: crowd.filter_map(line => line.pick) })
+}
+
+test "a removal shows every split where most links rest on choices" (crowd: Crowd) {
+  expect_to_match_deletion(crowded_model(crowd))
 }
