@@ -3,7 +3,7 @@
 ## Open questions
 - **What is a "variant reading"?** Here it's one of the several readings of a speller, and choosing it says which one a spelling means. It could also mean another witness's text of an entry. To study one of those, have the database serve it as an edition.
 - **Should a speller that the edition doesn't list join the entries that share it?** Here it does, as the traditional rule of shared spellers has it, and the chain says that the speller is unlisted. Nothing in the edition shows that it has only one reading.
-- **Is an entry critical if it only gives the reading of a shared speller?** Here it isn't, which follows from the last answer. Without it, the entries that use the speller still share it.
+- **Is an entry critical if it only gives the reading of a shared speller?** Here it isn't, which follows from the last answer. Without it, the entries that use the speller still share it. But it is if the speller would still have several readings, since the spec doesn't let such a speller join anything.
 - **Should a speller with several readings count when they're all in one class already?** Here it doesn't. It waits for a choice like any other.
 
 ## Rules that must always hold
@@ -19,7 +19,8 @@
 - A choice for one entry outranks a choice for all the uses of a speller. Otherwise the later choice wins, even within one call.
 - A choice applies only to the grouping that it's given to, so a speller is resolved separately for opening sounds and for endings.
 - A choice is refused if its reading isn't a gathered reading of the speller, or its entry doesn't use that speller for this part. One refusal refuses the whole list. A choice that changes nothing is accepted.
-- Removing an entry leaves every other spelling with the meaning that it had. It never resolves a speller that had two readings.
+- Removing an entry never gives a spelling a new meaning, so it doesn't resolve a speller that had two readings, or fall back on another choice.
+- The entries whose speller meant the removed entry stay together if that speller has at most one other reading. If it has several, they lose their links.
 - Gathering fails if an entry has a blank citation, if its speller for this part is blank, or if two different entries have one id. An error from the database ends it too, and comes back to the caller.
 - An entry that's returned twice for a character is one reading.
 - Characters are compared exactly. Variant forms are different characters unless the database gives them one form.

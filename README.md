@@ -87,7 +87,7 @@ The compiler also checks that only gathering calls the database, and that no met
 ## Where the proofs stop
 - They take your database's answers as the truth about the edition, and don't cover your Rust code or the generated crate that passes values to and from it.
 - They're about calls that return. Only `connection` is proved always to end without a panic. In the other methods, lookups and sums are checked at run time, and one that failed would end that call with an error.
-- "Without an entry" means that every other spelling keeps its meaning, as NOTES.md says. Deleting the entry from the database can also leave one of its characters with a single reading, and so make new links.
+- "Without an entry" means that no other spelling takes a new meaning, as NOTES.md says. Deleting the entry from the database can also settle a speller on another reading, and those new links may join pieces that were shown apart.
 - The claims about gathering use the code's own test of what's blank.
 
 ## What's only tested
@@ -97,4 +97,4 @@ The compiler also checks that only gathering calls the database, and that no met
 - That gathering looks up nothing more than it needs, that an unresolved speller and its uses are listed only once, and `entry`.
 - Speed, use from several threads, that a database's error comes back to you, and the Rust caller.
 
-The classes, chains, effects and critical entries are also compared with a slow model, on generated dictionaries with any ids and with characters that look alike. The critical entries are checked too by really deleting each entry from 4,000 small dictionaries.
+The classes, chains, effects and critical entries are also compared with a slow model, on generated dictionaries with any ids and with characters that look alike. Removals are checked too by really deleting each entry and gathering again, in 4,000 small dictionaries and in generated ones with choices. Any split that this makes has to have been shown.

@@ -122,8 +122,8 @@ export fn Grouping.critical_entries(self) -> List<CriticalEntry> {
   find_critical(@evidence.survey, @forest)
 }
 
-// Returns the entry's class, and what would be left of it without the entry. Every other spelling
-// keeps its meaning, so a removal never resolves a speller.
+// Returns the entry's class, and what would be left of it without the entry. No other spelling
+// takes a new meaning, so a removal never resolves a speller.
 export fn Grouping.effect_of_removing(self, id: EntryId) -> Effect fails UnknownEntry {
   claim succeeds == @evidence.survey.entries.has(id)
   claim if succeeds { @without(id).has_effect(result) }

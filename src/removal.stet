@@ -1,5 +1,6 @@
 // What would become of a class without one of its entries. The entries that were spelled with one
-// of its characters then share an unlisted speller, so they stay together, but lose the rest.
+// of its characters lose the rest of the class. They stay together, as if they shared an unlisted
+// speller, unless that character still has several readings.
 
 part proofs/pieces, proofs/sizes, proofs/ways, proofs/weights
 
@@ -152,8 +153,9 @@ pub fn find_critical(survey: Survey, forest: Forest) -> List<CriticalEntry> {
   critical.sorted_by(found => found.entry.id)
 }
 
-// Returns the size of each piece, under the speller through which its entries led to the removed
-// one, or under none if they didn't. `onward` counts those of the class that aren't in its weight.
+// Returns the size of each piece, under the dead end where its entries' way to the removed one now
+// stops, or under none if they didn't lead there. `onward` counts those of the class that aren't in
+// its weight.
 fn count_pieces(
   removed: EntryId,
   users: [EntryId],
@@ -162,7 +164,7 @@ fn count_pieces(
   forest: Forest,
   looped: Set<Node>,
   weights: Map<Node, Int>,
-) -> Map<Text?, Int> {
+) -> Map<Node?, Int> {
   spec removal = Removal { removed, survey, forest }
 
   proved require removal.is_spelled(), are_users(users, removed, forest), onward == removal.onward()
@@ -170,17 +172,17 @@ fn count_pieces(
   proved require are_weights(weights, survey, forest)
   claim removal.has_pieces(result)
 
-  var pieces = Map<Text?, Int>()
+  var pieces = Map<Node?, Int>()
   proof nothing_is_counted_yet(removal)
   for at, user in users {
-    invariant every way: Text? {
+    invariant every way: Node? {
       (pieces.get(way) else 0) == removal.size_through(users[..at], way)
     }
 
-    prove every way: Text? {
+    prove every way: Node? {
       removal.size_through(users[..at + 1], way)
         == removal.size_through(users[..at], way)
-          + if way == speller_at(:entry(user), survey) { removal.user_weight(user) } else { 0 }
+          + if way == removal.way_through(:entry(user)) { removal.user_weight(user) } else { 0 }
     } by {
       user_adds_its_weight(removal, users, at, way)
     }
@@ -188,11 +190,11 @@ fn count_pieces(
     // If the entry is on a loop, the entries that its own link leads to come back to it through one
     // of its characters. Otherwise they're a piece by themselves.
     added = if looped.has(:entry(user)) { onward } else { weights[:entry(user)] }
-    pieces.get_or_insert(linking_speller(user, survey), 0) += added
+    pieces.get_or_insert(dead_end(user, survey), 0) += added
   }
 
   if not looped.has(:entry(removed)) { pieces[none] = onward }
-  prove every way: Text? { (pieces.get(way) else 0) == removal.size(way) } by {
+  prove every way: Node? { (pieces.get(way) else 0) == removal.size(way) } by {
     users_cover_the_pieces(removal, users, way)
   }
 
@@ -200,7 +202,7 @@ fn count_pieces(
   pieces
 }
 
-fn largest_first(pieces: Map<Text?, Int>) -> List<Int> {
+fn largest_first(pieces: Map<Node?, Int>) -> List<Int> {
   claim is_permutation(result, pieces.values()) and result.sorted((a, b) => a > b)
 
   var sizes = pieces.values()
@@ -346,16 +348,19 @@ fn links_without(
   var links = Map<Node, Node>()
   for reading in remaining {
     target = forest.links.get(:entry(reading.entry)) else continue
-    links[:entry(reading.entry)] = if target == :entry(removed) {
-      :unlisted(linking_speller(reading.entry, survey))
-    } else {
-      target
+    if target != :entry(removed) {
+      links[:entry(reading.entry)] = target
+    } else if dead_end(reading.entry, survey) is :unlisted(speller) {
+      links[:entry(reading.entry)] = :unlisted(speller)
     }
   }
 
   links
 }
 
-fn linking_speller(id: EntryId, survey: Survey) -> Str {
-  survey.entries[id].speller(survey.part) else panic("an entry with a link has a speller")
+// Returns where following links from `user` stops, once the entry that it links to is removed. If
+// its speller has several other readings, it could mean any of them, and so `user` has no link.
+fn dead_end(user: EntryId, survey: Survey) -> Node {
+  speller = survey.entries[user].speller(survey.part) else panic("a linked entry has a speller")
+  if survey.readings[speller].size > 2 { :entry(user) } else { :unlisted(speller) }
 }

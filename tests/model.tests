@@ -95,18 +95,24 @@ pub fn Model.meaning(self, id: EntryId) -> (Text, List<EntryId>)? {
   (speller, [(try (here else everywhere)).reading])
 }
 
-// The traditional rule: one entry spells the other, or they share a speller.
-pub fn Model.are_neighbors(self, a: EntryId, b: EntryId) -> Bool {
+// The traditional rule: one entry spells the other, or they share a speller that isn't in doubt.
+fn Model.are_neighbors(self, a: EntryId, b: EntryId, among: [EntryId]) -> Bool {
   (@meaning(a) is some((_, readings)) and readings == [b])
     or (@meaning(b) is some((_, readings)) and readings == [a])
-    or (@meaning(a) is not none and @meaning(a) == @meaning(b))
+    or (@meaning(a) == @meaning(b) and @is_settled(a, among))
+}
+
+// The reading that the entry's speller means is still there, or it has no two others to mean.
+fn Model.is_settled(self, id: EntryId, among: [EntryId]) -> Bool {
+  (speller, meant) = @meaning(id) else return false
+  among.any(other => meant.has(other)) or @readings(speller).count(it => not meant.has(it)) <= 1
 }
 
 // Returns the connected groups among some of the entries.
 pub fn Model.groups(self, among: [EntryId]) -> List<List<EntryId>> {
   var groups = List<List<EntryId>>()
   for id in among {
-    touched = groups.filter(group => group.any(other => @are_neighbors(id, other)))
+    touched = groups.filter(group => group.any(other => @are_neighbors(id, other, among)))
     groups.retain(group => not touched.has(group))
     groups.push((touched.flat_map(group => group) + [id]).sorted())
   }

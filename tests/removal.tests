@@ -46,14 +46,20 @@ test "without its chosen reading, a speller that still has several joins nothing
   expect grouping.critical_entries().map(it => (it.entry.id, it.pieces)) == [(EntryId(3), [1, 1])]
 }
 
+test "without its chosen reading, a speller that has just one other still joins its uses" {
+  choice = Choice { speller: "當", reading: EntryId(3) }
+  grouping = book(["都 當孤", "黨 當朗", "當 ??", "當 ??"]).grouped(:opening).with_choices([choice])
+  expect words(grouping.effect_of_removing(EntryId(3)).after) == ["都黨"]
+  expect grouping.critical_entries().is_empty()
+}
+
 test "removing an entry that's alone leaves nothing, and an unknown one is refused" {
   grouping = book(["東 德紅"]).grouped(:ending)
   expect grouping.effect_of_removing(EntryId(1)).after.is_empty()
   expect grouping.effect_of_removing(EntryId(2)) fails UnknownEntry { id: EntryId(2) }
 }
 
-test "the critical entries are those whose removal splits the model's class" (world: World) {
-  model = model_of(world)
+fn expect_to_match_model(model: Model) {
   grouping = model.grouped()
   var expected = List<(EntryId, List<Int>)>()
   for group in model.groups(model.ids()) {
@@ -68,6 +74,10 @@ test "the critical entries are those whose removal splits the model's class" (wo
   }
 
   expect grouping.critical_entries().map(it => (it.entry.id, it.pieces)) == expected.sorted()
+}
+
+test "the critical entries are those whose removal splits the model's class" (world: World) {
+  expect_to_match_model(model_of(world))
 }
 
 // Each of four entries has two characters, and is spelled with any of the eight, an unlisted one or
@@ -151,6 +161,8 @@ fn crowded_model(crowd: Crowd) -> Model {
   model_of(World { lines, part: :opening, picks: crowd.filter_map(line => line.pick) })
 }
 
-test "a removal shows every split where most links rest on choices" (crowd: Crowd) {
-  expect_to_match_deletion(crowded_model(crowd))
+test "removals are right where most links rest on choices" (crowd: Crowd) {
+  model = crowded_model(crowd)
+  expect_to_match_deletion(model)
+  expect_to_match_model(model)
 }

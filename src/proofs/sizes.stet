@@ -2,7 +2,7 @@
 
 part of removal
 
-spec fn Removal.lowest(self, ids: [EntryId], way: Text?) -> EntryId? {
+spec fn Removal.lowest(self, ids: [EntryId], way: Node?) -> EntryId? {
   claim if result is some(found) { ids.has(found) and @leaves(found) and @way(found) == way }
   claim every id in ids {
     if @leaves(id) and @way(id) == way { result is some(found) and found <= id }
@@ -42,13 +42,13 @@ proof fn size_is_around(removal: Removal, id: EntryId) {
   }
 }
 
-proof fn same_ways(a: [Text?], b: [Text?]) {
+proof fn same_ways(a: [Node?], b: [Node?]) {
   require a.all_distinct(way => way), b.all_distinct(way => way)
   require (every way in a { b.has(way) }), every way in b { a.has(way) }
   claim is_permutation(a, b)
 }
 
-proof fn firsts_cover_the_ways(removal: Removal, pieces: Map<Text?, Int>, firsts: [EntryId]) {
+proof fn firsts_cover_the_ways(removal: Removal, pieces: Map<Node?, Int>, firsts: [EntryId]) {
   require removal.has_pieces(pieces), firsts.all_distinct(id => id)
   require every id: EntryId {
     firsts.has(id) == (removal.lowest(removal.ids(), removal.way(id)) == id)
@@ -65,7 +65,7 @@ proof fn firsts_cover_the_ways(removal: Removal, pieces: Map<Text?, Int>, firsts
   same_ways(pieces.keys(), ways)
 }
 
-proof fn sizes_are_the_pieces(removal: Removal, pieces: Map<Text?, Int>, sizes: [Int]) {
+proof fn sizes_are_the_pieces(removal: Removal, pieces: Map<Node?, Int>, sizes: [Int]) {
   require removal.is_spelled(), removal.has_pieces(pieces)
   require is_permutation(sizes, pieces.values()), sizes.sorted((a, b) => a > b)
   claim removal.has_sizes(sizes)

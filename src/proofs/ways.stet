@@ -1,5 +1,5 @@
-// Shows that an entry's piece depends only on the speller through which it led to the removed
-// entry, and that the weights count the entries that came each way.
+// Shows that an entry's piece depends only on where its way to the removed entry now stops, and
+// that the weights count the entries that came each way.
 
 part of removal
 
@@ -21,12 +21,17 @@ spec fn Removal.gate(self, id: EntryId) -> Node? {
   if @forest.is_looped(@node()) { @forest.previous(@node()) } else { none }
 }
 
-spec fn Removal.way(self, id: EntryId) -> Text? { speller_at(try @gate(id), @survey) }
+spec fn Removal.way_through(self, gate: Node) -> Node? {
+  speller = try speller_at(gate, @survey)
+  if @is_left_in_doubt(speller) { gate } else { :unlisted(speller) }
+}
+
+spec fn Removal.way(self, id: EntryId) -> Node? { @way_through(try @gate(id)) }
 
 proof fn branch_is_cut_off(removal: Removal, node: Node) {
   require removal.is_spelled()
   claim if branch(removal.forest, node, removal.node()) is some(last) {
-    speller_at(last, removal.survey) is some(speller) and removal.end(node) == :unlisted(speller)
+    removal.way_through(last) == removal.end(node) and removal.target(removal.end(node)) is none
   }
 
   decreases removal.forest.depth(node)
@@ -106,12 +111,15 @@ proof fn unlisted_root_is_not_listed(removal: Removal, node: Node) {
 
 proof fn way_decides_piece(removal: Removal, id: EntryId) {
   require removal.is_spelled(), removal.leaves(id)
-  claim if removal.way(id) is some(speller) {
-    removal.piece(:entry(id)) == :unlisted(speller) and is_listed(speller, removal.survey)
+  claim removal.piece(:entry(id)) == (removal.way(id) else removal.forest.root(removal.node()))
+  claim if removal.forest.is_looped(removal.node()) {
+    removal.way(id) is not none
   } else {
-    removal.piece(:entry(id)) == removal.forest.root(removal.node())
+    removal.way(id) != removal.forest.root(removal.node())
   }
 
+  unlisted_root_is_not_listed(removal, removal.node())
+  loop_goes_on(removal.forest, removal.forest.root(removal.node()))
   if not removal.is_onward(:entry(id)) {
     branch_is_cut_off(removal, :entry(id))
   } else if removal.forest.is_looped(removal.node()) {
@@ -129,7 +137,6 @@ proof fn ways_match_chains(removal: Removal, a: EntryId, b: EntryId) {
   pieces_match_chains(removal, a, b)
   way_decides_piece(removal, a)
   way_decides_piece(removal, b)
-  unlisted_root_is_not_listed(removal, removal.node())
 }
 
 proof fn unused_entry_splits_nothing(removal: Removal) {
@@ -148,14 +155,14 @@ proof fn unused_entry_splits_nothing(removal: Removal) {
 spec fn Removal.ids(self) -> [EntryId] { @survey.entries.keys() }
 
 // Counts the entries of the piece that came this way.
-spec fn Removal.size(self, way: Text?) -> Int {
+spec fn Removal.size(self, way: Node?) -> Int {
   opaque
   @ids().count(id => @leaves(id) and @way(id) == way)
 }
 
-spec fn Removal.has_pieces(self, pieces: Map<Text?, Int>) -> Bool {
+spec fn Removal.has_pieces(self, pieces: Map<Node?, Int>) -> Bool {
   (every way, size in pieces { size == @size(way) and size > 0 })
-    and every way: Text? { pieces.has(way) or @size(way) <= 0 }
+    and every way: Node? { pieces.has(way) or @size(way) <= 0 }
 }
 
 spec fn Removal.onward(self) -> Int {
@@ -177,13 +184,13 @@ spec fn Removal.came_through(self, users: [EntryId], id: EntryId) -> Bool {
   @leaves(id) and @gate(id) is some(:entry(user)) and users.has(user)
 }
 
-spec fn Removal.size_through(self, users: [EntryId], way: Text?) -> Int {
+spec fn Removal.size_through(self, users: [EntryId], way: Node?) -> Int {
   opaque
   @ids().count(id => @came_through(users, id) and @way(id) == way)
 }
 
 proof fn nothing_is_counted_yet(removal: Removal) {
-  claim every way: Text? { removal.size_through([], way) == 0 }
+  claim every way: Node? { removal.size_through([], way) == 0 }
 }
 
 proof fn weight_counts_the_gate(removal: Removal, user: EntryId) {
@@ -223,11 +230,11 @@ proof fn counts_add(
   claim ids.count(whole) == ids.count(one) + ids.count(other)
 }
 
-proof fn user_adds_its_weight(removal: Removal, users: [EntryId], at: Int, way: Text?) {
+proof fn user_adds_its_weight(removal: Removal, users: [EntryId], at: Int, way: Node?) {
   require 0 <= at < users.size, are_users(users, removal.removed, removal.forest)
   claim removal.size_through(users[..at + 1], way)
     == removal.size_through(users[..at], way)
-      + if way == speller_at(:entry(users[at]), removal.survey) {
+      + if way == removal.way_through(:entry(users[at])) {
         removal.user_weight(users[at])
       } else {
         0
@@ -237,7 +244,7 @@ proof fn user_adds_its_weight(removal: Removal, users: [EntryId], at: Int, way: 
   before = users[..at]
   after = users[..at + 1]
   prove not before.has(user)
-  if way == speller_at(:entry(user), removal.survey) {
+  if way == removal.way_through(:entry(user)) {
     weight_counts_the_gate(removal, user)
     counts_add(
       removal.ids(),
@@ -248,7 +255,7 @@ proof fn user_adds_its_weight(removal: Removal, users: [EntryId], at: Int, way: 
   }
 }
 
-proof fn users_cover_the_pieces(removal: Removal, users: [EntryId], way: Text?) {
+proof fn users_cover_the_pieces(removal: Removal, users: [EntryId], way: Node?) {
   require removal.is_spelled(), are_users(users, removal.removed, removal.forest)
   claim removal.size(way)
     == if way is none and not removal.forest.is_looped(removal.node()) {
@@ -267,12 +274,12 @@ proof fn users_cover_the_pieces(removal: Removal, users: [EntryId], way: Text?) 
   }
 }
 
-proof fn piece_has_an_entry(removal: Removal, way: Text?) {
+proof fn piece_has_an_entry(removal: Removal, way: Node?) {
   claim (removal.size(way) > 0)
     == any id, _ in removal.survey.entries { removal.leaves(id) and removal.way(id) == way }
 }
 
-proof fn split_has_several_pieces(removal: Removal, pieces: Map<Text?, Int>) {
+proof fn split_has_several_pieces(removal: Removal, pieces: Map<Node?, Int>) {
   require removal.is_spelled(), removal.has_pieces(pieces)
   claim removal.splits_class() == (pieces.size > 1)
 
