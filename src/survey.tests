@@ -43,6 +43,21 @@ test "a blank citation or speller is refused" {
   }
 }
 
+test "an invisible citation or speller is refused" {
+  // A zero-width space, a byte order mark, and a variation selector without its character.
+  invisible = each("\u{200B}", "\u{FEFF}", "\u{E0100}")
+  var uncited = book(["東 德紅"]), unspelled = book(["東 德紅"])
+  uncited.rows[0].entry.citation = invisible
+  unspelled.rows[0].entry.opening = invisible
+  with Dictionary = uncited {
+    expect Survey.gather("test", :opening, ["東"]) fails :uncited(EntryId(1))
+  }
+
+  with Dictionary = unspelled {
+    expect Survey.gather("test", :opening, ["東"]) fails :blank_speller(EntryId(1))
+  }
+}
+
 test "two different entries with one id are refused" {
   var clashing = book(["東 德紅", "德 多則"])
   clashing.rows[1].entry.id = EntryId(1)
