@@ -58,6 +58,32 @@ test "an invisible citation or speller is refused" {
   }
 }
 
+// The code points that Unicode's own tables say show nothing.
+fn invisible_codes() -> Set<Int> {
+  var codes = Set<Int>()
+  for name in ["White_Space", "Default_Ignorable_Code_Point", "Control"] {
+    ranges = unicode.property_ranges(name) else panic("Unicode has this property")
+    for range in ranges.chunks(2) {
+      for code in range[0]..=range[1] { codes.add(code) }
+    }
+  }
+
+  codes
+}
+
+// Rare characters are often given private or new code points, so those have to count as visible.
+test "of all characters, just those that show nothing are blank" {
+  set_time_limit(120s)
+  invisible = invisible_codes()
+  var misjudged = List<Int>()
+  for code in 0..=0x10FFFF {
+    character = Char.of(u32(code)) else continue
+    if is_blank(" {character}{character}") != invisible.has(code) { misjudged.push(code) }
+  }
+
+  expect misjudged == []
+}
+
 test "two different entries with one id are refused" {
   var clashing = book(["東 德紅", "德 多則"])
   clashing.rows[1].entry.id = EntryId(1)
