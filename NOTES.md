@@ -22,6 +22,7 @@
 - Removing an entry never gives a spelling a new meaning, so it doesn't resolve a speller that had two readings, or fall back on another choice.
 - The entries whose speller meant the removed entry stay together if that speller has at most one other reading. If it has several, they lose their links.
 - Gathering fails if an entry has a blank citation, if its speller for this part is blank, or if two different entries have one id. An error from the database ends it too, and comes back to the caller.
+- Text is blank if nothing in it shows: it has only spaces, controls, and marks such as a zero-width space or a lone variation selector.
 - An entry that's returned twice for a character is one reading.
 - Characters are compared exactly. Variant forms are different characters unless the database gives them one form.
 - Results are in order of entry ids, and then of characters' code points. They don't depend on the order of the characters that were asked for.

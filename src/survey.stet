@@ -229,5 +229,11 @@ pub fn Survey.readings_where(self, is_wanted: pure fn(EntryId) -> Bool) -> List<
 
 fn is_cited(entry: Entry) -> Bool { not is_blank(entry.citation) }
 
-// Chinese text has a space of its own, which `Str.is_blank` doesn't know.
-fn is_blank(text: Str) -> Bool { unicode.trim(text).is_empty() }
+// `Str.is_blank` doesn't know the space of Chinese text, or the marks that take up no room.
+fn is_blank(text: Str) -> Bool { unicode.trim_where(text, is_invisible).is_empty() }
+
+fn is_invisible(character: Char) -> Bool {
+  character.is_space()
+    or unicode.is_default_ignorable(character)
+    or unicode.category(character) is :control
+}
