@@ -1,7 +1,7 @@
 //! Reading the demo's table.
 
 use rhyme_report::{report, Database};
-use stet_sound_chains::{stet::BoxError, Grouping, Part};
+use stet_sound_chains::{stet::BoxError, Entry, EntryId, Grouping, Part};
 
 /// Returns the report of an edition's classes.
 fn classes(table: &str, edition: &str, part: Part) -> Result<String, BoxError> {
@@ -31,4 +31,61 @@ fn a_space_after_a_speller_does_not_hide_its_readings() {
 fn a_row_without_a_character_is_refused() {
     let error = classes("a\t1\t德\t\t\tp. 1\na\t2\t\t德\t\tp. 2", "a", Part::Opening).unwrap_err();
     assert_eq!(error.to_string(), "line 2 has no character");
+}
+
+const SAMPLE: &str = include_str!("../sample.tsv");
+
+/// Returns the sample with one field changed, in every way, along with that row's id.
+fn edited_samples(edit: impl Fn(&str) -> String) -> Vec<(EntryId, String)> {
+    let lines: Vec<&str> = SAMPLE.lines().collect();
+    let mut samples = vec![];
+    for (row, line) in lines.iter().enumerate().filter(|(_, line)| !line.starts_with('#')) {
+        let fields: Vec<&str> = line.split('\t').collect();
+        for column in 0..fields.len() {
+            let edited = replaced(&fields, column, &edit(fields[column])).join("\t");
+            let id = EntryId(fields[1].parse().unwrap());
+            samples.push((id, replaced(&lines, row, &edited).join("\n")));
+        }
+    }
+    samples
+}
+
+fn replaced<'a>(items: &[&'a str], at: usize, item: &'a str) -> Vec<&'a str> {
+    [&items[..at], &[item], &items[at + 1..]].concat()
+}
+
+fn entry(database: &Database, id: EntryId) -> Result<Option<Entry>, BoxError> {
+    let grouping =
+        Grouping::gather("廣韻", Part::Opening, &database.characters("廣韻")?, database)?;
+    Ok(grouping.entry(id)?)
+}
+
+#[test]
+fn padding_around_any_field_changes_nothing() {
+    let tidy = Database::parse(SAMPLE).unwrap();
+    let expected = classes(SAMPLE, "廣韻", Part::Opening).unwrap();
+    for (before, after) in [(" ", ""), ("", " "), ("\u{3000}", "\u{A0}"), ("\u{FEFF}", "\r")] {
+        for (id, table) in edited_samples(|field| format!("{before}{field}{after}")) {
+            let database = Database::parse(&table).unwrap();
+            assert_eq!(entry(&database, id).unwrap(), entry(&tidy, id).unwrap());
+            assert_eq!(classes(&table, "廣韻", Part::Opening).unwrap(), expected);
+        }
+        assert_eq!(classes(&format!("{before}{SAMPLE}"), "廣韻", Part::Opening).unwrap(), expected);
+    }
+}
+
+#[test]
+fn a_row_with_an_empty_field_is_read_or_refused_but_never_dropped() {
+    for blank in ["", " "] {
+        let mut read_count = 0;
+        let samples = edited_samples(|_| blank.into());
+        for (id, table) in &samples {
+            if let Ok(found) = Database::parse(table).and_then(|database| entry(&database, *id)) {
+                assert!(found.is_some(), "{id:?} was dropped");
+                read_count += 1;
+            }
+        }
+        // Of the six fields, just the two spellers may be lost.
+        assert_eq!(read_count, samples.len() / 6 * 2);
+    }
 }
