@@ -10,17 +10,24 @@ pub struct Database {
 type Edition = HashMap<String, Vec<Entry>>;
 
 impl Database {
-    /// Reads a table in the form of sample.tsv. An empty speller is one that's lost.
+    /// Reads a table in the form of sample.tsv. An empty speller is one that's lost, and padding
+    /// around a field is ignored.
     pub fn parse(table: &str) -> Result<Database, BoxError> {
         let mut editions = HashMap::<String, Edition>::new();
         for (line, number) in table.lines().zip(1..) {
-            if line.is_empty() || line.starts_with('#') {
+            if unpadded(line).is_empty() || unpadded(line).starts_with('#') {
                 continue;
             }
-            let fields: Vec<&str> = line.split('\t').collect();
+            let fields: Vec<&str> = line.split('\t').map(unpadded).collect();
             let [edition, id, characters, opening, ending, citation] = fields[..] else {
                 return Err(format!("line {number} doesn't have six fields").into());
             };
+            if edition.is_empty() {
+                return Err(format!("line {number} has no edition").into());
+            }
+            if characters.is_empty() {
+                return Err(format!("line {number} has no character").into());
+            }
             let id = id.parse().map_err(|_| format!("line {number} has a bad id"))?;
             let entry = Entry {
                 id: EntryId(id),
@@ -50,6 +57,12 @@ impl Dictionary for Database {
     fn readings(&self, edition: String, character: String) -> Result<Vec<Entry>, BoxError> {
         Ok(self.edition(&edition)?.get(&character).cloned().unwrap_or_default())
     }
+}
+
+/// The library compares text exactly, so a stray space or byte order mark would make another
+/// edition or character.
+fn unpadded(text: &str) -> &str {
+    text.trim_matches(|character: char| character.is_whitespace() || character == '\u{FEFF}')
 }
 
 fn legible(speller: &str) -> Option<String> {
