@@ -77,3 +77,18 @@ fn the_critical_entries_are_listed_with_what_they_hold_together() {
         "Before: [東#1 同#2 公#8 洪#9 紅#9 烘#10]\nAfter: [同#2 公#8 洪#9 紅#9] [烘#10]\n"
     );
 }
+
+#[cfg(unix)]
+#[test]
+fn an_argument_that_is_not_utf8_is_an_error() {
+    use std::{ffi::OsStr, os::unix::ffi::OsStrExt};
+
+    // This is 廣韻 as a terminal that's set to Big5 sends it.
+    let edition = OsStr::from_bytes(b"\xBCs\xC3\xFD");
+    let output = Command::new(env!("CARGO_BIN_EXE_rhyme_report"))
+        .args(["sample.tsv".as_ref(), edition, "opening".as_ref(), "classes".as_ref()])
+        .output()
+        .unwrap();
+    assert_eq!(output.status.code(), Some(1));
+    assert_eq!(String::from_utf8(output.stderr).unwrap(), "argument 2 isn't UTF-8\n");
+}
