@@ -49,10 +49,16 @@ fn id(word: &str) -> Result<EntryId, BoxError> {
     Ok(EntryId(word.parse().map_err(|_| format!("{word} isn't an entry's id"))?))
 }
 
+fn print_report() -> Result<(), BoxError> {
+    let args: Vec<_> = env::args_os().skip(1).collect();
+    let words = (args.iter().zip(1..))
+        .map(|(arg, number)| arg.to_str().ok_or_else(|| format!("argument {number} isn't UTF-8")))
+        .collect::<Result<Vec<_>, _>>()?;
+    Ok(io::stdout().write_all(run(&words)?.as_bytes())?)
+}
+
 fn main() -> ExitCode {
-    let args: Vec<String> = env::args().skip(1).collect();
-    let args: Vec<&str> = args.iter().map(String::as_str).collect();
-    match run(&args).and_then(|report| Ok(io::stdout().write_all(report.as_bytes())?)) {
+    match print_report() {
         Ok(()) => ExitCode::SUCCESS,
         Err(error) => {
             eprintln!("{error}");
