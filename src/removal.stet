@@ -4,7 +4,7 @@
 
 part proofs/pieces, proofs/sizes, proofs/ways, proofs/weights
 
-import ./classes { Effect, into_classes, is_grouped_by, lists_once }
+import ./classes { Class, Effect, into_classes, is_grouped_by, lists_once }
 import ./dictionary { Entry, EntryId }
 import ./forest {
   Forest, Node, loop_comes_around, loop_goes_on, loop_has_previous, previous_is_unique,
@@ -309,6 +309,11 @@ pub fn effect_of_removal(removed: EntryId, survey: Survey, forest: Forest) -> Ef
 
   root = forest.root(:entry(removed))
   readings = survey.readings_where(id => forest.root(:entry(id)) == root)
+  before = into_classes(readings, forest)
+
+  // They all have one root, and so form one class.
+  proof joined_readings_are_one_class(before, readings, removed, forest)
+
   remaining = readings.filter(reading => reading.entry != removed)
   prove every id, _ in survey.entries { removal.leaves(id) == remaining.any(it => it.entry == id) }
 
@@ -328,7 +333,7 @@ pub fn effect_of_removal(removed: EntryId, survey: Survey, forest: Forest) -> Ef
   }
 
   prove is_grouped_by(after, (a, b) => removal.joins(a, b))
-  Effect { before: into_classes(readings, forest), after }
+  Effect { before, after }
 }
 
 fn links_without(

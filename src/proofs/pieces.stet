@@ -152,3 +152,19 @@ proof fn roots_match_chains(removal: Removal, rest: Forest, a: EntryId, b: Entry
   chain_keeps_root(removal, rest, :entry(a), removal.steps_to_piece(:entry(a)))
   chain_keeps_root(removal, rest, :entry(b), removal.steps_to_piece(:entry(b)))
 }
+
+proof fn joined_readings_are_one_class(
+  classes: [Class],
+  readings: [Reading],
+  id: EntryId,
+  forest: Forest,
+) {
+  require every it in readings { forest.joins(it.entry, id) }
+  require lists_once(classes, it => readings.has(it))
+  require is_grouped_by(classes, (a, b) => forest.joins(a, b))
+  claim classes.size <= 1
+
+  if classes.size > 1 {
+    prove readings.has(classes[0].readings[0]) and readings.has(classes[1].readings[0])
+  }
+}
