@@ -315,6 +315,8 @@ pub fn effect_of_removal(removed: EntryId, survey: Survey, forest: Forest) -> Ef
   proof joined_readings_are_one_class(before, readings, removed, forest)
 
   remaining = readings.filter(reading => reading.entry != removed)
+
+  // Each entry has a reading, so these cover the rest of the class.
   prove every id, _ in survey.entries { removal.leaves(id) == remaining.any(it => it.entry == id) }
 
   rest = Forest.new(links_without(removed, remaining, survey, forest))

@@ -148,8 +148,10 @@ proof fn roots_match_chains(removal: Removal, rest: Forest, a: EntryId, b: Entry
 
   // Entries of one piece have the root of the node that names it.
   chain_reaches_piece(removal, :entry(a))
-  chain_reaches_piece(removal, :entry(b))
   chain_keeps_root(removal, rest, :entry(a), removal.steps_to_piece(:entry(a)))
+
+  // The same goes for the other entry.
+  chain_reaches_piece(removal, :entry(b))
   chain_keeps_root(removal, rest, :entry(b), removal.steps_to_piece(:entry(b)))
 }
 

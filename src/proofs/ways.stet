@@ -119,7 +119,6 @@ proof fn way_decides_piece(removal: Removal, id: EntryId) {
   }
 
   unlisted_root_is_not_listed(removal, removal.node())
-  loop_goes_on(removal.forest, removal.forest.root(removal.node()))
   if not removal.is_onward(:entry(id)) {
     branch_is_cut_off(removal, :entry(id))
   } else if removal.forest.is_looped(removal.node()) {
