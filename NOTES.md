@@ -2,8 +2,10 @@
 
 ## Open questions
 - **What is a "variant reading"?** Here it's one of the several readings of a speller, and choosing it says which one a spelling means. It could also mean another witness's text of an entry. To study one of those, have the database serve it as an edition.
-- **Should a speller that the edition doesn't list join the entries that share it?** Here it does, as the traditional rule of shared spellers has it, and the chain says that the speller is unlisted. Nothing in the edition shows that it has only one reading.
+- **Should a speller that the edition doesn't list join the entries that share it?** Here it does, as the traditional rule of shared spellers has it, and the chain says that the speller is unlisted. Nothing in the edition shows that it has only one reading. This also covers a variant form, or a stray space or selector, on a speller that has several readings: the entries that share that form are joined. They could be left unlinked instead.
+- **Should a mark for an illegible speller, such as □ or 〓, be refused?** Here it's a character like any other, so all the entries that have it become one class. The database has to give none for it. The library could refuse such marks, given a list of those that the editions use.
 - **Is an entry critical if it only gives the reading of a shared speller?** Here it isn't, which follows from the last answer. Without it, the entries that use the speller still share it. But it is if the speller would still have several readings, since the spec doesn't let such a speller join anything.
+- **Should removing an entry settle a speller on the one reading that it has left?** Here it doesn't. So an entry can be critical although deleting it from the database would bring new links that keep its class whole.
 - **Should a speller with several readings count when they're all in one class already?** Here it doesn't. It waits for a choice like any other.
 
 ## Rules that must always hold
