@@ -68,7 +68,7 @@ hosts/rust is a small caller that reads a table of entries, in UTF-8. It ignores
     cargo run -q -- sample.tsv 廣韻 opening effect 當=15
     cargo run -q -- sample.tsv 廣韻 opening 當=15 chain 17 11
 
-test/hosts.sh builds the crate and runs the caller's tests. On a generated dictionary of 54,000 readings in 4,500 entries, gathering takes about 50 ms, listing the classes 16 ms, and finding the critical entries or one effect under 5 ms.
+test/hosts.sh builds the crate and runs the caller's tests. On a generated dictionary of 54,000 readings in 4,500 entries, gathering takes about 100 ms, listing the classes 30 ms, and finding the critical entries or one effect under 5 ms.
 
 ## What's proved
 These are claimed of the functions that Rust calls, in sound_chains.stet, for any dictionary and any choices.
