@@ -8,7 +8,7 @@ import ./src/forest { Forest, Node }
 import ./src/links { Link, are_targets, is_attested, link_targets, speller_at, targets_are_spelled }
 import ./src/removal { CriticalEntry, Removal, are_critical, effect_of_removal, find_critical }
 import ./src/survey {
-  BadEntry, Reading, Survey, came_from_database, had_bad_entry, keeps_every_answer,
+  BadEntry, Reading, Survey, came_from_database, had_bad_entry, is_illegible, keeps_every_answer,
 }
 
 claim never uses Dictionary.readings except [Grouping.gather]
@@ -208,6 +208,13 @@ export fn Grouping.unlisted_characters(self) -> List<Text> {
 pub proof fn links_are_followed(grouping: Grouping, link: Link) {
   require is_attested(link, grouping.evidence)
   claim grouping.root(link.entry.id) == grouping.forest.root(link.target())
+}
+
+// **Damage isn't evidence.** Two entries of one class have a chain, and no link of any chain has a
+// mark in its speller.
+pub proof fn links_are_legible(grouping: Grouping, link: Link) {
+  require is_attested(link, grouping.evidence)
+  claim not is_illegible(link.speller)
 }
 
 // **Unlinked isn't different,** and it isn't an oversight either: if the evidence bears out any

@@ -33,6 +33,10 @@ pub type Survey {
   pub readonly readings: Map<Text, List<EntryId>>,
 }
   claim every id, entry in @entries { entry.id == id and is_cited(entry) }
+  // **Damage isn't evidence.**
+  claim every _, entry in @entries {
+    if entry.speller(@part) is some(speller) { not is_illegible(speller) }
+  }
   // Nothing refers to what wasn't gathered.
   claim every _, entry in @entries {
     if entry.speller(@part) is some(speller) { @readings.has(speller) }
@@ -78,7 +82,7 @@ spec fn was_returned(entry: Entry) -> Bool {
   any Dictionary.readings(_, _) returned answer { answer.has(entry) }
 }
 
-// The database returned an entry with a blank citation or speller, or two with the same id.
+// The database returned an incomplete entry, or two with the same id.
 pub spec fn had_bad_entry(part: Part) -> Bool {
   any Dictionary.readings(_, _) returned answer {
     any entry in answer {
@@ -91,7 +95,8 @@ pub spec fn had_bad_entry(part: Part) -> Bool {
 }
 
 spec fn is_incomplete(entry: Entry, part: Part) -> Bool {
-  is_blank(entry.citation) or (entry.speller(part) is some(speller) and is_blank(speller))
+  is_blank(entry.citation)
+    or (entry.speller(part) is some(speller) and (is_blank(speller) or is_illegible(speller)))
 }
 
 // Looks up each character, and then each speller that turns up, once. It follows every reading of a
@@ -237,3 +242,9 @@ fn is_invisible(character: Char) -> Bool {
     or unicode.is_default_ignorable(character)
     or unicode.category(character) is :control
 }
+
+// One mark is enough, since two half-legible spellers such as ⿰木□ needn't be the same character.
+pub fn is_illegible(speller: Str) -> Bool { speller.chars.any(is_mark) }
+
+// What a transcription has in place of a character that can't be read.
+fn is_mark(character: Char) -> Bool { character is '□' | '■' | '〓' | '\u{FFFD}' | '?' | '？' }

@@ -21,6 +21,18 @@ pub table Letter | character: Str {
   described      | "⿰木古"
 }
 
+// What stands for a character that can't be read.
+pub table Mark  | character: Str {
+  white_square  | "\u{25A1}"
+  black_square  | "\u{25A0}"
+  geta          | "\u{3013}"
+  replacement   | "\u{FFFD}"
+  question      | "\u{3F}"
+  wide_question | "\u{FF1F}"
+}
+
+pub fn has_mark(text: Str) -> Bool { Mark.all.any(mark => text.contains(mark.character)) }
+
 pub data Line { id: Int, head: Letter, homophone: Letter?, opening: Letter?, ending: Letter? }
 pub type Lines = List<Line> where it.size <= 12
 
@@ -82,6 +94,11 @@ pub fn Model.speller(self, id: EntryId) -> Text? {
 
 pub fn Model.readings(self, character: Str) -> List<EntryId> {
   @book.rows.filter(row => row.characters.has(character)).map(row => row.entry.id).sorted()
+}
+
+// Returns the entries that gathering may be refused for.
+pub fn Model.illegible(self) -> List<EntryId> {
+  @ids().filter(id => @speller(id) is some(speller) and has_mark(speller))
 }
 
 // Returns the speller, and the readings that it may have here, unless that leaves a doubt.
