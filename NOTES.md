@@ -1,7 +1,7 @@
 # Notes
 
 ## Open questions
-- **Should a mark for an illegible speller, such as □ or 〓, be refused?** Here it's a character like any other, so all the entries that have it become one class. The database has to give none for it. The library could refuse such marks, given a list of those that the editions use.
+None.
 
 ## Rules that must always hold
 1. **Never mixed.** Classes of opening sounds rest only on opening spellers, and classes of endings only on ending spellers.
@@ -11,6 +11,7 @@
 5. **Unlinked isn't different.** Of two classes I'm told only that no link was found, and never that they sound different.
 6. **Weak points are exact.** An entry is called critical if, and only if, the rest of its class would fall apart without it.
 7. **No surprises.** The effect that I'm shown for a choice is what making it does, and looking changes nothing.
+8. **Damage isn't evidence.** No two entries are ever put in one class by way of a speller that has one of the six marks in README.md.
 
 ## Other rules
 - A variant reading is one of a speller's several readings, and choosing it says which one a spelling means. Another witness's text is another edition.
@@ -22,7 +23,8 @@
 - A choice is refused if its reading isn't a gathered reading of the speller, or its entry doesn't use that speller for this part. One refusal refuses the whole list. A choice that changes nothing is accepted.
 - Removing an entry never gives a spelling a new meaning, so it never settles a speller on its last reading, or falls back on another choice. An entry can therefore be critical although deleting it from the database would bring new links that keep its class whole.
 - An entry isn't critical just for giving the reading of a shared speller, since the entries that use the speller stay together without it. But if that speller would still have several readings, they lose their links.
-- Gathering fails if an entry has a blank citation, if its speller for this part is blank, or if two different entries have one id. An error from the database ends it too, and comes back to the caller.
+- Gathering fails if an entry has a blank citation, if its speller for this part is blank or has a mark, or if two different entries have one id. An error from the database ends it too, and comes back to the caller.
+- A refusal names the first bad entry that gathering meets, which can depend on the order of the characters. An entry with several faults is refused for its citation first, then its speller, and then its id.
 - Text is blank if nothing in it shows: it has only spaces, controls, and marks such as a zero-width space or a lone variation selector.
 - An entry that's returned twice for a character is one reading.
 - Results are in order of entry ids, and then of characters' code points. They don't depend on the order of the characters that were asked for.

@@ -6,7 +6,9 @@ Build the crate, and add `stet_sound_chains = { path = "dist/rust" }` to your de
 
     stet release sound_chains.stet --lib rust -o dist/rust
 
-Then implement `Dictionary`, whose one method returns an entry for each reading of a character. Homophones that share one spelling (a 小韻) should return the same entry, with the same id. Give an illegible speller as `None`, and not as a mark such as □, which would be taken for a character.
+Then implement `Dictionary`, whose one method returns an entry for each reading of a character. Homophones that share one spelling (a 小韻) should return the same entry, with the same id.
+
+Give an illegible speller as lost, which is `None`. Gathering fails with `BadEntry::IllegibleSpeller` if a speller for the part being grouped has one of six marks anywhere in it, as ⿰木□ does, even if the edition lists the mark as a character. They are □ (U+25A1), ■ (U+25A0), 〓 (U+3013), the replacement character (U+FFFD), ? (U+003F) and ？ (U+FF1F). Any other placeholder is taken for a character, and so can join the entries that share it. A mark is accepted in a citation, in the speller for the other part, and as a character that you ask about.
 
 ```rust
 use stet_sound_chains::{stet::BoxError, Connection, Dictionary, Entry, EntryId, Grouping, Part};
@@ -73,9 +75,10 @@ test/hosts.sh builds the crate and runs the caller's tests. On a generated dicti
 ## What's proved
 These are claimed of the functions that Rust calls, in sound_chains.stet, for any dictionary and any choices.
 
-- **Gathering** asks the database about each character that you give and each speller that turns up, once, in the edition that you name. It keeps every reading that comes back, and makes none up. It refuses the answers if, and only if, an entry has a blank citation, a blank speller for this part, or the id of a different entry.
+- **Gathering** asks the database about each character that you give and each speller that turns up, once, in the edition that you name. It keeps every reading that comes back, and makes none up. It refuses the answers if, and only if, an entry has a blank citation, a speller for this part that's blank or has a mark, or the id of a different entry.
 - **Classes.** Each gathered reading is listed exactly once, and nothing else is. Two entries are in one class if, and only if, the evidence has a chain between them.
 - **Chains.** `connection` always finds an unbroken chain of gathered entries within a class, and finds none between classes. Every link is its entry's speller for the grouping's own part, so opening sounds and endings are never mixed.
+- **Damage isn't evidence.** No link has a mark in its speller, so no class rests on one.
 - **No guessing.** A speller with several readings links only to the one that was chosen. A new grouping has no choices, and `with_choices` adds exactly those that you give, with the later of two winning. It changes no link of an entry that they aren't about.
 - **Choices are accepted** if, and only if, each names a reading of its speller, and any entry that it names uses that speller for this part.
 - **Critical entries.** An entry is listed if, and only if, two others of its class have no chain left without it. Its `pieces` are the sizes of the classes that would be left, largest first.
@@ -88,12 +91,12 @@ The compiler also checks that only gathering calls the database, and that no met
 - They take your database's answers as the truth about the edition, and don't cover your Rust code or the generated crate that passes values to and from it.
 - They're about calls that return. Only `connection` is proved always to end without a panic. In the other methods, lookups and sums are checked at run time, and one that failed would end that call with an error.
 - "Without an entry" means that no other spelling takes a new meaning, as NOTES.md says. Deleting the entry from the database can also settle a speller on another reading, and those new links may join pieces that were shown apart.
-- The claims about gathering use the code's own test of what's blank.
+- The claims use the code's own tests of what's blank and of what has a mark.
 
 ## What's only tested
 - That a chain is the shortest.
 - The order of results, other than `pieces`, and that it doesn't depend on the order of the characters or of the database's rows.
-- What counts as blank, and which reason, entry or choice a refusal names.
+- What counts as blank or as having a mark, and which reason, entry or choice a refusal names.
 - That gathering looks up nothing more than it needs, that an unresolved speller and its uses are listed only once, and `entry`.
 - Speed, use from several threads, that a database's error comes back to you, and the Rust caller.
 

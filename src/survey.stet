@@ -9,6 +9,8 @@ pub type BadEntry =
   | uncited(EntryId)
   // The entry's speller is blank. A speller that's lost has to be given as none.
   | blank_speller(EntryId)
+  // The entry's speller has a mark such as □ in it. One that's illegible has to be given as none.
+  | illegible_speller(EntryId)
   // The database gave two different entries with this id.
   | inconsistent(EntryId)
 
@@ -17,6 +19,9 @@ BadEntry is Shown {
     match self {
       :uncited(id) => "entry {Int(id)} has no citation"
       :blank_speller(id) => "entry {Int(id)} has a blank speller"
+      :illegible_speller(id) => {
+        "entry {Int(id)} has an illegible speller, which has to be given as lost"
+      }
       :inconsistent(id) => "the database gave two different entries with the id {Int(id)}"
     }
   }
@@ -163,8 +168,11 @@ fn add_entries(edit entries: Map<EntryId, Entry>, answer: [Entry], part: Part) f
   for entry in answer {
     if not is_cited(entry) { fail :uncited(entry.id) }
 
-    // Otherwise all the entries with a blank would be linked, as if they shared a speller.
-    if entry.speller(part) is some(speller) and is_blank(speller) { fail :blank_speller(entry.id) }
+    // Otherwise entries with the same blank or mark would be linked, as if they shared a speller.
+    if entry.speller(part) is some(speller) {
+      if is_blank(speller) { fail :blank_speller(entry.id) }
+      if is_illegible(speller) { fail :illegible_speller(entry.id) }
+    }
 
     if entries.get(entry.id) is some(known) {
       if known != entry { fail :inconsistent(entry.id) }

@@ -1,4 +1,5 @@
 import /tests/books { Book, Row, book, ids }
+import /tests/model { has_mark }
 
 fn asked() -> List<Text> uses Dictionary {
   Dictionary.readings.calls.map(call => copy call.args.character).sorted()
@@ -101,7 +102,7 @@ test "a blank speller for the other part isn't refused" {
   }
 }
 
-test "a citation or speller with anything visible in it is accepted, as it is" (
+test "anything visible is accepted as it is, as a citation or as a speller with no mark" (
   before: Text,
   after: Text,
 ) {
@@ -109,8 +110,14 @@ test "a citation or speller with anything visible in it is accepted, as it is" (
   var dictionary = book(["東 德紅"])
   dictionary.rows[0].entry.citation = text
   dictionary.rows[0].entry.opening = text
+  entry = dictionary.rows[0].entry
   with Dictionary = dictionary {
-    expect Survey.gather("test", :opening, ["東"]).entries[EntryId(1)] == dictionary.rows[0].entry
+    expect Survey.gather("test", :ending, ["東"]).entries[EntryId(1)] == entry
+    if has_mark(text) {
+      expect Survey.gather("test", :opening, ["東"]) fails :illegible_speller(EntryId(1))
+    } else {
+      expect Survey.gather("test", :opening, ["東"]).entries[EntryId(1)] == entry
+    }
   }
 }
 

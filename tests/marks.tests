@@ -4,7 +4,7 @@ import ./books { Book, book }
 import ./model { Letter, Mark, World, members, model_of }
 
 test "damage to the page doesn't make a class" {
-  expect book(["東 □紅", "公 □紅"]).grouped(:opening) fails
+  expect book(["東 □紅", "公 □紅"]).grouped(:opening) fails :illegible_speller(_)
 }
 
 type Field = character | citation | opening | ending
@@ -31,9 +31,11 @@ test "a mark is refused in this part's speller, and does no harm elsewhere" (
 ) {
   var model = model_of(world)
   for damage in damages { damage.apply(edit model.book) }
-  if model.illegible().is_empty() {
-    expect members(model.grouped().classes()) == model.groups(model.ids())
-  } else {
-    expect model.book.grouped(model.part) fails
+  grouping = model.book.grouped(model.part) catch refusal {
+    expect refusal is :illegible_speller(id) and model.illegible().has(id)
+    return
   }
+
+  expect model.illegible().is_empty()
+  expect members(grouping.with_choices(model.choices).classes()) == model.groups(model.ids())
 }
