@@ -59,7 +59,7 @@ That's hosts/rust/examples/first.rs. A `Grouping` covers one edition and one par
 An entry can only be critical for the readings that were gathered, so pass every character to find them all. NOTES.md has the finer rules.
 
 ## The demo
-hosts/rust is a small caller that reads a table of entries, in UTF-8. It ignores padding around a field, and refuses a row with no edition or no character. Once the crate is built:
+hosts/rust is a small caller that reads a table of entries, in UTF-8. It ignores padding around a field, and refuses a row with no edition or no character. To give a speller as lost, leave its field empty. Once the crate is built:
 
     cd hosts/rust
     cargo run -q --example first

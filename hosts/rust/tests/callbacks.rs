@@ -55,6 +55,15 @@ fn an_entry_without_a_citation_is_refused() {
 }
 
 #[test]
+fn an_illegible_speller_can_be_told_from_a_blank_one() {
+    let database = Database::parse("a\t7\t東\t□\t\u{200B}\tp. 1").unwrap();
+    let [opening, ending] = [Part::Opening, Part::Ending]
+        .map(|part| Grouping::gather("a", part, &["東".into()], &database));
+    assert!(matches!(opening, Err(stet::Error::Failed(BadEntry::IllegibleSpeller(EntryId(7))))));
+    assert!(matches!(ending, Err(stet::Error::Failed(BadEntry::BlankSpeller(EntryId(7))))));
+}
+
+#[test]
 fn editions_are_kept_apart() {
     let table = "a\t1\t東\t德\t紅\tp. 1\na\t2\t德\t多\t則\tp. 2\n\
                  b\t1\t東\t都\t紅\tp. 1\nb\t2\t德\t多\t則\tp. 2";

@@ -1,17 +1,22 @@
 //! Runs the built caller on the sample.
 
-use std::process::Command;
+use std::{fs, process::Command};
 
-/// Returns what the command prints, or its error.
 fn run(args: &str) -> Result<String, String> {
+    run_on("sample.tsv", args)
+}
+
+/// Returns what the command prints, or its error, which has to come with no report.
+fn run_on(table: &str, args: &str) -> Result<String, String> {
     let output = Command::new(env!("CARGO_BIN_EXE_rhyme_report"))
-        .args(["sample.tsv", "廣韻"])
+        .args([table, "廣韻"])
         .args(args.split(' '))
         .output()
         .unwrap();
     if output.status.success() {
         Ok(String::from_utf8(output.stdout).unwrap())
     } else {
+        assert!(output.stdout.is_empty());
         Err(String::from_utf8(output.stderr).unwrap())
     }
 }
@@ -76,6 +81,30 @@ fn the_critical_entries_are_listed_with_what_they_hold_together() {
         run("ending without 1").unwrap(),
         "Before: [東#1 同#2 公#8 洪#9 紅#9 烘#10]\nAfter: [同#2 公#8 洪#9 紅#9] [烘#10]\n"
     );
+}
+
+/// Saves the sample with another opening speller for entry 8, and returns the path.
+fn respelled_sample(name: &str, speller: &str) -> String {
+    let path = format!("{}/{name}.tsv", env!("CARGO_TARGET_TMPDIR"));
+    let row = format!("\t8\t公\t{speller}\t");
+    fs::write(&path, include_str!("../sample.tsv").replace("\t8\t公\t古\t", &row)).unwrap();
+    path
+}
+
+#[test]
+fn a_mark_in_a_speller_is_an_error_for_its_own_part() {
+    let table = respelled_sample("marked", "□");
+    assert_eq!(
+        run_on(&table, "opening classes").unwrap_err(),
+        "entry 8 has an illegible speller, which has to be given as lost\n"
+    );
+    assert_eq!(run_on(&table, "ending classes").unwrap(), run("ending classes").unwrap());
+}
+
+#[test]
+fn a_speller_that_is_given_as_lost_is_accepted() {
+    let report = run_on(&respelled_sample("lost", ""), "opening classes").unwrap();
+    assert!(report.lines().any(|line| line == "[公#8 古#18]"));
 }
 
 #[cfg(unix)]
