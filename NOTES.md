@@ -25,6 +25,6 @@ None.
 - An entry isn't critical just for giving the reading of a shared speller, since the entries that use the speller stay together without it. But if that speller would still have several readings, they lose their links.
 - Gathering fails if an entry has a blank citation, if its speller for this part is blank or has a mark, or if two different entries have one id. An error from the database ends it too, and comes back to the caller.
 - A refusal names the first bad entry that gathering meets, which can depend on the order of the characters. An entry with several faults is refused for its citation first, then its speller, and then its id.
-- Text is blank if nothing in it shows: it has only spaces, controls, and marks such as a zero-width space or a lone variation selector.
+- Text is blank if nothing in it shows: it has only spaces, controls, and characters such as a zero-width space or a lone variation selector.
 - An entry that's returned twice for a character is one reading.
 - Results are in order of entry ids, and then of characters' code points. They don't depend on the order of the characters that were asked for.

@@ -242,7 +242,7 @@ pub fn Survey.readings_where(self, is_wanted: pure fn(EntryId) -> Bool) -> List<
 
 fn is_cited(entry: Entry) -> Bool { not is_blank(entry.citation) }
 
-// `Str.is_blank` doesn't know the space of Chinese text, or the marks that take up no room.
+// `Str.is_blank` doesn't know the space of Chinese text, or the characters that take up no room.
 fn is_blank(text: Str) -> Bool { unicode.trim_where(text, is_invisible).is_empty() }
 
 fn is_invisible(character: Char) -> Bool {
