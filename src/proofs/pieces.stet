@@ -152,6 +152,8 @@ proof fn roots_match_chains(removal: Removal, rest: Forest, a: EntryId, b: Entry
 
   // The same goes for the other entry.
   chain_reaches_piece(removal, :entry(b))
+
+  // So it has that root too.
   chain_keeps_root(removal, rest, :entry(b), removal.steps_to_piece(:entry(b)))
 }
 
