@@ -1,7 +1,7 @@
 # Notes
 
 ## Open questions
-None.
+- Of the readings that are ruled out, "being the entry itself comes first". Is that their order? It can't settle which reason is given, since an entry is never in another rhyme than its own. So for now the entry itself is listed first, and the others follow in order of ids.
 
 ## Rules that must always hold
 1. **Never mixed.** Classes of opening sounds rest only on opening spellers, and classes of endings only on ending spellers.
@@ -12,10 +12,13 @@ None.
 6. **Weak points are exact.** An entry is called critical if, and only if, the rest of its class would fall apart without it.
 7. **No surprises.** The effect that I'm shown for a choice is what making it does, and looking changes nothing.
 8. **Damage isn't evidence.** No two entries are ever put in one class by way of a speller that has one of the six marks in README.md.
+9. **A proposal is never a guess.** Making them all gives the same classes whichever of its candidates each had named.
+10. **No doubt is dropped.** Every doubt is either proposed or open, exactly once. Once I've made all the proposals, asking again with the same rhymes proposes nothing, and shows the same open doubts.
+11. **My choices stand.** Asking for proposals changes nothing, and no choice of mine is overruled.
 
 ## Other rules
 - A variant reading is one of a speller's several readings, and choosing it says which one a spelling means. Another witness's text is another edition.
-- A speller with several readings waits for a choice, even if they're all in one class.
+- A speller with several readings waits for a choice, even if they're all in one class. That choice is then proposed, but it's never made for me.
 - A speller that the edition doesn't list joins the entries that share it, and the chain says that it's unlisted.
 - Characters are compared exactly. Variant forms are different characters unless the database gives them one form. So an unlisted variant form joins the entries that share it, even if the listed form has several readings.
 - A choice for one entry outranks a choice for all the uses of a speller. Otherwise the later choice wins, even within one call.
@@ -28,3 +31,7 @@ None.
 - Text is blank if nothing in it shows: it has only spaces, controls, and characters such as a zero-width space or a lone variation selector.
 - An entry that's returned twice for a character is one reading.
 - Results are in order of entry ids, and then of characters' code points. They don't depend on the order of the characters that were asked for.
+- Rhymes only narrow the candidates in the question that they're given with. They link nothing, aren't remembered, and never refuse a choice of mine.
+- A bad rhyme refuses the question even if no doubt depends on that entry. The refusal is for the first bad one in my list, and a name that's blank or has a mark is refused for that before it's compared with the entry's other name.
+- A proposal that I've made is a choice for one entry, so it outranks my later choice for all the uses of its speller.
+- In the demo, a rhyme belongs to its row's edition. Rows that share an id needn't all give it, and a bad one stops only `propose` and `accept`.
