@@ -243,7 +243,7 @@ pub fn Survey.readings_where(self, is_wanted: pure fn(EntryId) -> Bool) -> List<
 fn is_cited(entry: Entry) -> Bool { not is_blank(entry.citation) }
 
 // `Str.is_blank` doesn't know the space of Chinese text, or the characters that take up no room.
-fn is_blank(text: Str) -> Bool { unicode.trim_where(text, is_invisible).is_empty() }
+pub fn is_blank(text: Str) -> Bool { unicode.trim_where(text, is_invisible).is_empty() }
 
 fn is_invisible(character: Char) -> Bool {
   character.is_space()
@@ -252,7 +252,7 @@ fn is_invisible(character: Char) -> Bool {
 }
 
 // One mark is enough, since two half-legible spellers such as ⿰木□ needn't be the same character.
-pub fn is_illegible(speller: Str) -> Bool { speller.chars.any(is_mark) }
+pub fn is_illegible(text: Str) -> Bool { text.chars.any(is_mark) }
 
 // What a transcription has in place of a character that can't be read.
 fn is_mark(character: Char) -> Bool { character is '□' | '■' | '〓' | '\u{FFFD}' | '?' | '？' }

@@ -3,6 +3,7 @@
 import /src/dictionary { Dictionary, Entry, EntryId, Part }
 import /sound_chains { Grouping }
 import /src/classes { Class }
+import /src/rhymes { Rhyme }
 
 pub data Row { characters: List<Text>, entry: Entry }
 
@@ -40,6 +41,8 @@ fn legible(speller: Char) -> Text? {
 }
 
 pub fn ids(numbers: [Int]) -> List<EntryId> { numbers.map(number => EntryId(number)) }
+
+pub fn rhyme(id: Int, name: Str) -> Rhyme { Rhyme { entry: EntryId(id), name } }
 
 // Groups every character of the book.
 pub fn Book.grouped(self, part: Part) -> Grouping {
