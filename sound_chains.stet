@@ -1,5 +1,6 @@
 // Groups the readings in a rhyme dictionary by sound, by following their spellings.
 
+import ./src/advice { Advice, advise }
 import ./src/chains { Chain, Connection, chain_keeps_the_root, find_connection }
 import ./src/classes { Class, Effect, compare, into_classes, is_grouped_by, lists_once }
 import ./src/dictionary { Dictionary, Entry, EntryId, Part }
@@ -7,6 +8,7 @@ import ./src/evidence { BadChoice, Choice, Evidence, has_choices_added }
 import ./src/forest { Forest, Node }
 import ./src/links { Link, are_targets, is_attested, link_targets, speller_at, targets_are_spelled }
 import ./src/removal { CriticalEntry, Removal, are_critical, effect_of_removal, find_critical }
+import ./src/rhymes { BadRhyme, Rhyme, name_rhymes }
 import ./src/survey {
   BadEntry, Reading, Survey, came_from_database, had_bad_entry, is_illegible, keeps_every_answer,
 }
@@ -191,6 +193,12 @@ export fn Grouping.unresolved_spellers(self) -> List<UnresolvedSpeller> {
   }
 
   found.values()
+}
+
+// Returns the choices that follow without a guess, and makes none of them. `rhymes` may cover any
+// of the entries, and only counts for endings.
+export fn Grouping.propose(self, rhymes: [Rhyme]) -> Advice fails BadRhyme {
+  advise(@evidence, @forest, name_rhymes(rhymes, @evidence.survey))
 }
 
 // Returns the characters that the edition has no entry for, whether they were asked for or turned

@@ -1,0 +1,98 @@
+// Proposals and open doubts, in cases that were worked out by hand.
+
+import /sound_chains { Grouping }
+import /src/advice { Advice }
+import /src/dictionary { EntryId }
+import /src/doubts { Doubt }
+import /src/evidence { Choice }
+import /src/rhymes { Rhyme }
+import ./books { book, ids, rhyme }
+import ./model { members }
+
+fn typed(choice: Choice) -> Text {
+  "{choice.speller}={Int(choice.reading)}{choice.only_in.map(id => "@{Int(id)}") else ""}"
+}
+
+fn readings_of(doubt: Doubt) -> Text {
+  ruled_out = doubt.ruled_out.map(it => " not {Int(it.reading)} ({it.reason})")
+  "{doubt.candidates.map(id => Int(id))}{ruled_out.join("")}"
+}
+
+fn proposed(advice: Advice) -> List<Text> {
+  advice.proposals.map(it => "round {it.round}: {typed(it.choice)} of {readings_of(it.doubt)}")
+}
+
+fn classes_after(grouping: Grouping, advice: Advice) -> List<List<EntryId>> {
+  members(grouping.with_choices(advice.proposals.map(it => it.choice)).classes())
+}
+
+fn endings() -> Grouping {
+  book(["中 陟弓", "中 陟仲", "蟲 直中", "諷 方中", "冬 都中", "風 方中"]).grouped(:ending)
+}
+
+fn rhymes() -> List<Rhyme> {
+  [rhyme(1, "東"), rhyme(2, "送"), rhyme(3, "東"), rhyme(4, "送"), rhyme(5, "冬")]
+}
+
+test "an ending speller is read in its entry's own rhyme" {
+  advice = endings().propose(rhymes())
+  expect proposed(advice)
+    == ["round 1: 中=1@3 of [1] not 2 (other_rhyme)", "round 1: 中=2@4 of [2] not 1 (other_rhyme)"]
+
+  expect advice.proposals.map(it => it.doubt.entry.citation) == ["line 3", "line 4"]
+  expect classes_after(endings(), advice) == [ids([1, 3]), ids([2, 4]), ids([5]), ids([6])]
+}
+
+test "rhymes settle nothing while a reading has none" {
+  advice = endings().propose(each(rhymes().filter(it => it.entry != EntryId(2)), []))
+  expect advice.proposals.is_empty()
+}
+
+test "my own choice stands, even against the rhymes" {
+  mine = Choice { speller: "中", reading: EntryId(2), only_in: EntryId(3) }
+  grouping = endings().with_choices([mine])
+  advice = grouping.propose(rhymes())
+  expect proposed(advice) == ["round 1: 中=2@4 of [2] not 1 (other_rhyme)"]
+  expect classes_after(grouping, advice) == [ids([1]), ids([2, 3, 4]), ids([5]), ids([6])]
+}
+
+test "a bad rhyme refuses the question" {
+  others = rhymes()[1..].list()
+  expect endings().propose(rhymes() + [rhyme(1, "送")]) fails :conflicting(EntryId(1))
+  expect endings().propose(others + [rhyme(1, "□韻")]) fails :illegible(EntryId(1))
+  expect endings().propose(others + [rhyme(1, each("", " "))]) fails :blank(EntryId(1))
+}
+
+test "a repeated rhyme, or a bad one for an id that wasn't gathered, changes nothing" {
+  expect endings().propose(rhymes() + [rhyme(1, "東"), rhyme(99, "□")])
+    == endings().propose(rhymes())
+}
+
+test "a round builds on the one before, and opening sounds ignore the rhymes" {
+  grouping = book(["中 陟弓", "中 陟仲", "丁 中莖", "丁 陟經", "當 丁浪"]).grouped(:opening)
+  ignored = [rhyme(1, "東"), rhyme(2, "送"), rhyme(3, "□"), rhyme(4, "青"), rhyme(5, "宕")]
+  advice = grouping.propose(each([], ignored))
+  expect proposed(advice) == ["round 1: 中=1@3 of [1, 2]", "round 2: 丁=3@5 of [3, 4]"]
+  expect classes_after(grouping, advice) == [ids([1, 2, 3, 4, 5])]
+}
+
+test "proposals are listed by round before id" {
+  advice =
+    book(["當 丁浪", "中 陟弓", "中 陟仲", "丁 中莖", "丁 陟經"]).grouped(:opening).propose([])
+  expect proposed(advice) == ["round 1: 中=2@4 of [2, 3]", "round 2: 丁=4@1 of [4, 5]"]
+}
+
+test "no syllable is spelled with itself" {
+  advice = book(["長 直良", "長 長丈"]).grouped(:opening).propose([])
+  expect proposed(advice) == ["round 1: 長=1@2 of [1] not 2 (entry_itself)"]
+}
+
+test "a doubt that's already in its candidates' class still gets a proposal" {
+  advice = book(["都 當孤", "當 都郎", "當 都浪"]).grouped(:opening).propose([])
+  expect proposed(advice) == ["round 1: 當=2@1 of [2, 3]"]
+}
+
+test "doubts that wait for each other get no proposal" {
+  advice = book(["甲 乙丁", "甲 乙戊", "乙 甲己", "乙 甲庚"]).grouped(:opening).propose([])
+  expect advice.proposals.is_empty()
+}
