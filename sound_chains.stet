@@ -195,8 +195,8 @@ export fn Grouping.unresolved_spellers(self) -> List<UnresolvedSpeller> {
   found.values()
 }
 
-// Returns the choices that follow without a guess, and makes none of them. `rhymes` may cover any
-// of the entries, and only counts for endings.
+// Returns the choices that follow without a guess, and ranks the doubts that would be left. It
+// makes no choice. `rhymes` may cover any of the entries, and only counts for endings.
 export fn Grouping.propose(self, rhymes: [Rhyme]) -> Advice fails BadRhyme {
   advise(@evidence, @forest, name_rhymes(rhymes, @evidence.survey))
 }

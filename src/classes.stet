@@ -42,6 +42,25 @@ pub spec fn is_grouped_by(classes: [Class], are_joined: fn(EntryId, EntryId) -> 
   }
 }
 
+// Counts the entries that have each root.
+pub fn count_classes(survey: Survey, forest: Forest) -> Map<Node, Int> {
+  claim every root: Node {
+    (result.get(root) else 0) == survey.entries.keys().count(id => forest.root(:entry(id)) == root)
+  }
+
+  var sizes = Map<Node, Int>()
+  ids = survey.entries.keys()
+  for at, id in ids {
+    invariant every root: Node {
+      (sizes.get(root) else 0) == ids[..at].count(done => forest.root(:entry(done)) == root)
+    }
+
+    sizes.increment(forest.root(:entry(id)))
+  }
+
+  sizes
+}
+
 // The entry's class gains or loses a member.
 spec fn is_regrouped(id: EntryId, before: Forest, after: Forest, survey: Survey) -> Bool {
   any other, _ in survey.entries { before.joins(id, other) != after.joins(id, other) }

@@ -4,7 +4,7 @@
 
 part proofs/pieces, proofs/sizes, proofs/ways, proofs/weights
 
-import ./classes { Class, Effect, into_classes, is_grouped_by, lists_once }
+import ./classes { Class, Effect, count_classes, into_classes, is_grouped_by, lists_once }
 import ./dictionary { Entry, EntryId }
 import ./forest {
   Forest, Node, loop_comes_around, loop_goes_on, loop_has_previous, previous_is_unique,
@@ -207,25 +207,6 @@ fn largest_first(pieces: Map<Node?, Int>) -> List<Int> {
 
   var sizes = pieces.values()
   sizes.sort_with((a, b) => a > b)
-  sizes
-}
-
-// Counts the entries that have each root.
-fn count_classes(survey: Survey, forest: Forest) -> Map<Node, Int> {
-  claim every root: Node {
-    (result.get(root) else 0) == survey.entries.keys().count(id => forest.root(:entry(id)) == root)
-  }
-
-  var sizes = Map<Node, Int>()
-  ids = survey.entries.keys()
-  for at, id in ids {
-    invariant every root: Node {
-      (sizes.get(root) else 0) == ids[..at].count(done => forest.root(:entry(done)) == root)
-    }
-
-    sizes.increment(forest.root(:entry(id)))
-  }
-
   sizes
 }
 

@@ -22,6 +22,13 @@ fn proposed(advice: Advice) -> List<Text> {
   advice.proposals.map(it => "round {it.round}: {typed(it.choice)} of {readings_of(it.doubt)}")
 }
 
+fn left_open(advice: Advice) -> List<Text> {
+  advice.open.map(it => {
+    doubts = it.doubts.map(doubt => "{Int(doubt.entry.id)} of {readings_of(doubt)}")
+    "{it.speller} weighs {it.weight}: {doubts.join("; ")}"
+  })
+}
+
 fn classes_after(grouping: Grouping, advice: Advice) -> List<List<EntryId>> {
   members(grouping.with_choices(advice.proposals.map(it => it.choice)).classes())
 }
@@ -39,6 +46,9 @@ test "an ending speller is read in its entry's own rhyme" {
   expect proposed(advice)
     == ["round 1: 中=1@3 of [1] not 2 (other_rhyme)", "round 1: 中=2@4 of [2] not 1 (other_rhyme)"]
 
+  expect left_open(advice)
+    == ["中 weighs 2: 5 of [] not 1 (other_rhyme) not 2 (other_rhyme); 6 of [1, 2]"]
+
   expect advice.proposals.map(it => it.doubt.entry.citation) == ["line 3", "line 4"]
   expect classes_after(endings(), advice) == [ids([1, 3]), ids([2, 4]), ids([5]), ids([6])]
 }
@@ -46,6 +56,7 @@ test "an ending speller is read in its entry's own rhyme" {
 test "rhymes settle nothing while a reading has none" {
   advice = endings().propose(each(rhymes().filter(it => it.entry != EntryId(2)), []))
   expect advice.proposals.is_empty()
+  expect left_open(advice) == ["中 weighs 4: 3 of [1, 2]; 4 of [1, 2]; 5 of [1, 2]; 6 of [1, 2]"]
 }
 
 test "my own choice stands, even against the rhymes" {
@@ -73,6 +84,7 @@ test "a round builds on the one before, and opening sounds ignore the rhymes" {
   ignored = [rhyme(1, "東"), rhyme(2, "送"), rhyme(3, "□"), rhyme(4, "青"), rhyme(5, "宕")]
   advice = grouping.propose(each([], ignored))
   expect proposed(advice) == ["round 1: 中=1@3 of [1, 2]", "round 2: 丁=3@5 of [3, 4]"]
+  expect advice.open.is_empty()
   expect classes_after(grouping, advice) == [ids([1, 2, 3, 4, 5])]
 }
 
@@ -85,6 +97,7 @@ test "proposals are listed by round before id" {
 test "no syllable is spelled with itself" {
   advice = book(["長 直良", "長 長丈"]).grouped(:opening).propose([])
   expect proposed(advice) == ["round 1: 長=1@2 of [1] not 2 (entry_itself)"]
+  expect advice.open.is_empty()
 }
 
 test "a doubt that's already in its candidates' class still gets a proposal" {
@@ -95,4 +108,26 @@ test "a doubt that's already in its candidates' class still gets a proposal" {
 test "doubts that wait for each other get no proposal" {
   advice = book(["甲 乙丁", "甲 乙戊", "乙 甲己", "乙 甲庚"]).grouped(:opening).propose([])
   expect advice.proposals.is_empty()
+  expect left_open(advice)
+    == ["乙 weighs 2: 1 of [3, 4]; 2 of [3, 4]", "甲 weighs 2: 3 of [1, 2]; 4 of [1, 2]"]
+}
+
+test "the heaviest speller comes first, and of two alike the one with the lowest doubt" {
+  lines = [
+    "行 戶庚", "行 胡郎", "重 直容", "重 柱用", "蟲 重弓", "傳 重攣", "衡 行京", "杭 衡岡",
+    "航 衡唐",
+  ]
+
+  whole = book(lines).grouped(:opening).propose([])
+  shorter = book(lines[..8]).grouped(:opening).propose([])
+  expect whole.proposals.is_empty() and shorter.proposals.is_empty()
+  expect left_open(whole) == ["行 weighs 3: 7 of [1, 2]", "重 weighs 2: 5 of [3, 4]; 6 of [3, 4]"]
+  expect left_open(shorter) == ["重 weighs 2: 5 of [3, 4]; 6 of [3, 4]", "行 weighs 2: 7 of [1, 2]"]
+}
+
+test "a weight counts entries and not characters, with the proposals made" {
+  lines = ["行 戶庚", "行 胡郎", "衡蘅長 行京", "長 衡丈", "腸場 長良"]
+  advice = book(lines).grouped(:opening).propose([])
+  expect proposed(advice) == ["round 1: 長=3@5 of [3, 4]"]
+  expect left_open(advice) == ["行 weighs 3: 3 of [1, 2]"]
 }
