@@ -1,26 +1,33 @@
 use std::collections::HashMap;
-use stet_sound_chains::{stet::BoxError, Dictionary, Entry, EntryId};
+use stet_sound_chains::{stet::BoxError, Dictionary, Entry, EntryId, Rhyme};
 
 /// Stands in for the phonologists' database.
 pub struct Database {
     editions: HashMap<String, Edition>,
 }
 
-/// The entries of each character.
-type Edition = HashMap<String, Vec<Entry>>;
+#[derive(Default)]
+struct Edition {
+    /// The entries of each character.
+    readings: HashMap<String, Vec<Entry>>,
+    rhymes: Vec<Rhyme>,
+}
 
 impl Database {
-    /// Reads a table in the form of sample.tsv. An empty speller is one that's lost, and padding
-    /// around a field is ignored.
+    /// Reads a table in the form of sample.tsv. An empty speller is one that's lost, an empty
+    /// rhyme is none, and padding around a field is ignored.
     pub fn parse(table: &str) -> Result<Database, BoxError> {
         let mut editions = HashMap::<String, Edition>::new();
         for (line, number) in table.lines().zip(1..) {
             if unpadded(line).is_empty() || unpadded(line).starts_with('#') {
                 continue;
             }
-            let fields: Vec<&str> = line.split('\t').map(unpadded).collect();
-            let [edition, id, characters, opening, ending, citation] = fields[..] else {
-                return Err(format!("line {number} doesn't have six fields").into());
+            let mut fields: Vec<&str> = line.split('\t').map(unpadded).collect();
+            if fields.len() == 6 {
+                fields.push("");
+            }
+            let [edition, id, characters, opening, ending, citation, rhyme] = fields[..] else {
+                return Err(format!("line {number} doesn't have six or seven fields").into());
             };
             if edition.is_empty() {
                 return Err(format!("line {number} has no edition").into());
@@ -37,7 +44,10 @@ impl Database {
             };
             let edition = editions.entry(edition.into()).or_default();
             for character in characters.split_whitespace() {
-                edition.entry(character.into()).or_default().push(entry.clone());
+                edition.readings.entry(character.into()).or_default().push(entry.clone());
+            }
+            if !rhyme.is_empty() {
+                edition.rhymes.push(Rhyme { entry: entry.id, name: rhyme.into() });
             }
         }
         Ok(Database { editions })
@@ -45,7 +55,12 @@ impl Database {
 
     /// Returns every character of an edition.
     pub fn characters(&self, edition: &str) -> Result<Vec<String>, BoxError> {
-        Ok(self.edition(edition)?.keys().cloned().collect())
+        Ok(self.edition(edition)?.readings.keys().cloned().collect())
+    }
+
+    /// Returns the rhymes that an edition's rows give, in the order of the table.
+    pub fn rhymes(&self, edition: &str) -> Result<&[Rhyme], BoxError> {
+        Ok(&self.edition(edition)?.rhymes)
     }
 
     fn edition(&self, name: &str) -> Result<&Edition, BoxError> {
@@ -55,7 +70,7 @@ impl Database {
 
 impl Dictionary for Database {
     fn readings(&self, edition: String, character: String) -> Result<Vec<Entry>, BoxError> {
-        Ok(self.edition(&edition)?.get(&character).cloned().unwrap_or_default())
+        Ok(self.edition(&edition)?.readings.get(&character).cloned().unwrap_or_default())
     }
 }
 

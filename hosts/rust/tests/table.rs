@@ -1,7 +1,7 @@
 //! Reading the demo's table.
 
 use rhyme_report::{report, Database};
-use stet_sound_chains::{stet::BoxError, Entry, EntryId, Grouping, Part};
+use stet_sound_chains::{stet::BoxError, Entry, EntryId, Grouping, Part, Rhyme};
 
 /// Returns the report of an edition's classes.
 fn classes(table: &str, edition: &str, part: Part) -> Result<String, BoxError> {
@@ -68,6 +68,7 @@ fn padding_around_any_field_changes_nothing() {
         for (id, table) in edited_samples(|field| format!("{before}{field}{after}")) {
             let database = Database::parse(&table).unwrap();
             assert_eq!(entry(&database, id).unwrap(), entry(&tidy, id).unwrap());
+            assert_eq!(database.rhymes("廣韻").unwrap(), tidy.rhymes("廣韻").unwrap());
             assert_eq!(classes(&table, "廣韻", Part::Opening).unwrap(), expected);
         }
         assert_eq!(classes(&format!("{before}{SAMPLE}"), "廣韻", Part::Opening).unwrap(), expected);
@@ -85,7 +86,37 @@ fn a_row_with_an_empty_field_is_read_or_refused_but_never_dropped() {
                 read_count += 1;
             }
         }
-        // Of the six fields, just the two spellers may be lost.
-        assert_eq!(read_count, samples.len() / 6 * 2);
+        // Of the seven fields, just the two spellers and the rhyme may be empty.
+        assert_eq!(read_count, samples.len() / 7 * 3);
+    }
+}
+
+#[test]
+fn a_rhyme_is_optional_and_belongs_to_its_edition() {
+    let table = "a\t1\t東\t\t\tp. 1\t東\na\t2\t同\t\t\tp. 2\t\na\t3\t中\t\t\tp. 3\t \n\
+                 a\t4\t終\t\t\tp. 4\nb\t1\t冬\t\t\tp. 1\t冬";
+    let database = Database::parse(table).unwrap();
+    for (edition, name) in [("a", "東"), ("b", "冬")] {
+        let expected = [Rhyme { entry: EntryId(1), name: name.into() }];
+        assert_eq!(database.rhymes(edition).unwrap(), expected);
+    }
+}
+
+#[test]
+fn a_row_with_five_or_eight_fields_is_refused() {
+    for table in ["a\t1\t東\t\t", "a\t1\t東\t\t\tp. 1\t東\t"] {
+        let error = classes(table, "a", Part::Opening).unwrap_err();
+        assert_eq!(error.to_string(), "line 1 doesn't have six or seven fields");
+    }
+}
+
+#[test]
+fn the_rhymes_of_the_sample_are_those_of_its_citations() {
+    let database = Database::parse(SAMPLE).unwrap();
+    let rhymes = database.rhymes("廣韻").unwrap();
+    assert_eq!(rhymes.len(), 22);
+    for rhyme in rhymes {
+        let citation = entry(&database, rhyme.entry).unwrap().unwrap().citation;
+        assert!(citation.starts_with(&format!("{}韻 ", rhyme.name)));
     }
 }
