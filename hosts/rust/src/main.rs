@@ -8,6 +8,7 @@ const USAGE: &str = "usage: rhyme_report TABLE EDITION opening|ending [CHOICE...
   effect CHOICE...               show how further choices would change the classes
   critical                       list the entries whose removal would split a class
   without ID                     show what would be left of an entry's class
+  propose                        list the choices that need no guess, and rank the other doubts
 A CHOICE is SPELLER=ID to read a speller as entry ID does, or SPELLER=ID@ID for just one entry.";
 
 fn run(args: &[&str]) -> Result<String, BoxError> {
@@ -28,6 +29,7 @@ fn run(args: &[&str]) -> Result<String, BoxError> {
         ["effect", further @ ..] => report::effect(&grouping, &parse_choices(further)?),
         ["critical"] => report::critical(&grouping),
         ["without", entry] => report::removal(&grouping, id(entry)?),
+        ["propose"] => report::advice(&grouping, database.rhymes(edition)?),
         _ => Err(USAGE.into()),
     }
 }
@@ -37,7 +39,8 @@ fn parse_choices(words: &[&str]) -> Result<Vec<Choice>, BoxError> {
 }
 
 fn parse_choice(word: &str) -> Result<Choice, BoxError> {
-    let (speller, ids) = word.split_once('=').ok_or(USAGE)?;
+    // A speller may have an = in it, and the ids can't.
+    let (speller, ids) = word.rsplit_once('=').ok_or(USAGE)?;
     let (reading, only_in) = match ids.split_once('@') {
         Some((reading, entry)) => (reading, Some(id(entry)?)),
         None => (ids, None),

@@ -2,8 +2,8 @@
 
 use std::fmt::Write;
 use stet_sound_chains::{
-    stet::BoxError, Basis, Choice, Class, Connection, Effect, Entry, EntryId, Grouping, Link,
-    MeetingPoint,
+    stet::BoxError, Basis, Choice, Class, Connection, Doubt, Effect, Entry, EntryId, Grouping,
+    Link, MeetingPoint, Objection, Rhyme,
 };
 
 /// Lists the classes, and the spellers that link nothing.
@@ -62,6 +62,49 @@ pub fn critical(grouping: &Grouping) -> Result<String, BoxError> {
 /// Shows what would be left of an entry's class without it.
 pub fn removal(grouping: &Grouping, id: EntryId) -> Result<String, BoxError> {
     Ok(change(&grouping.effect_of_removing(id)?))
+}
+
+/// Lists the choices that need no guess, and then the doubts that are left.
+pub fn advice(grouping: &Grouping, rhymes: &[Rhyme]) -> Result<String, BoxError> {
+    let advice = grouping.propose(rhymes)?;
+    let mut out = String::new();
+    if advice.proposals.is_empty() {
+        writeln!(out, "Nothing is proposed.")?;
+    }
+    for proposal in &advice.proposals {
+        writeln!(out, "Round {}: {}", proposal.round, typed(&proposal.choice))?;
+        writeln!(out, "  {}", candidates(&proposal.doubt))?;
+    }
+    if advice.open.is_empty() {
+        writeln!(out, "Nothing is open.")?;
+    }
+    for open in &advice.open {
+        writeln!(out, "Open: {}, of weight {}", open.speller, open.weight)?;
+        for doubt in &open.doubts {
+            writeln!(out, "  {}", candidates(doubt))?;
+        }
+    }
+    Ok(out)
+}
+
+/// Writes a choice as it's given on the command line.
+fn typed(choice: &Choice) -> String {
+    let only_in = choice.only_in.map(|id| format!("@{}", id.0)).unwrap_or_default();
+    format!("{}={}{only_in}", choice.speller, choice.reading.0)
+}
+
+fn candidates(doubt: &Doubt) -> String {
+    let (entry, speller) = (cite(&doubt.entry), &doubt.speller);
+    let mut clauses = vec![if doubt.candidates.is_empty() {
+        format!("{entry} has no candidate for {speller}")
+    } else {
+        format!("{entry} may read {speller} as in {}", ids(&doubt.candidates, " or "))
+    }];
+    clauses.extend(doubt.ruled_out.iter().map(|it| match it.reason {
+        Objection::EntryItself => format!("#{} is the entry itself", it.reading.0),
+        Objection::OtherRhyme => format!("#{} is in another rhyme", it.reading.0),
+    }));
+    clauses.join("; ")
 }
 
 fn change(effect: &Effect) -> String {

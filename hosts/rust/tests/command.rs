@@ -83,12 +83,17 @@ fn the_critical_entries_are_listed_with_what_they_hold_together() {
     );
 }
 
+/// Saves a table, and returns the path.
+fn saved(name: &str, table: &str) -> String {
+    let path = format!("{}/{name}.tsv", env!("CARGO_TARGET_TMPDIR"));
+    fs::write(&path, table).unwrap();
+    path
+}
+
 /// Saves the sample with another opening speller for entry 8, and returns the path.
 fn respelled_sample(name: &str, speller: &str) -> String {
-    let path = format!("{}/{name}.tsv", env!("CARGO_TARGET_TMPDIR"));
     let row = format!("\t8\t公\t{speller}\t");
-    fs::write(&path, include_str!("../sample.tsv").replace("\t8\t公\t古\t", &row)).unwrap();
-    path
+    saved(name, &include_str!("../sample.tsv").replace("\t8\t公\t古\t", &row))
 }
 
 #[test]
@@ -105,6 +110,80 @@ fn a_mark_in_a_speller_is_an_error_for_its_own_part() {
 fn a_speller_that_is_given_as_lost_is_accepted() {
     let report = run_on(&respelled_sample("lost", ""), "opening classes").unwrap();
     assert!(report.lines().any(|line| line == "[公#8 古#18]"));
+}
+
+#[test]
+fn the_proposals_come_before_the_open_doubts() {
+    assert_eq!(
+        run("opening propose").unwrap(),
+        "Round 1: 中=3@16
+  #16 中莖切 (耕韻 丁小韻) may read 中 as in #3 or #19
+Open: 當, of weight 4
+  #13 當孤切 (模韻 都小韻) may read 當 as in #15 or #20
+  #17 當經切 (青韻 丁小韻) may read 當 as in #15 or #20
+Open: 丁, of weight 1
+  #20 丁浪切 (宕韻 當小韻) may read 丁 as in #16 or #17
+"
+    );
+    assert_eq!(
+        run("opening 中=19 當=15@13 propose").unwrap(),
+        "Nothing is proposed.
+Open: 當, of weight 1
+  #17 當經切 (青韻 丁小韻) may read 當 as in #15 or #20
+Open: 丁, of weight 1
+  #20 丁浪切 (宕韻 當小韻) may read 丁 as in #16 or #17
+"
+    );
+}
+
+const RHYMED: &str = "廣韻\t1\t中\t陟\t弓\tp. 1\t東\n廣韻\t2\t中\t陟\t仲\tp. 2\t送\n\
+                      廣韻\t3\t蟲\t直\t中\tp. 3\t東\n廣韻\t4\t諷\t方\t中\tp. 4\t送\n\
+                      廣韻\t5\t冬\t都\t中\tp. 5\t冬\n廣韻\t6\t風\t方\t中\tp. 6\t\n";
+
+#[test]
+fn a_reading_that_is_ruled_out_is_shown_with_the_reason() {
+    assert_eq!(
+        run_on(&saved("rhymed", RHYMED), "ending propose").unwrap(),
+        "Round 1: 中=1@3
+  #3 直中切 (p. 3) may read 中 as in #1; #2 is in another rhyme
+Round 1: 中=2@4
+  #4 方中切 (p. 4) may read 中 as in #2; #1 is in another rhyme
+Open: 中, of weight 2
+  #5 都中切 (p. 5) has no candidate for 中; #1 is in another rhyme; #2 is in another rhyme
+  #6 方中切 (p. 6) may read 中 as in #1 or #2
+"
+    );
+    let table = saved("itself", "廣韻\t1\t長\t直\t良\tp. 1\n廣韻\t2\t長\t長\t丈\tp. 2");
+    assert_eq!(
+        run_on(&table, "opening propose").unwrap(),
+        "Round 1: 長=1@2
+  #2 長丈切 (p. 2) may read 長 as in #1; #2 is the entry itself
+Nothing is open.
+"
+    );
+}
+
+#[test]
+fn a_bad_rhyme_only_stops_proposals_for_endings() {
+    let tidy = saved("good_rhyme", RHYMED);
+    for (name, refusal) in [
+        ("送", "entry 1 was given two different rhymes\n"),
+        ("□韻", "entry 1 has an illegible rhyme, which has to be left out\n"),
+        ("\u{200B}", "entry 1 has a blank rhyme\n"),
+    ] {
+        let table = saved("bad_rhyme", &format!("{RHYMED}廣韻\t1\t中\t陟\t弓\tp. 1\t{name}"));
+        assert_eq!(run_on(&table, "ending propose").unwrap_err(), refusal);
+        for args in ["opening propose", "ending classes"] {
+            assert_eq!(run_on(&table, args).unwrap(), run_on(&tidy, args).unwrap());
+        }
+    }
+}
+
+#[test]
+fn any_proposed_choice_can_be_typed_as_it_is_shown() {
+    let table = saved("signs", "廣韻\t-1\ta=@b\t\t\tp. 1\n廣韻\t-2\ta=@b\ta=@b\t\tp. 2");
+    assert!(run_on(&table, "opening propose").unwrap().starts_with("Round 1: a=@b=-1@-2\n"));
+    assert_eq!(run_on(&table, "opening a=@b=-1@-2 classes").unwrap(), "[a=@b#-2 a=@b#-1]\n");
 }
 
 #[cfg(unix)]
