@@ -1,15 +1,16 @@
 use rhyme_report::{report, Database};
 use std::{env, fs, io, io::Write, process::ExitCode};
-use stet_sound_chains::{stet::BoxError, Choice, EntryId, Grouping, Part};
+use stet_sound_chains::{stet::BoxError, Choice, EntryId, Grouping, Part, Rhyme};
 
-const USAGE: &str = "usage: rhyme_report TABLE EDITION opening|ending [CHOICE...] COMMAND
+const USAGE: &str = "usage: rhyme_report TABLE EDITION opening|ending [CHOICE|accept...] COMMAND
   classes                        list the classes, and the spellers that link nothing
   chain ID ID                    cite the entries that link two others
   effect CHOICE...               show how further choices would change the classes
   critical                       list the entries whose removal would split a class
   without ID                     show what would be left of an entry's class
   propose                        list the choices that need no guess, and rank the other doubts
-A CHOICE is SPELLER=ID to read a speller as entry ID does, or SPELLER=ID@ID for just one entry.";
+A CHOICE is SPELLER=ID to read a speller as entry ID does, or SPELLER=ID@ID for just one entry.
+The word accept makes all the choices that would be proposed at that point.";
 
 fn run(args: &[&str]) -> Result<String, BoxError> {
     let [path, edition, part, rest @ ..] = args else { return Err(USAGE.into()) };
@@ -18,20 +19,35 @@ fn run(args: &[&str]) -> Result<String, BoxError> {
         "ending" => Part::Ending,
         _ => return Err(USAGE.into()),
     };
-    let (choices, command) = rest.split_at(rest.iter().take_while(|it| it.contains('=')).count());
+    let (choices, command) =
+        rest.split_at(rest.iter().take_while(|&&it| it.contains('=') || it == "accept").count());
     let table = fs::read_to_string(path).map_err(|error| format!("{path}: {error}"))?;
     let database = Database::parse(&table)?;
     let grouping = Grouping::gather(edition, part, &database.characters(edition)?, &database)?;
-    let grouping = grouping.with_choices(&parse_choices(choices)?)?;
+    let rhymes = database.rhymes(edition)?;
+    let grouping = choose(grouping, choices, rhymes)?;
     match command {
         ["classes"] => report::classes(&grouping),
         ["chain", first, second] => report::chain(&grouping, id(first)?, id(second)?),
         ["effect", further @ ..] => report::effect(&grouping, &parse_choices(further)?),
         ["critical"] => report::critical(&grouping),
         ["without", entry] => report::removal(&grouping, id(entry)?),
-        ["propose"] => report::advice(&grouping, database.rhymes(edition)?),
+        ["propose"] => report::advice(&grouping, rhymes),
         _ => Err(USAGE.into()),
     }
+}
+
+/// Makes the choices from left to right, and at each `accept` all that would then be proposed.
+fn choose(mut grouping: Grouping, words: &[&str], rhymes: &[Rhyme]) -> Result<Grouping, BoxError> {
+    for (index, typed) in words.split(|&word| word == "accept").enumerate() {
+        if index > 0 {
+            let proposals = grouping.propose(rhymes)?.proposals;
+            let choices: Vec<_> = proposals.into_iter().map(|proposal| proposal.choice).collect();
+            grouping = grouping.with_choices(&choices)?;
+        }
+        grouping = grouping.with_choices(&parse_choices(typed)?)?;
+    }
+    Ok(grouping)
 }
 
 fn parse_choices(words: &[&str]) -> Result<Vec<Choice>, BoxError> {

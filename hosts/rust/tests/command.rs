@@ -164,6 +164,34 @@ Nothing is open.
 }
 
 #[test]
+fn accept_makes_the_proposals() {
+    assert_eq!(run("opening accept classes").unwrap(), run("opening 中=3@16 classes").unwrap());
+    assert_ne!(run("opening accept classes").unwrap(), run("opening classes").unwrap());
+    let table = saved("accepted", RHYMED);
+    assert_eq!(
+        run_on(&table, "ending accept classes").unwrap(),
+        run_on(&table, "ending 中=1@3 中=2@4 classes").unwrap()
+    );
+}
+
+#[test]
+fn accept_sees_just_the_choices_before_it() {
+    let chain = |choices: &str| run(&format!("opening {choices} chain 16 21")).unwrap();
+    assert_ne!(chain("中=3"), chain("中=19"));
+    assert_eq!(chain("中=19 accept"), chain("中=19"));
+    assert_eq!(chain("accept 中=19@16"), chain("中=19"));
+    // What was accepted is a choice for one entry, and so outranks a choice for all.
+    assert_eq!(chain("accept 中=19"), chain("中=3"));
+
+    // The typed choice puts both readings of 丁 in one class, which settles entry 20.
+    let table =
+        saved("twice", &include_str!("../sample.tsv").replace("\t15\t當\t都", "\t15\t當\t陟"));
+    let classes = |choices: &str| run_on(&table, &format!("opening {choices} classes")).unwrap();
+    assert_eq!(classes("accept 當=15@17 accept"), classes("中=3 當=15 丁=16"));
+    assert_eq!(classes("accept 當=15@17"), classes("中=3 當=15@17"));
+}
+
+#[test]
 fn a_bad_rhyme_only_stops_proposals_for_endings() {
     let tidy = saved("good_rhyme", RHYMED);
     for (name, refusal) in [
@@ -173,7 +201,8 @@ fn a_bad_rhyme_only_stops_proposals_for_endings() {
     ] {
         let table = saved("bad_rhyme", &format!("{RHYMED}廣韻\t1\t中\t陟\t弓\tp. 1\t{name}"));
         assert_eq!(run_on(&table, "ending propose").unwrap_err(), refusal);
-        for args in ["opening propose", "ending classes"] {
+        assert_eq!(run_on(&table, "ending accept classes").unwrap_err(), refusal);
+        for args in ["opening accept propose", "opening propose", "ending classes"] {
             assert_eq!(run_on(&table, args).unwrap(), run_on(&tidy, args).unwrap());
         }
     }
