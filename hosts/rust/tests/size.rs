@@ -1,9 +1,9 @@
 //! Dictionaries of real size, and the shapes that would make a careless search slow or deep.
 //! Run with `--nocapture` to see the times.
 
-use std::{thread, time::Instant};
+use std::{thread, time::Duration, time::Instant};
 use stet_sound_chains::{
-    stet::BoxError, Choice, Connection, Dictionary, Entry, EntryId, Grouping, Part,
+    stet::BoxError, Advice, Choice, Connection, Dictionary, Entry, EntryId, Grouping, Part, Rhyme,
 };
 
 /// A dictionary that's worked out on request, in which the characters are numbers.
@@ -21,10 +21,12 @@ fn entry(id: i64, speller: Option<i64>) -> Entry {
 }
 
 fn gather(character_count: i64, readings: impl Fn(i64) -> Vec<Entry>) -> Grouping {
+    gather_part(Part::Opening, character_count, readings)
+}
+
+fn gather_part(part: Part, character_count: i64, readings: impl Fn(i64) -> Vec<Entry>) -> Grouping {
     let characters: Vec<_> = (0..character_count).map(|number| number.to_string()).collect();
-    timed("gather", || {
-        Grouping::gather("", Part::Opening, &characters, &Computed(readings)).unwrap()
-    })
+    timed("gather", || Grouping::gather("", part, &characters, &Computed(readings)).unwrap())
 }
 
 fn timed<T>(name: &str, work: impl FnOnce() -> T) -> T {
@@ -68,6 +70,11 @@ fn a_dictionary_of_real_size() {
         }
     });
 
+    let advice = timed("propose", || grouping.propose(&[]).unwrap());
+    let open_count: usize = advice.open.iter().map(|it| it.doubts.len()).sum();
+    let doubts = grouping.unresolved_spellers().unwrap().into_iter().flat_map(|it| it.used_in);
+    assert_eq!(advice.proposals.len() + open_count, doubts.count());
+
     let choices: Vec<_> = (grouping.unresolved_spellers().unwrap().into_iter())
         .map(|it| Choice { speller: it.speller, reading: it.readings[0], only_in: None })
         .collect();
@@ -84,16 +91,18 @@ fn a_dictionary_of_real_size() {
 fn threads_can_try_choices_on_one_grouping_at_the_same_time() {
     let grouping = large_dictionary();
     let before = grouping.classes().unwrap();
+    let advice = grouping.propose(&[]).unwrap();
     thread::scope(|scope| {
         for unresolved in grouping.unresolved_spellers().unwrap().into_iter().take(8) {
             let reading = unresolved.readings[1];
             let choices = [Choice { speller: unresolved.speller, reading, only_in: None }];
-            let (grouping, before) = (&grouping, &before);
+            let (grouping, before, advice) = (&grouping, &before, &advice);
             scope.spawn(move || {
                 let effect = grouping.effect_of(&choices).unwrap();
                 let mut added = grouping.with_choices(&choices).unwrap().classes().unwrap();
                 added.retain(|class| !before.contains(class));
                 assert_eq!(added, effect.after);
+                assert_eq!(grouping.propose(&[]).unwrap(), *advice);
             });
         }
     });
@@ -128,4 +137,65 @@ fn one_speller_with_many_readings_and_uses() {
     assert_eq!(unresolved[0].used_in.len(), MANY as usize);
     let choice = Choice { speller: "0".into(), reading: EntryId(0), only_in: None };
     assert_eq!(timed("effect_of", || grouping.effect_of(&[choice]).unwrap()).after.len(), 1);
+}
+
+const DOUBTS: i64 = 2_000;
+
+/// Asks about 4,000 entries. The first 2,000 are one class, and the rest are doubts. Character `n`
+/// has `shared` readings in that class, and one in the doubt that's spelled with `n - 1`. So each
+/// doubt waits for the one before, which has a higher id.
+fn ask_about_a_ladder(shared: i64, rhyme_of: impl Fn(i64) -> &'static str) -> (Advice, Duration) {
+    let ending = |id, speller| Entry { ending: Some(format!("{speller}")), ..entry(id, None) };
+    let grouping = gather_part(Part::Ending, DOUBTS + 1, |character| {
+        if character < 0 {
+            return vec![];
+        }
+        let mut entries: Vec<_> =
+            (0..shared).map(|at| ending((character + at) % DOUBTS, -1)).collect();
+        entries.push(match character {
+            0 => ending(DOUBTS - 1, -1),
+            _ => ending(2 * DOUBTS - character, character - 1),
+        });
+        entries
+    });
+    let rhymes: Vec<_> =
+        (0..2 * DOUBTS).map(|id| Rhyme { entry: EntryId(id), name: rhyme_of(id).into() }).collect();
+    let start = Instant::now();
+    let advice = timed("propose", || grouping.propose(&rhymes).unwrap());
+    (advice, start.elapsed())
+}
+
+fn assert_one_in_each_round(advice: &Advice) {
+    let found: Vec<_> = advice.proposals.iter().map(|it| (it.round, it.doubt.entry.id.0)).collect();
+    let expected: Vec<_> = (1..=DOUBTS).map(|round| (round, 2 * DOUBTS - round)).collect();
+    assert_eq!(found, expected);
+}
+
+#[test]
+fn two_thousand_rounds_take_under_a_second() {
+    let (advice, time) = ask_about_a_ladder(1, |_| "東");
+    assert_one_in_each_round(&advice);
+    assert!(time < Duration::from_secs(1));
+}
+
+#[test]
+fn two_thousand_rounds_with_two_thousand_readings_each() {
+    let (advice, _) = ask_about_a_ladder(DOUBTS, |_| "東");
+    assert_one_in_each_round(&advice);
+}
+
+#[test]
+fn two_thousand_rounds_with_most_readings_ruled_out() {
+    let (advice, _) =
+        ask_about_a_ladder(DOUBTS, |id| if (1..DOUBTS).contains(&id) { "送" } else { "東" });
+    assert_one_in_each_round(&advice);
+}
+
+#[test]
+fn two_thousand_doubts_that_may_each_mean_any_other_entry() {
+    let grouping =
+        gather(1, |_| (0..2 * DOUBTS).map(|id| entry(id, (id >= DOUBTS).then_some(0))).collect());
+    let advice = timed("propose", || grouping.propose(&[]).unwrap());
+    assert_eq!(advice.open[0].weight, DOUBTS);
+    assert!(advice.open[0].doubts.iter().all(|it| it.candidates.len() == 2 * DOUBTS as usize - 1));
 }
