@@ -6,9 +6,11 @@ import ./src/classes { Class, Effect, compare, into_classes, is_grouped_by, list
 import ./src/dictionary { Dictionary, Entry, EntryId, Part }
 import ./src/evidence { BadChoice, Choice, Evidence, has_choices_added }
 import ./src/forest { Forest, Node }
-import ./src/links { Link, are_targets, is_attested, link_targets, speller_at, targets_are_spelled }
+import ./src/links {
+  Link, are_targets, is_attested, link_targets, speller_in_doubt, targets_are_spelled,
+}
 import ./src/removal { CriticalEntry, Removal, are_critical, effect_of_removal, find_critical }
-import ./src/rhymes { BadRhyme, Rhyme, name_rhymes }
+import ./src/rhymes { BadRhyme, Rhyme, are_acceptable }
 import ./src/survey {
   BadEntry, Reading, Survey, came_from_database, had_bad_entry, is_illegible, keeps_every_answer,
 }
@@ -146,18 +148,10 @@ fn Grouping.check_gathered(self, id: EntryId) fails UnknownEntry {
 // Returns the entry with this id, if it was gathered.
 export fn Grouping.entry(self, id: EntryId) -> Entry? { @evidence.survey.entries.get(id) }
 
-// Returns the entry's speller, if that has several readings and none was chosen for the entry.
-spec fn Grouping.speller_in_doubt(self, id: EntryId) -> Text? {
-  speller = try speller_at(:entry(id), @evidence.survey)
-  readings = try @evidence.survey.readings.get(speller)
-  is_chosen = @evidence.choices.has((speller, id)) or @evidence.choices.has((speller, none))
-  if readings.size > 1 and not is_chosen { speller } else { none }
-}
-
 spec fn Grouping.is_unresolved(self, unresolved: UnresolvedSpeller) -> Bool {
   @evidence.survey.readings.get(unresolved.speller) == unresolved.readings
     and unresolved.used_in.size > 0
-    and every id in unresolved.used_in { @speller_in_doubt(id) == unresolved.speller }
+    and every id in unresolved.used_in { speller_in_doubt(id, @evidence) == unresolved.speller }
 }
 
 // Returns the spellers that link nothing because they have several readings and none was chosen, in
@@ -165,7 +159,7 @@ spec fn Grouping.is_unresolved(self, unresolved: UnresolvedSpeller) -> Bool {
 export fn Grouping.unresolved_spellers(self) -> List<UnresolvedSpeller> {
   claim every unresolved in result { @is_unresolved(unresolved) }
   claim every id, _ in @evidence.survey.entries {
-    if @speller_in_doubt(id) is not none {
+    if speller_in_doubt(id, @evidence) is not none {
       any unresolved in result { unresolved.used_in.has(id) }
     }
   }
@@ -178,7 +172,7 @@ export fn Grouping.unresolved_spellers(self) -> List<UnresolvedSpeller> {
     }
 
     invariant every done in ids[..at] {
-      if @speller_in_doubt(done) is some(speller) {
+      if speller_in_doubt(done, @evidence) is some(speller) {
         found.get(speller) is some(unresolved) and unresolved.used_in.has(done)
       }
     }
@@ -198,7 +192,9 @@ export fn Grouping.unresolved_spellers(self) -> List<UnresolvedSpeller> {
 // Returns the choices that follow without a guess, and ranks the doubts that would be left. It
 // makes no choice. `rhymes` may cover any of the entries, and only counts for endings.
 export fn Grouping.propose(self, rhymes: [Rhyme]) -> Advice fails BadRhyme {
-  advise(@evidence, @forest, name_rhymes(rhymes, @evidence.survey))
+  claim succeeds == are_acceptable(rhymes, @evidence.survey)
+
+  advise(@evidence, @forest, rhymes)
 }
 
 // Returns the characters that the edition has no entry for, whether they were asked for or turned

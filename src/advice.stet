@@ -4,8 +4,8 @@ import ./classes { count_classes }
 import ./doubts { Doubt, find_doubts }
 import ./evidence { Choice, Evidence }
 import ./forest { Forest }
-import ./links { link_targets }
-import ./rhymes { RhymeNames }
+import ./links { link_targets, speller_in_doubt }
+import ./rhymes { BadRhyme, Rhyme, are_acceptable }
 import ./rounds { find_rounds }
 import ./survey { Survey }
 
@@ -34,8 +34,10 @@ pub data OpenSpeller {
   doubts: List<Doubt>,
 }
 
-pub fn advise(evidence: Evidence, forest: Forest, names: RhymeNames) -> Advice {
-  doubts = find_doubts(evidence, names)
+pub fn advise(evidence: Evidence, forest: Forest, rhymes: [Rhyme]) -> Advice fails BadRhyme {
+  claim succeeds == are_acceptable(rhymes, evidence.survey)
+
+  doubts = find_doubts(evidence, rhymes)
   rounds = find_rounds(doubts, evidence.survey, forest)
 
   var proposals = List<Proposal>(), left = List<Doubt>()

@@ -2,7 +2,9 @@
 
 import ./dictionary { Entry, EntryId }
 import ./evidence { Evidence }
-import ./rhymes { RhymeNames }
+import ./links { speller_in_doubt }
+import ./rhymes { BadRhyme, Rhyme, RhymeNames, are_acceptable, are_names, name_rhymes, rhyme_of }
+import ./survey { Survey }
 
 // An entry whose speller has several readings, and no choice that applies to it.
 pub data Doubt {
@@ -23,16 +25,76 @@ pub type Objection =
   // An ending speller is read in its entry's own rhyme.
   | other_rhyme
 
+// Returns why the entry can't mean this one of its speller's readings, or none if it can.
+spec fn Doubt.objection(self, reading: EntryId, survey: Survey, rhymes: [Rhyme]) -> Objection? {
+  opaque
+  if reading == @entry.id { return :entry_itself }
+  has_rhymes = survey.part is :ending
+    and rhyme_of(@entry.id, rhymes) is not none
+    and every other in survey.readings.get(@speller) else [] { rhyme_of(other, rhymes) is not none }
+
+  if has_rhymes and rhyme_of(reading, rhymes) != rhyme_of(@entry.id, rhymes) {
+    :other_rhyme
+  } else {
+    none
+  }
+}
+
+// The entry is in doubt, and each reading of its speller is a candidate or is rightly ruled out.
+pub spec fn Doubt.is_exact(self, evidence: Evidence, rhymes: [Rhyme]) -> Bool {
+  opaque
+  readings = evidence.survey.readings.get(@speller) else return false
+  evidence.survey.entries.get(@entry.id) == @entry
+    and speller_in_doubt(@entry.id, evidence) == @speller
+    and (every reading: EntryId {
+      @candidates.has(reading)
+        == (readings.has(reading) and @objection(reading, evidence.survey, rhymes) is none)
+    })
+    and every it: RuledOut {
+      @ruled_out.has(it)
+        == (readings.has(it.reading)
+          and @objection(it.reading, evidence.survey, rhymes) == it.reason)
+    }
+}
+
 // Returns the doubts in order of their ids.
-pub fn find_doubts(evidence: Evidence, names: RhymeNames) -> List<Doubt> {
+pub fn find_doubts(evidence: Evidence, rhymes: [Rhyme]) -> List<Doubt> fails BadRhyme {
+  claim succeeds == are_acceptable(rhymes, evidence.survey)
+  claim if succeeds {
+    every doubt in result { doubt.is_exact(evidence, rhymes) }
+  }
+
+  claim if succeeds { result.all_distinct(doubt => doubt.entry.id) }
+  claim if succeeds {
+    every id, _ in evidence.survey.entries {
+      if speller_in_doubt(id, evidence) is not none {
+        any doubt in result { doubt.entry.id == id }
+      }
+    }
+  }
+
+  names = name_rhymes(rhymes, evidence.survey)
   var doubts = List<Doubt>()
-  for id in evidence.survey.entries.keys().sorted() {
+  ids = evidence.survey.entries.keys().sorted()
+  for at, id in ids {
+    invariant every doubt in doubts { doubt.is_exact(evidence, rhymes) }
+    invariant every doubt in doubts { ids[..at].has(doubt.entry.id) }
+    invariant doubts.all_distinct(doubt => doubt.entry.id)
+    invariant every done in ids[..at] {
+      if speller_in_doubt(done, evidence) is not none {
+        any doubt in doubts { doubt.entry.id == done }
+      }
+    }
+
     entry = evidence.survey.entries[id]
     speller = entry.speller(evidence.survey.part) else continue
     readings = evidence.survey.readings[speller]
     if readings.size > 1 and evidence.chosen_reading(speller, id) is none {
       (candidates, ruled_out) = sift(id, readings, names)
-      doubts.push(Doubt { entry, speller, candidates, ruled_out })
+      doubt = Doubt { entry, speller, candidates, ruled_out }
+      proof names_give_the_objections(doubt, readings, names, evidence.survey, rhymes)
+      prove doubt.is_exact(evidence, rhymes)
+      doubts.push(doubt)
     }
   }
 
@@ -41,6 +103,21 @@ pub fn find_doubts(evidence: Evidence, names: RhymeNames) -> List<Doubt> {
 
 // Divides the readings of an entry's speller into the candidates and the rest.
 fn sift(id: EntryId, readings: [EntryId], names: RhymeNames) -> (List<EntryId>, List<RuledOut>) {
+  claim every reading: EntryId {
+    result.0.has(reading)
+      == (readings.has(reading)
+        and reading != id
+        and not is_elsewhere(reading, id, readings, names))
+  }
+
+  claim every it: RuledOut {
+    result.1.has(it)
+      == (readings.has(it.reading) and match it.reason {
+        :entry_itself => it.reading == id
+        :other_rhyme => is_elsewhere(it.reading, id, readings, names)
+      })
+  }
+
   var candidates = List<EntryId>(), ruled_out = List<RuledOut>()
   rhyme = required_rhyme(id, readings, names)
   for reading in readings {
@@ -54,6 +131,36 @@ fn sift(id: EntryId, readings: [EntryId], names: RhymeNames) -> (List<EntryId>, 
   }
 
   (candidates, ruled_out)
+}
+
+spec fn is_elsewhere(
+  reading: EntryId,
+  id: EntryId,
+  readings: [EntryId],
+  names: RhymeNames,
+) -> Bool {
+  names.has(id)
+    and (every other in readings { names.has(other) })
+    and names.get(reading) != names.get(id)
+}
+
+proof fn names_give_the_objections(
+  doubt: Doubt,
+  readings: [EntryId],
+  names: RhymeNames,
+  survey: Survey,
+  rhymes: [Rhyme],
+) {
+  require are_names(names, rhymes, survey), survey.entries.has(doubt.entry.id)
+  require survey.readings.get(doubt.speller) == readings
+  claim every reading in readings {
+    match doubt.objection(reading, survey, rhymes) {
+      some(:entry_itself) => reading == doubt.entry.id
+      some(:other_rhyme) => is_elsewhere(reading, doubt.entry.id, readings, names)
+      none =>
+        reading != doubt.entry.id and not is_elsewhere(reading, doubt.entry.id, readings, names)
+    }
+  }
 }
 
 // Returns the rhyme that a candidate has to be in. There's none unless every reading has a rhyme,

@@ -1,14 +1,15 @@
 import /src/dictionary { Dictionary }
 import /src/evidence { Choice }
-import /src/survey { Survey }
-import /tests/books { book, ids }
+import /tests/books { book, ids, rhyme }
 
 // 中 has the readings 1 to 3, and is the ending speller of 3 to 5.
 fn doubts_with(rhymes: [(Int, Str)], choices: [Choice] = []) -> List<Doubt> {
-  names = Map.of(rhymes, ((id, name)) => (EntryId(id), "{name}"))
   with Dictionary = book(["中 陟弓", "中 陟?", "中 直中", "蟲 直中", "風 方中", "終 職蟲"]) {
     survey = Survey.gather("test", :ending, ["風", "終"])
-    find_doubts(Evidence.new(survey).with_choices(choices), names)
+    find_doubts(
+      Evidence.new(survey).with_choices(choices),
+      rhymes.map(((id, name)) => rhyme(id, name)),
+    )
   }
 }
 

@@ -130,6 +130,14 @@ pub spec fn speller_at(node: Node, survey: Survey) -> Text? {
   }
 }
 
+// Returns the entry's speller, if that has several readings and none was chosen for the entry.
+pub spec fn speller_in_doubt(id: EntryId, evidence: Evidence) -> Text? {
+  speller = try speller_at(:entry(id), evidence.survey)
+  readings = try evidence.survey.readings.get(speller)
+  is_chosen = evidence.choices.has((speller, id)) or evidence.choices.has((speller, none))
+  if readings.size > 1 and not is_chosen { speller } else { none }
+}
+
 pub spec fn is_listed(character: Str, survey: Survey) -> Bool {
   survey.readings.get(character) is some(ids) and ids.size > 0
 }
