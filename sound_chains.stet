@@ -193,6 +193,10 @@ export fn Grouping.unresolved_spellers(self) -> List<UnresolvedSpeller> {
 // makes no choice. `rhymes` may cover any of the entries, and only counts for endings.
 export fn Grouping.propose(self, rhymes: [Rhyme]) -> Advice fails BadRhyme {
   claim succeeds == are_acceptable(rhymes, @evidence.survey)
+  claim if succeeds { result.lists_the_doubts(@evidence, rhymes) }
+  claim if succeeds {
+    every proposal in result.proposals { proposal.names_the_lowest() }
+  }
 
   advise(@evidence, @forest, rhymes)
 }

@@ -1,6 +1,7 @@
 // Which choices follow without a guess, and which of the other doubts matter most.
 
 import ./classes { count_classes }
+import ./dictionary { EntryId }
 import ./doubts { Doubt, find_doubts }
 import ./evidence { Choice, Evidence }
 import ./forest { Forest }
@@ -34,44 +35,180 @@ pub data OpenSpeller {
   doubts: List<Doubt>,
 }
 
+pub spec fn Advice.choices(self) -> [Choice] { @proposals.map(proposal => proposal.choice) }
+
+spec fn Advice.is_proposed(self, id: EntryId) -> Bool {
+  any proposal in @proposals { proposal.doubt.entry.id == id }
+}
+
+pub spec fn Advice.is_open(self, id: EntryId) -> Bool {
+  any it in @open {
+    any doubt in it.doubts { doubt.entry.id == id }
+  }
+}
+
+// **No doubt is dropped,** none is listed twice, and nothing else is listed.
+pub spec fn Advice.lists_the_doubts(self, evidence: Evidence, rhymes: [Rhyme]) -> Bool {
+  (every proposal in @proposals { proposal.doubt.is_exact(evidence, rhymes) })
+    and (every it in @open {
+      every doubt in it.doubts { doubt.is_exact(evidence, rhymes) }
+    })
+    and @proposals.all_distinct(proposal => proposal.doubt.entry.id)
+    and are_by_speller(@open)
+    and every id, _ in evidence.survey.entries {
+      if speller_in_doubt(id, evidence) is not none { @is_proposed(id) != @is_open(id) }
+    }
+}
+
+spec fn are_by_speller(open: [OpenSpeller]) -> Bool {
+  open.all_distinct(it => it.speller) and every it in open {
+    it.doubts.size > 0
+      and it.doubts.all_distinct(doubt => doubt.entry.id)
+      and every doubt in it.doubts { doubt.speller == it.speller }
+  }
+}
+
+// The choice is for the doubt's entry alone, and names its lowest candidate.
+pub spec fn Proposal.names_the_lowest(self) -> Bool {
+  @choice.speller == @doubt.speller
+    and @choice.only_in == @doubt.entry.id
+    and @doubt.candidates.has(@choice.reading)
+    and every candidate in @doubt.candidates { @choice.reading <= candidate }
+}
+
 pub fn advise(evidence: Evidence, forest: Forest, rhymes: [Rhyme]) -> Advice fails BadRhyme {
   claim succeeds == are_acceptable(rhymes, evidence.survey)
+  claim if succeeds { result.lists_the_doubts(evidence, rhymes) }
+  claim if succeeds {
+    every proposal in result.proposals { proposal.names_the_lowest() }
+  }
 
   doubts = find_doubts(evidence, rhymes)
   rounds = find_rounds(doubts, evidence.survey, forest)
-
-  var proposals = List<Proposal>(), left = List<Doubt>()
-  for at, doubt in take doubts {
-    if rounds[at] is some(round) {
-      proposals.push(Proposal { round, choice: choice_for(doubt), doubt })
-    } else {
-      left.push(doubt)
-    }
-  }
-
-  proposals.sort_by(proposal => proposal.round)
+  proposals = list_proposals(doubts, rounds)
   accepted = evidence.with_choices(proposals.map(proposal => proposal.choice)) catch _ {
     panic("a proposal names a reading of its entry's speller")
   }
 
-  Advice { proposals, open: rank(left, evidence.survey, Forest(link_targets(accepted))) }
+  left = list_the_rest(doubts, rounds)
+  advice = Advice { proposals, open: rank(left, evidence.survey, Forest(link_targets(accepted))) }
+  proof each_doubt_is_listed(advice, doubts, rounds, evidence, rhymes)
+  advice
 }
 
-fn choice_for(doubt: Doubt) -> Choice {
-  reading = doubt.candidates.min() else panic("a proposal has candidates")
-  Choice { speller: doubt.speller, reading, only_in: doubt.entry.id }
+spec fn are_proposals(proposals: [Proposal], doubts: [Doubt], rounds: [Int?]) -> Bool {
+  rounds.size == doubts.size
+    and proposals.all_distinct(proposal => proposal.doubt.entry.id)
+    and (every proposal in proposals {
+      any at in 0..doubts.size {
+        proposal.doubt == doubts[at] and rounds[at] == proposal.round
+      }
+    })
+    and every at in 0..doubts.size {
+      if rounds[at] is some(round) {
+        any proposal in proposals { proposal.doubt == doubts[at] and proposal.round == round }
+      }
+    }
+}
+
+spec fn are_open(open: [OpenSpeller], doubts: [Doubt], rounds: [Int?]) -> Bool {
+  rounds.size == doubts.size
+    and are_by_speller(open)
+    and (every it in open {
+      every doubt in it.doubts {
+        any at in 0..doubts.size { doubt == doubts[at] and rounds[at] is none }
+      }
+    })
+    and every at in 0..doubts.size {
+      if rounds[at] is none {
+        any it in open { it.doubts.has(doubts[at]) }
+      }
+    }
+}
+
+fn list_proposals(doubts: [Doubt], rounds: [Int?]) -> List<Proposal> {
+  proved require rounds.size == doubts.size, doubts.all_distinct(doubt => doubt.entry.id)
+  claim are_proposals(result, doubts, rounds)
+  claim every proposal in result { proposal.names_the_lowest() }
+  claim result.sorted((a, b) => a.round < b.round)
+
+  var proposals = List<Proposal>()
+  for at, doubt in doubts {
+    invariant are_proposals(proposals, doubts[..at], rounds[..at])
+    invariant every proposal in proposals { proposal.names_the_lowest() }
+
+    round = rounds[at] else continue
+    reading = doubt.candidates.min() else panic("a proposal has candidates")
+    choice = Choice { speller: doubt.speller, reading, only_in: doubt.entry.id }
+    proposals.push(Proposal { round, doubt, choice })
+  }
+
+  proposals.sort_by_int(proposal => proposal.round)
+  proposals
+}
+
+fn list_the_rest(doubts: [Doubt], rounds: [Int?]) -> List<Doubt> {
+  proved require rounds.size == doubts.size, doubts.all_distinct(doubt => doubt.entry.id)
+  claim result.all_distinct(doubt => doubt.entry.id)
+  claim every doubt in result {
+    any at in 0..doubts.size { doubt == doubts[at] and rounds[at] is none }
+  }
+
+  claim every at in 0..doubts.size {
+    if rounds[at] is none { result.has(doubts[at]) }
+  }
+
+  var left = List<Doubt>()
+  for at, doubt in doubts {
+    invariant left.all_distinct(it => it.entry.id)
+    invariant every it in left {
+      any done in 0..at { it == doubts[done] and rounds[done] is none }
+    }
+
+    if rounds[at] is none { left.push(doubt) }
+  }
+
+  left
 }
 
 // Groups doubts by their spellers. The sort is stable, so ties stay in the order of the doubts.
 fn rank(doubts: [Doubt], survey: Survey, forest: Forest) -> List<OpenSpeller> {
+  proved require doubts.all_distinct(doubt => doubt.entry.id)
+  claim are_by_speller(result)
+  claim every it in result {
+    every doubt in it.doubts { doubts.has(doubt) }
+  }
+
+  claim every doubt in doubts {
+    any it in result { it.doubts.has(doubt) }
+  }
+
   sizes = count_classes(survey, forest)
-  var open = List<OpenSpeller>()
-  for speller, group in take doubts.group_by(doubt => doubt.speller) {
+  var open = doubts.group_by(doubt => doubt.speller).map((speller, group) => {
     // No class is counted twice, since each doubt is a dead end, and a class has at most one.
     weight = group.sum(doubt => sizes[forest.root(:entry(doubt.entry.id))])
-    open.push(OpenSpeller { speller, weight, doubts: group })
-  }
+    OpenSpeller { speller, weight, doubts: group }
+  })
 
   open.sort_with((a, b) => a.weight > b.weight)
   open
+}
+
+proof fn each_doubt_is_listed(
+  advice: Advice,
+  doubts: [Doubt],
+  rounds: [Int?],
+  evidence: Evidence,
+  rhymes: [Rhyme],
+) {
+  require are_proposals(advice.proposals, doubts, rounds), are_open(advice.open, doubts, rounds)
+  require every doubt in doubts { doubt.is_exact(evidence, rhymes) }
+  require doubts.all_distinct(doubt => doubt.entry.id)
+  require every id, _ in evidence.survey.entries {
+    if speller_in_doubt(id, evidence) is not none {
+      any doubt in doubts { doubt.entry.id == id }
+    }
+  }
+
+  claim advice.lists_the_doubts(evidence, rhymes)
 }

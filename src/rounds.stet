@@ -8,6 +8,8 @@ import ./survey { Survey }
 
 // Returns the round in which each doubt gets a proposal, or none for one that stays open.
 pub fn find_rounds(doubts: [Doubt], survey: Survey, forest: Forest) -> List<Int?> {
+  claim result.size == doubts.size
+
   var classes = Merging(survey, forest)
   var rounds: List<Int?> = List.filled(doubts.size, none)
 
