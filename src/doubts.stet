@@ -2,6 +2,7 @@
 
 import ./dictionary { Entry, EntryId }
 import ./evidence { Evidence }
+import ./forest { Forest }
 import ./links { speller_in_doubt }
 import ./rhymes { BadRhyme, Rhyme, RhymeNames, are_acceptable, are_names, name_rhymes, rhyme_of }
 import ./survey { Survey }
@@ -55,6 +56,17 @@ pub spec fn Doubt.is_exact(self, evidence: Evidence, rhymes: [Rhyme]) -> Bool {
         == (readings.has(it.reading)
           and @objection(it.reading, evidence.survey, rhymes) == it.reason)
     }
+}
+
+// The doubt has candidates, all in one class.
+pub spec fn Doubt.is_settled_in(self, forest: Forest) -> Bool {
+  @candidates.size > 0
+    and every candidate in @candidates { forest.joins(@candidates[0], candidate) }
+}
+
+// The doubt's entry links to one of its candidates, whichever that is.
+pub spec fn Doubt.is_linked_in(self, forest: Forest) -> Bool {
+  forest.links.get(:entry(@entry.id)) is some(:entry(reading)) and @candidates.has(reading)
 }
 
 // Returns the doubts in order of their ids.

@@ -111,6 +111,22 @@ pub proof fn linked_nodes_share_a_root(forest: Forest) {
   claim every node, target in forest.links { forest.root(node) == forest.root(target) }
 }
 
+// If no link changes a label, then each group has just one.
+pub proof fn groups_keep_a_label<Label: Exact>(forest: Forest, label: fn(Node) -> Label) {
+  require every node, target in forest.links { label(node) == label(target) }
+  claim every node: Node { label(node) == label(forest.root(node)) } by {
+    root_has_the_label(forest, node, label)
+  }
+}
+
+proof fn root_has_the_label<Label: Exact>(forest: Forest, node: Node, label: fn(Node) -> Label) {
+  require every from, target in forest.links { label(from) == label(target) }
+  claim label(node) == label(forest.root(node))
+  decreases forest.depth(node)
+
+  if forest.depth(node) > 0 { root_has_the_label(forest, forest.links[node], label) }
+}
+
 // Two trails of links that lead to the same node, which isn't in either.
 pub data Meeting { first: List<Node>, second: List<Node>, node: Node }
 
