@@ -1,6 +1,8 @@
 // Groups the readings in a rhyme dictionary by sound, by following their spellings.
 
-import ./src/advice { Advice, advise }
+import ./src/advice {
+  Advice, advise, any_candidates_join_as_much, choices_fit, links_are_made, nothing_is_left,
+}
 import ./src/chains { Chain, Connection, chain_keeps_the_root, find_connection }
 import ./src/classes { Class, Effect, compare, into_classes, is_grouped_by, lists_once }
 import ./src/dictionary { Dictionary, Entry, EntryId, Part }
@@ -198,6 +200,10 @@ export fn Grouping.propose(self, rhymes: [Rhyme]) -> Advice fails BadRhyme {
     every proposal in result.proposals { proposal.names_the_lowest() }
   }
 
+  claim if succeeds {
+    result.has_right_rounds(@forest) and result.allows(result.choices())
+  }
+
   advise(@evidence, @forest, rhymes)
 }
 
@@ -232,4 +238,70 @@ pub proof fn no_chain_is_missed(grouping: Grouping, chain: Chain, first: EntryId
   claim grouping.root(first) == grouping.root(second)
 
   chain_keeps_the_root(chain, first, second, grouping.evidence, grouping.forest)
+}
+
+// `after` is what `with_choices` returns, as its claims describe it.
+spec fn Grouping.becomes(self, after: Grouping, choices: [Choice]) -> Bool {
+  identical(after.evidence.survey, @evidence.survey)
+    and has_choices_added(after.evidence.choices, @evidence.choices, choices)
+}
+
+// **A proposal is never a guess.** Making them all gives the same classes whichever of its
+// candidates each had named.
+pub proof fn proposals_are_no_guess(
+  grouping: Grouping,
+  rhymes: [Rhyme],
+  first: [Choice],
+  second: [Choice],
+  one: Grouping,
+  other: Grouping,
+) {
+  require grouping.propose(rhymes) returns advice and advice.allows(first) and advice.allows(second)
+  require grouping.becomes(one, first), grouping.becomes(other, second)
+  claim every a: EntryId {
+    every b: EntryId { one.forest.joins(a, b) == other.forest.joins(a, b) }
+  }
+
+  advice = grouping.propose(rhymes)
+  links_are_made(
+    advice, first, grouping.evidence, one.evidence, rhymes, grouping.forest, one.forest,
+  )
+  links_are_made(
+    advice, second, grouping.evidence, other.evidence, rhymes, grouping.forest, other.forest,
+  )
+  any_candidates_join_as_much(advice, grouping.forest, one.forest, other.forest)
+  any_candidates_join_as_much(advice, grouping.forest, other.forest, one.forest)
+}
+
+// **My choices stand.** The proposed choices are accepted, and making them changes no link that
+// there was. Asking again then proposes nothing, and leaves the same entries open.
+pub proof fn proposals_can_be_made(
+  grouping: Grouping,
+  rhymes: [Rhyme],
+  choices: [Choice],
+  after: Grouping,
+) {
+  require grouping.propose(rhymes) returns advice and advice.allows(choices)
+  claim every choice in choices { choice.fits(grouping.evidence.survey) }
+  claim if grouping.becomes(after, choices) {
+    every node, target in grouping.forest.links { after.forest.links.get(node) == target }
+  }
+
+  claim if grouping.becomes(after, choices) and after.propose(rhymes) returns again {
+    again.proposals.size == 0
+      and every id: EntryId { again.is_open(id) == grouping.propose(rhymes).is_open(id) }
+  }
+
+  advice = grouping.propose(rhymes)
+  choices_fit(advice, choices, grouping.evidence, rhymes)
+  if grouping.becomes(after, choices) {
+    links_are_made(
+      advice, choices, grouping.evidence, after.evidence, rhymes, grouping.forest, after.forest,
+    )
+    if after.propose(rhymes) returns again {
+      nothing_is_left(
+        advice, again, grouping.evidence, after.evidence, rhymes, grouping.forest, after.forest,
+      )
+    }
+  }
 }

@@ -1,13 +1,15 @@
 // Which choices follow without a guess, and which of the other doubts matter most.
 
+part proofs/proposals
+
 import ./classes { count_classes }
 import ./dictionary { EntryId }
-import ./doubts { Doubt, find_doubts }
-import ./evidence { Choice, Evidence }
-import ./forest { Forest }
-import ./links { link_targets, speller_in_doubt }
+import ./doubts { Doubt, candidates_stay, doubt_is_gathered, find_doubts }
+import ./evidence { Choice, Evidence, has_choices_added }
+import ./forest { Forest, groups_keep_a_label }
+import ./links { are_targets, doubt_has_no_link, link_targets, speller_in_doubt }
 import ./rhymes { BadRhyme, Rhyme, are_acceptable }
-import ./rounds { find_rounds }
+import ./rounds { Schedule, find_rounds }
 import ./survey { Survey }
 
 pub data Advice {
@@ -76,12 +78,65 @@ pub spec fn Proposal.names_the_lowest(self) -> Bool {
     and every candidate in @doubt.candidates { @choice.reading <= candidate }
 }
 
+// `after` has the links of `before`, one to any candidate from each entry that's proposed in the
+// first `done` rounds, and no others.
+pub spec fn Advice.leads_to(self, done: Int, before: Forest, after: Forest) -> Bool {
+  (every node, target in before.links { after.links.get(node) == target })
+    and (every proposal in @proposals {
+      if proposal.round <= done { proposal.doubt.is_linked_in(after) }
+    })
+    and every node, _ in after.links {
+      before.links.has(node) or any proposal in @proposals {
+        proposal.round <= done and node == :entry(proposal.doubt.entry.id)
+      }
+    }
+}
+
+// Each of those entries is then in the class of all its candidates. Of the other doubts, just the
+// next round's have candidates that are all in one class.
+spec fn Advice.fits(self, done: Int, after: Forest) -> Bool {
+  (every it in @proposals {
+    if it.round <= done {
+      every candidate in it.doubt.candidates { after.joins(it.doubt.entry.id, candidate) }
+    } else {
+      (it.round == done + 1) == it.doubt.is_settled_in(after)
+    }
+  })
+    and every it in @open {
+      every doubt in it.doubts { not doubt.is_settled_in(after) }
+    }
+}
+
+// That holds before the first round and after each one, whichever candidates were named.
+pub spec fn Advice.has_right_rounds(self, before: Forest) -> Bool {
+  opaque
+  (every proposal in @proposals { proposal.round >= 1 })
+    and @proposals.sorted((a, b) => a.round < b.round)
+    and every done: Int {
+      every after: Forest {
+        if done >= 0 and @leads_to(done, before, after) { @fits(done, after) }
+      }
+    }
+}
+
+// These are the proposed choices, except that each may name any of its candidates.
+pub spec fn Advice.allows(self, choices: [Choice]) -> Bool {
+  choices.size == @proposals.size and every at in 0..choices.size {
+    doubt = @proposals[at].doubt
+    choices[at].speller == doubt.speller
+      and choices[at].only_in == doubt.entry.id
+      and doubt.candidates.has(choices[at].reading)
+  }
+}
+
 pub fn advise(evidence: Evidence, forest: Forest, rhymes: [Rhyme]) -> Advice fails BadRhyme {
   claim succeeds == are_acceptable(rhymes, evidence.survey)
   claim if succeeds { result.lists_the_doubts(evidence, rhymes) }
   claim if succeeds {
     every proposal in result.proposals { proposal.names_the_lowest() }
   }
+
+  claim if succeeds { result.has_right_rounds(forest) }
 
   doubts = find_doubts(evidence, rhymes)
   rounds = find_rounds(doubts, evidence.survey, forest)
@@ -93,6 +148,7 @@ pub fn advise(evidence: Evidence, forest: Forest, rhymes: [Rhyme]) -> Advice fai
   left = list_the_rest(doubts, rounds)
   advice = Advice { proposals, open: rank(left, evidence.survey, Forest(link_targets(accepted))) }
   proof each_doubt_is_listed(advice, doubts, rounds, evidence, rhymes)
+  proof rounds_are_listed(advice, Schedule { forest, doubts, rounds })
   advice
 }
 
@@ -192,23 +248,4 @@ fn rank(doubts: [Doubt], survey: Survey, forest: Forest) -> List<OpenSpeller> {
 
   open.sort_with((a, b) => a.weight > b.weight)
   open
-}
-
-proof fn each_doubt_is_listed(
-  advice: Advice,
-  doubts: [Doubt],
-  rounds: [Int?],
-  evidence: Evidence,
-  rhymes: [Rhyme],
-) {
-  require are_proposals(advice.proposals, doubts, rounds), are_open(advice.open, doubts, rounds)
-  require every doubt in doubts { doubt.is_exact(evidence, rhymes) }
-  require doubts.all_distinct(doubt => doubt.entry.id)
-  require every id, _ in evidence.survey.entries {
-    if speller_in_doubt(id, evidence) is not none {
-      any doubt in doubts { doubt.entry.id == id }
-    }
-  }
-
-  claim advice.lists_the_doubts(evidence, rhymes)
 }

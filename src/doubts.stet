@@ -181,3 +181,27 @@ fn required_rhyme(id: EntryId, readings: [EntryId], names: RhymeNames) -> Str? {
   name = try names.get(id)
   if readings.all(reading => names.has(reading)) { name } else { none }
 }
+
+pub proof fn doubt_is_gathered(doubt: Doubt, evidence: Evidence, rhymes: [Rhyme]) {
+  require doubt.is_exact(evidence, rhymes)
+  claim evidence.survey.entries.has(doubt.entry.id)
+  claim speller_in_doubt(doubt.entry.id, evidence) == doubt.speller
+}
+
+// Choices about other entries don't change a doubt's candidates.
+pub proof fn candidates_stay(
+  first: Doubt,
+  second: Doubt,
+  before: Evidence,
+  after: Evidence,
+  rhymes: [Rhyme],
+) {
+  require first.is_exact(before, rhymes),
+    second.is_exact(after, rhymes),
+    identical(after.survey, before.survey)
+  claim if first.entry.id == second.entry.id {
+    every reading: EntryId {
+      first.candidates.has(reading) == second.candidates.has(reading)
+    }
+  }
+}

@@ -74,6 +74,10 @@ spec fn last_choice(choices: [Choice], scope: Scope) -> EntryId? {
     choices.has(Choice { speller: scope.0, reading, only_in: scope.1 })
   }
 
+  claim every choice in choices {
+    if (choice.speller, choice.only_in) == scope { result is not none }
+  }
+
   last = choices.last() else return none
   if (last.speller, last.only_in) == scope { return last.reading }
   last_choice(choices[..choices.size - 1], scope)

@@ -146,3 +146,8 @@ pub proof fn targets_are_spelled(targets: Map<Node, Node>, evidence: Evidence) {
   require are_targets(targets, evidence)
   claim are_spelled(targets, evidence.survey)
 }
+
+pub proof fn doubt_has_no_link(id: EntryId, evidence: Evidence, targets: Map<Node, Node>) {
+  require are_targets(targets, evidence), speller_in_doubt(id, evidence) is not none
+  claim not targets.has(:entry(id))
+}
