@@ -204,6 +204,8 @@ export fn Grouping.propose(self, rhymes: [Rhyme]) -> Advice fails BadRhyme {
     result.has_right_rounds(@forest) and result.allows(result.choices())
   }
 
+  claim if succeeds { result.is_ranked(@evidence.survey, @forest) }
+
   advise(@evidence, @forest, rhymes)
 }
 

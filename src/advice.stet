@@ -6,7 +6,7 @@ import ./classes { count_classes }
 import ./dictionary { EntryId }
 import ./doubts { Doubt, candidates_stay, doubt_is_gathered, find_doubts }
 import ./evidence { Choice, Evidence, has_choices_added }
-import ./forest { Forest, groups_keep_a_label }
+import ./forest { Forest, Node, dead_end_is_a_root, groups_keep_a_label }
 import ./links { are_targets, doubt_has_no_link, link_targets, speller_in_doubt }
 import ./rhymes { BadRhyme, Rhyme, are_acceptable }
 import ./rounds { Schedule, find_rounds }
@@ -119,6 +119,12 @@ pub spec fn Advice.has_right_rounds(self, before: Forest) -> Bool {
     }
 }
 
+// `after` has the links of `before`, and those of every round.
+pub spec fn Advice.is_made(self, before: Forest, after: Forest) -> Bool {
+  (every proposal in @proposals { proposal.round <= Int.max_value() })
+    and @leads_to(Int.max_value(), before, after)
+}
+
 // These are the proposed choices, except that each may name any of its candidates.
 pub spec fn Advice.allows(self, choices: [Choice]) -> Bool {
   choices.size == @proposals.size and every at in 0..choices.size {
@@ -129,7 +135,23 @@ pub spec fn Advice.allows(self, choices: [Choice]) -> Bool {
   }
 }
 
+// Counts the entries that are in the class of one of the doubts.
+spec fn weight_of(doubts: [Doubt], survey: Survey, forest: Forest) -> Int {
+  survey.entries.keys().count(id => any doubt in doubts { forest.joins(id, doubt.entry.id) })
+}
+
+// The weights are those of the classes with all the proposals made, and the heaviest comes first.
+pub spec fn Advice.is_ranked(self, survey: Survey, before: Forest) -> Bool {
+  opaque
+  @open.sorted((a, b) => a.weight > b.weight) and every after: Forest {
+    if @is_made(before, after) {
+      every it in @open { it.weight == weight_of(it.doubts, survey, after) }
+    }
+  }
+}
+
 pub fn advise(evidence: Evidence, forest: Forest, rhymes: [Rhyme]) -> Advice fails BadRhyme {
+  proved require are_targets(forest.links, evidence)
   claim succeeds == are_acceptable(rhymes, evidence.survey)
   claim if succeeds { result.lists_the_doubts(evidence, rhymes) }
   claim if succeeds {
@@ -137,6 +159,7 @@ pub fn advise(evidence: Evidence, forest: Forest, rhymes: [Rhyme]) -> Advice fai
   }
 
   claim if succeeds { result.has_right_rounds(forest) }
+  claim if succeeds { result.is_ranked(evidence.survey, forest) }
 
   doubts = find_doubts(evidence, rhymes)
   rounds = find_rounds(doubts, evidence.survey, forest)
@@ -146,9 +169,11 @@ pub fn advise(evidence: Evidence, forest: Forest, rhymes: [Rhyme]) -> Advice fai
   }
 
   left = list_the_rest(doubts, rounds)
-  advice = Advice { proposals, open: rank(left, evidence.survey, Forest(link_targets(accepted))) }
+  after = Forest(link_targets(accepted))
+  advice = Advice { proposals, open: rank(left, evidence.survey, after) }
   proof each_doubt_is_listed(advice, doubts, rounds, evidence, rhymes)
   proof rounds_are_listed(advice, Schedule { forest, doubts, rounds })
+  proof open_is_ranked(advice, evidence, accepted, rhymes, forest, after)
   advice
 }
 
@@ -239,13 +264,63 @@ fn rank(doubts: [Doubt], survey: Survey, forest: Forest) -> List<OpenSpeller> {
     any it in result { it.doubts.has(doubt) }
   }
 
+  claim result.sorted((a, b) => a.weight > b.weight)
+  claim every it in result { it.weight == sum_of_sizes(it.doubts, survey, forest) }
+
   sizes = count_classes(survey, forest)
-  var open = doubts.group_by(doubt => doubt.speller).map((speller, group) => {
-    // No class is counted twice, since each doubt is a dead end, and a class has at most one.
-    weight = group.sum(doubt => sizes[forest.root(:entry(doubt.entry.id))])
-    OpenSpeller { speller, weight, doubts: group }
-  })
+  groups = by_speller(doubts)
+  var open = List<OpenSpeller>()
+  for speller, group in groups {
+    invariant every it in open {
+      groups.get(it.speller) == it.doubts and not _rest.has(it.speller)
+    }
+
+    invariant open.all_distinct(it => it.speller)
+    invariant every it in open { it.weight == sum_of_sizes(it.doubts, survey, forest) }
+    invariant every done, listed in groups {
+      _rest.has(done) or any it in open { it.doubts == listed }
+    }
+
+    open.push(OpenSpeller {
+      speller,
+      weight: add_sizes(group, sizes, survey, forest),
+      doubts: group,
+    })
+  }
 
   open.sort_with((a, b) => a.weight > b.weight)
   open
+}
+
+fn by_speller(doubts: [Doubt]) -> Map<Text, List<Doubt>> {
+  proved require doubts.all_distinct(doubt => doubt.entry.id)
+  claim every speller, group in result {
+    group.size > 0
+      and group.all_distinct(doubt => doubt.entry.id)
+      and every doubt in group { doubt.speller == speller and doubts.has(doubt) }
+  }
+
+  claim every doubt in doubts {
+    result.get(doubt.speller) is some(group) and group.has(doubt)
+  }
+
+  doubts.group_by(doubt => doubt.speller)
+}
+
+// No class is counted twice, since each doubt is a dead end, and a class has at most one.
+fn add_sizes(doubts: [Doubt], sizes: Map<Node, Int>, survey: Survey, forest: Forest) -> Int {
+  proved require every root: Node {
+    (sizes.get(root) else 0) == survey.entries.keys().count(id => forest.root(:entry(id)) == root)
+  }
+
+  claim result == sum_of_sizes(doubts, survey, forest)
+
+  var total = 0
+  for at, doubt in doubts {
+    invariant total == sum_of_sizes(doubts[..at], survey, forest)
+
+    total += sizes[forest.root(:entry(doubt.entry.id))]
+  }
+
+  total
 }

@@ -111,6 +111,10 @@ pub proof fn linked_nodes_share_a_root(forest: Forest) {
   claim every node, target in forest.links { forest.root(node) == forest.root(target) }
 }
 
+pub proof fn dead_end_is_a_root(forest: Forest, node: Node) {
+  claim forest.links.has(node) or forest.root(node) == node
+}
+
 // If no link changes a label, then each group has just one.
 pub proof fn groups_keep_a_label<Label: Exact>(forest: Forest, label: fn(Node) -> Label) {
   require every node, target in forest.links { label(node) == label(target) }
