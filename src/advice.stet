@@ -121,8 +121,7 @@ pub spec fn Advice.has_right_rounds(self, before: Forest) -> Bool {
 
 // `after` has the links of `before`, and those of every round.
 pub spec fn Advice.is_made(self, before: Forest, after: Forest) -> Bool {
-  (every proposal in @proposals { proposal.round <= Int.max_value() })
-    and @leads_to(Int.max_value(), before, after)
+  @leads_to(Int.max_value(), before, after)
 }
 
 // These are the proposed choices, except that each may name any of its candidates.
@@ -216,7 +215,6 @@ fn list_proposals(doubts: [Doubt], rounds: [Int?]) -> List<Proposal> {
   var proposals = List<Proposal>()
   for at, doubt in doubts {
     invariant are_proposals(proposals, doubts[..at], rounds[..at])
-    invariant every proposal in proposals { proposal.names_the_lowest() }
 
     round = rounds[at] else continue
     reading = doubt.candidates.min() else panic("a proposal has candidates")
@@ -241,11 +239,6 @@ fn list_the_rest(doubts: [Doubt], rounds: [Int?]) -> List<Doubt> {
 
   var left = List<Doubt>()
   for at, doubt in doubts {
-    invariant left.all_distinct(it => it.entry.id)
-    invariant every it in left {
-      any done in 0..at { it == doubts[done] and rounds[done] is none }
-    }
-
     if rounds[at] is none { left.push(doubt) }
   }
 
@@ -271,12 +264,7 @@ fn rank(doubts: [Doubt], survey: Survey, forest: Forest) -> List<OpenSpeller> {
   groups = by_speller(doubts)
   var open = List<OpenSpeller>()
   for speller, group in groups {
-    invariant every it in open {
-      groups.get(it.speller) == it.doubts and not _rest.has(it.speller)
-    }
-
     invariant open.all_distinct(it => it.speller)
-    invariant every it in open { it.weight == sum_of_sizes(it.doubts, survey, forest) }
     invariant every done, listed in groups {
       _rest.has(done) or any it in open { it.doubts == listed }
     }

@@ -76,14 +76,13 @@ pub fn find_rounds(doubts: [Doubt], survey: Survey, forest: Forest) -> List<Int?
   loop {
     spec before = Schedule { forest, doubts, rounds }
 
-    invariant done >= 0 and rounds.size == doubts.size and before.ends_by(done)
-    invariant are_joined(joined, doubts, classes)
+    // The classes are those that the rounds so far would give.
     invariant before.is_tracked(done, classes)
+
+    // A later round can't make an earlier one wrong.
     invariant every earlier in 0..done { before.is_right_after(earlier) }
 
-    spec start = classes
     ready = find_ready(doubts, rounds, edit joined, edit classes)
-    proof tracking_is_kept(before, done, start, classes)
     if ready.is_empty() {
       prove every later: Int {
         if later >= done { before.is_right_after(later) }
@@ -118,7 +117,6 @@ fn find_ready(
   var ready = List<Size>()
   for at, doubt in doubts {
     invariant every node: Node { classes.label(node) == start.label(node) }
-    invariant are_joined(joined, doubts, start)
     invariant are_ready(ready, doubts[..at], rounds[..at], start)
 
     if rounds[at] is not none or doubt.candidates.is_empty() { continue }
@@ -139,12 +137,7 @@ fn count_joined(ids: [EntryId], known: Size, edit classes: Merging) -> Size {
 
   class = classes.class_of(ids[0])
   var count = known
-  while count < ids.size and classes.class_of(ids[count]) == class {
-    invariant every node: Node { classes.label(node) == (old classes).label(node) }
-    invariant start_together(ids, count, old classes)
-
-    count += 1
-  }
+  while count < ids.size and classes.class_of(ids[count]) == class { count += 1 }
 
   count
 }

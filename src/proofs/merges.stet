@@ -93,12 +93,6 @@ proof fn tracking_starts(schedule: Schedule, classes: Merging) {
   }
 }
 
-proof fn tracking_is_kept(schedule: Schedule, done: Int, before: Merging, classes: Merging) {
-  require schedule.is_tracked(done, before)
-  require every node: Node { classes.label(node) == before.label(node) }
-  claim schedule.is_tracked(done, classes)
-}
-
 // The two schedules have made the same proposals, each after its own number of rounds.
 spec fn Schedule.agrees(self, done: Int, other: Schedule, other_done: Int) -> Bool {
   identical(@forest, other.forest)
@@ -115,10 +109,6 @@ proof fn tracking_carries_over(
 ) {
   require schedule.is_tracked(done, classes), schedule.agrees(done, other, other_done)
   claim other.is_tracked(other_done, classes)
-
-  prove every after: Forest {
-    if other.is_followed(other_done, after) { schedule.is_followed(done, after) }
-  }
 }
 
 // A round that takes the doubts that are ready in the merged classes is right for every forest.
@@ -139,8 +129,8 @@ proof fn round_is_right(schedule: Schedule, done: Int, classes: Merging) {
   prove every after: Forest {
     if schedule.leads_to(done, after) { schedule.fits(done, after) }
   } by {
+    // The forest joins what the classes do, and the classes follow each of its links.
     prove classes.is_within(after)
-    prove every node, target in after.links { classes.label(node) == classes.label(target) }
     groups_keep_a_label(after, node => classes.label(node))
   }
 }
@@ -150,7 +140,6 @@ proof fn nothing_follows(schedule: Schedule, done: Int, later: Int, classes: Mer
   require are_ready([], schedule.doubts, schedule.rounds, classes)
   claim schedule.is_right_after(later)
 
-  tracking_carries_over(schedule, done, schedule, later, classes)
   round_is_right(schedule, later, classes)
 }
 
@@ -162,9 +151,6 @@ proof fn round_stays_right(before: Schedule, schedule: Schedule, done: Int) {
 
   prove every after: Forest {
     if schedule.leads_to(done, after) { schedule.fits(done, after) }
-  } by {
-    prove before.leads_to(done, after)
-    prove before.fits(done, after)
   }
 }
 

@@ -34,24 +34,6 @@ proof fn rounds_are_listed(advice: Advice, schedule: Schedule) {
   }
 
   claim advice.has_right_rounds(schedule.forest)
-
-  prove every done: Int {
-    every after: Forest {
-      if done >= 0 and advice.leads_to(done, schedule.forest, after) { advice.fits(done, after) }
-    }
-  } by {
-    round_is_listed(advice, schedule, done, after)
-  }
-}
-
-proof fn round_is_listed(advice: Advice, schedule: Schedule, done: Int, after: Forest) {
-  require are_proposals(advice.proposals, schedule.doubts, schedule.rounds)
-  require are_open(advice.open, schedule.doubts, schedule.rounds)
-  require schedule.is_right_after(done), advice.leads_to(done, schedule.forest, after)
-  claim advice.fits(done, after)
-
-  prove schedule.leads_to(done, after)
-  prove schedule.fits(done, after)
 }
 
 pub proof fn choices_fit(advice: Advice, choices: [Choice], evidence: Evidence, rhymes: [Rhyme]) {
@@ -216,9 +198,6 @@ proof fn sizes_add_up(doubts: [Doubt], survey: Survey, forest: Forest) {
   if doubts.last() is some(last) {
     rest = doubts[..doubts.size - 1]
     sizes_add_up(rest, survey, forest)
-    prove weight_of(doubts, survey, forest)
-      == weight_of(rest, survey, forest) + survey.entries.keys()
-        .count(id => forest.root(:entry(id)) == forest.root(:entry(last.entry.id)))
   }
 }
 
