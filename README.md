@@ -52,14 +52,33 @@ That's hosts/rust/examples/first.rs. A `Grouping` covers one edition and one par
 | `critical_entries()` | The entries whose removal would split a class, and the sizes of the pieces |
 | `effect_of_removing(id)` | An entry's class, and what would be left of it |
 | `unresolved_spellers()` | The spellers that link nothing, because they have several readings |
+| `propose(rhymes)` | The choices among those readings that need no guess, and the other doubts, heaviest first |
 | `effect_of(choices)` | The classes that choosing among those readings would change, before and after |
 | `with_choices(choices)` | A new grouping with the choices made. Keep the old one to take them back |
 | `unlisted_characters()`, `entry(id)` | The characters that the edition lacks, and one entry |
 
 An entry can only be critical for the readings that were gathered, so pass every character to find them all. NOTES.md has the finer rules.
 
+## Proposals
+A *doubt* is an entry whose speller has several readings and no choice that applies to it. Its *candidates* are those readings, except the entry itself. For endings you may also give entries' rhymes (韻), whose names are compared exactly. If a doubt's entry and every reading of its speller have one, the readings in other rhymes are ruled out too. That may leave no candidate.
+
+```rust
+let advice = grouping.propose(&[Rhyme { entry: EntryId(1), name: "東".into() }])?;
+let choices: Vec<_> = advice.proposals.iter().map(|it| it.choice.clone()).collect();
+let effect = grouping.effect_of(&choices)?;
+let grouping = grouping.with_choices(&choices)?;
+```
+
+- `advice.proposals` come in rounds, from 1, and then by entry id. Each round looks at the classes as they'd be with the earlier rounds' proposals. A doubt whose candidates are all in one class gets the one with the lowest id, as a choice for that entry alone.
+- `advice.open` has the other doubts, by speller. A speller's weight is the number of entries in its open doubts' classes, with all the proposals made. The heaviest comes first, and of two alike, the one with the lowest open doubt's id.
+- Each doubt shows its entry, its candidates, and the readings that were ruled out and why.
+
+Making all the proposals gives the same classes whichever candidates they name. **But chains and critical entries can depend on which candidate was named.** The lowest id is only a convention, and once you make a proposal, a chain shows it as chosen, like any other choice.
+
+The question fails with a `BadRhyme` if a gathered entry's rhyme is blank or has one of the six marks, or if it's given two different ones. Ids that weren't gathered are ignored, and a grouping of opening sounds ignores all the rhymes.
+
 ## The demo
-hosts/rust is a small caller that reads a table of entries, in UTF-8. It ignores padding around a field, and refuses a row with no edition or no character. To give a speller as lost, leave its field empty. Once the crate is built:
+hosts/rust is a small caller that reads a table of entries, in UTF-8. It ignores padding around a field, and refuses a row with no edition or no character. To give a speller as lost, leave its field empty. A seventh field may give the row's rhyme, and an empty one means none. Once the crate is built:
 
     cd hosts/rust
     cargo run -q --example first
@@ -69,8 +88,12 @@ hosts/rust is a small caller that reads a table of entries, in UTF-8. It ignores
     cargo run -q -- sample.tsv 廣韻 ending without 1
     cargo run -q -- sample.tsv 廣韻 opening effect 當=15
     cargo run -q -- sample.tsv 廣韻 opening 當=15 chain 17 11
+    cargo run -q -- sample.tsv 廣韻 opening propose
+    cargo run -q -- sample.tsv 廣韻 opening accept classes
 
-test/hosts.sh builds the crate and runs the caller's tests. On a generated dictionary of 54,000 readings in 4,500 entries, gathering takes about 100 ms, listing the classes 30 ms, and finding the critical entries or one effect under 5 ms.
+`propose` prints each choice as you'd type it. Among the choices before a command, `accept` makes all that would be proposed at that point.
+
+test/hosts.sh builds the crate and runs the caller's tests. On a generated dictionary of 54,000 readings in 4,500 entries, gathering takes about 100 ms, listing the classes 30 ms, and finding the critical entries or one effect under 5 ms. Proposals take about as long there. With 4,000 entries and 2,000 doubts in as many rounds they take 0.1 s, or 0.3 s if each speller has 2,000 readings. That time grows with the number of rounds times the number of doubts.
 
 ## What's proved
 These are claimed of the functions that Rust calls, in sound_chains.stet, for any dictionary and any choices.
@@ -84,6 +107,10 @@ These are claimed of the functions that Rust calls, in sound_chains.stet, for an
 - **Critical entries.** An entry is listed if, and only if, two others of its class have no chain left without it. Its `pieces` are the sizes of the classes that would be left, largest first.
 - **Effects.** `effect_of` accepts the same choices as `with_choices`, and shows exactly the classes that would differ, whole, before and after. `effect_of_removing` shows the entry's class, and then the rest of it, divided by the chains that remain.
 - **What's reported.** `unresolved_spellers` has just the entries whose speller has several readings and no choice, each under that speller and its readings. `unlisted_characters` has just the characters that were looked up and had no entry.
+- **Doubts.** `propose` refuses if, and only if, the grouping is of endings and a gathered entry has a rhyme that's blank or has a mark, or two different ones. Otherwise every doubt is proposed or open, exactly once, with just its candidates, and the right reason for each other reading.
+- **Proposals.** Each round has just the remaining doubts whose candidates are by then in one class, and no open doubt's ever are. A proposal names its lowest candidate, for its entry alone.
+- **A proposal is never a guess.** `with_choices` accepts the proposals, and making them all gives the same classes whichever candidates they name. It changes no link that there was, so it overrules no choice of yours. Asking again with the same rhymes then proposes nothing, and leaves the same entries open.
+- **Weights.** Each open speller is listed once, with the number of entries in its open doubts' classes once the proposals are made.
 
 The compiler also checks that only gathering calls the database, and that no method changes a grouping. No answer can say that two classes sound different, since the types have no such case.
 
@@ -95,9 +122,10 @@ The compiler also checks that only gathering calls the database, and that no met
 
 ## What's only tested
 - That a chain is the shortest.
-- The order of results, other than `pieces`, and that it doesn't depend on the order of the characters or of the database's rows.
+- The order of results, other than that of `pieces`, rounds and weights, and that it doesn't depend on the order of the characters or of the database's rows.
 - What counts as blank or as having a mark, and which reason, entry or choice a refusal names.
+- That a doubt lists no reading twice, and that asking again shows the open doubts with the same weights and in the same order.
 - That gathering looks up nothing more than it needs, that an unresolved speller and its uses are listed only once, and `entry`.
 - Speed, use from several threads, that a database's error comes back to you, and the Rust caller.
 
-The classes, chains, effects and critical entries are also compared with a slow model, on generated dictionaries with any ids and with characters that look alike. Removals are checked too by really deleting each entry and gathering again, in 4,000 small dictionaries and in generated ones with choices. Any split that this makes has to have been shown.
+The classes, chains, effects, critical entries, proposals and open doubts are also compared with a slow model, on generated dictionaries with any ids and with characters that look alike. Removals are checked too by really deleting each entry and gathering again, in 4,000 small dictionaries and in generated ones with choices. Any split that this makes has to have been shown.

@@ -12,6 +12,7 @@ import ./rhymes { BadRhyme, Rhyme, are_acceptable }
 import ./rounds { Schedule, find_rounds }
 import ./survey { Survey }
 
+// The answer to `propose`. Every doubt is either proposed or open.
 pub data Advice {
   // In order of their rounds, and then of their entries' ids.
   proposals: List<Proposal>,
