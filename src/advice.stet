@@ -4,7 +4,7 @@ part proofs/proposals
 
 import ./classes { count_classes }
 import ./dictionary { EntryId }
-import ./doubts { Doubt, candidates_stay, doubt_is_gathered, find_doubts }
+import ./doubts { Doubt, doubt_is_gathered, find_doubts, settled_doubt_stays }
 import ./evidence { Choice, Evidence, has_choices_added }
 import ./forest { Forest, Node, dead_end_is_a_root, groups_keep_a_label }
 import ./links { are_targets, doubt_has_no_link, link_targets, speller_in_doubt }

@@ -189,17 +189,22 @@ pub proof fn doubt_is_gathered(doubt: Doubt, evidence: Evidence, rhymes: [Rhyme]
 }
 
 // Choices about other entries don't change a doubt's candidates.
-pub proof fn candidates_stay(
+pub proof fn settled_doubt_stays(
   first: Doubt,
   second: Doubt,
   before: Evidence,
   after: Evidence,
   rhymes: [Rhyme],
+  forest: Forest,
 ) {
   require first.is_exact(before, rhymes),
     second.is_exact(after, rhymes),
     identical(after.survey, before.survey)
-  claim if first.entry.id == second.entry.id {
+  claim if first.entry.id == second.entry.id and first.is_settled_in(forest) {
+    second.is_settled_in(forest)
+  }
+
+  prove if first.entry.id == second.entry.id {
     every reading: EntryId {
       first.candidates.has(reading) == second.candidates.has(reading)
     }

@@ -131,6 +131,38 @@ pub proof fn any_candidates_join_as_much(
   groups_keep_a_label(first, node => second.root(node))
 }
 
+proof fn first_is_settled(advice: Advice, forest: Forest) {
+  require advice.has_right_rounds(forest), advice.proposals.size > 0
+  claim advice.proposals[0].doubt.is_settled_in(forest)
+
+  prove advice.leads_to(advice.proposals[0].round - 1, forest, forest)
+  prove advice.fits(advice.proposals[0].round - 1, forest)
+}
+
+proof fn settled_is_not_open(
+  advice: Advice,
+  settled: Doubt,
+  before: Evidence,
+  after: Evidence,
+  rhymes: [Rhyme],
+  forest: Forest,
+) {
+  require settled.is_exact(after, rhymes),
+    settled.is_settled_in(forest),
+    identical(after.survey, before.survey)
+  require every it in advice.open {
+    every doubt in it.doubts {
+      doubt.is_exact(before, rhymes) and not doubt.is_settled_in(forest)
+    }
+  }
+
+  claim every it in advice.open {
+    every doubt in it.doubts { doubt.entry.id != settled.entry.id }
+  } by {
+    settled_doubt_stays(settled, doubt, after, before, rhymes, forest)
+  }
+}
+
 pub proof fn nothing_is_left(
   advice: Advice,
   again: Advice,
@@ -152,18 +184,12 @@ pub proof fn nothing_is_left(
   claim every id: EntryId { again.is_open(id) == advice.is_open(id) }
 
   // The first new proposal would be for a doubt that was left open with these very classes.
-  if again.proposals.first() is some(first) {
+  if again.proposals.size > 0 {
+    first = again.proposals[0].doubt
+    first_is_settled(again, new_forest)
+    doubt_is_gathered(first, after, rhymes)
     prove advice.fits(Int.max_value(), new_forest)
-    prove again.leads_to(first.round - 1, new_forest, new_forest)
-    prove again.fits(first.round - 1, new_forest)
-    prove first.doubt.is_settled_in(new_forest)
-    doubt_is_gathered(first.doubt, after, rhymes)
-    prove advice.is_open(first.doubt.entry.id)
-    prove every it in advice.open {
-      every doubt in it.doubts { doubt.entry.id != first.doubt.entry.id }
-    } by {
-      candidates_stay(doubt, first.doubt, before, after, rhymes)
-    }
+    settled_is_not_open(advice, first, before, after, rhymes, new_forest)
   }
 
   prove every it in advice.open {
