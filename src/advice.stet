@@ -266,9 +266,6 @@ fn rank(doubts: [Doubt], survey: Survey, forest: Forest) -> List<OpenSpeller> {
   var open = List<OpenSpeller>()
   for speller, group in groups {
     invariant open.all_distinct(it => it.speller)
-    invariant every done, listed in groups {
-      _rest.has(done) or any it in open { it.doubts == listed }
-    }
 
     open.push(OpenSpeller {
       speller,

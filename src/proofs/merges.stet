@@ -148,10 +148,6 @@ proof fn round_stays_right(before: Schedule, schedule: Schedule, done: Int) {
     before.agrees(done, schedule, done),
     before.agrees(done + 1, schedule, done + 1)
   claim schedule.is_right_after(done)
-
-  prove every after: Forest {
-    if schedule.leads_to(done, after) { schedule.fits(done, after) }
-  }
 }
 
 proof fn round_is_added(

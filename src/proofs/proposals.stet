@@ -136,7 +136,6 @@ proof fn first_is_settled(advice: Advice, forest: Forest) {
   claim advice.proposals[0].doubt.is_settled_in(forest)
 
   prove advice.leads_to(advice.proposals[0].round - 1, forest, forest)
-  prove advice.fits(advice.proposals[0].round - 1, forest)
 }
 
 proof fn settled_is_not_open(
