@@ -1,7 +1,7 @@
 # Notes
 
 ## Open questions
-- Of the readings that are ruled out, "being the entry itself comes first". Is that their order? It can't settle which reason is given, since an entry is never in another rhyme than its own. So for now the entry itself is listed first, and the others follow in order of ids.
+- In the demo a bad hold "stops any command, with an error that names it", but a question reports a bad rhyme first. Which is named if there are both? For now `propose` and `accept` name the rhyme, as the library does, unless a hold before them isn't even a number.
 
 ## Rules that must always hold
 1. **Never mixed.** Classes of opening sounds rest only on opening spellers, and classes of endings only on ending spellers.
@@ -13,8 +13,10 @@
 7. **No surprises.** The effect that I'm shown for a choice is what making it does, and looking changes nothing.
 8. **Damage isn't evidence.** No two entries are ever put in one class by way of a speller that has one of the six marks in README.md.
 9. **A proposal is never a guess.** Making them all gives the same classes whichever of its candidates each had named.
-10. **No doubt is dropped.** Every doubt is either proposed or open, exactly once. Once I've made all the proposals, asking again with the same rhymes proposes nothing, and shows the same open doubts.
+10. **No doubt is dropped.** Every doubt is either proposed or open, exactly once. Once I've made all the proposals, asking again with the same rhymes and holds proposes nothing, and shows the same open doubts.
 11. **My choices stand.** Asking for proposals changes nothing, and no choice of mine is overruled.
+12. **A hold holds.** A held doubt is never proposed, and is always shown as open.
+13. **Holding is optional.** With nothing held, the answer is the same as if I couldn't hold entries, and Rust code that doesn't hold any needs no change.
 
 ## Other rules
 - A variant reading is one of a speller's several readings, and choosing it says which one a spelling means. Another witness's text is another edition.
@@ -33,5 +35,10 @@
 - Results are in order of entry ids, and then of characters' code points. They don't depend on the order of the characters that were asked for.
 - Rhymes only narrow the candidates in the question that they're given with. They link nothing, aren't remembered, and never refuse a choice of mine.
 - A bad rhyme refuses the question even if no doubt depends on that entry. The refusal is for the first bad one in my list, and a name that's blank or has a mark is refused for that before it's compared with the entry's other name.
+- Of a doubt's ruled-out readings, the entry itself is listed first, and the others follow in order of ids.
+- Holds count only in the question that they're given with, and never refuse a choice of mine. A held entry can still be a candidate, but a doubt that would need the held one's proposal stays open.
+- Holding an entry that isn't a doubt does nothing, and an id given twice counts once.
+- A held id that wasn't gathered refuses the question, for either part. The refusal is for the first such in my list, and a bad rhyme is reported before it.
 - A proposal that I've made is a choice for one entry, so it outranks my later choice for all the uses of its speller.
 - In the demo, a rhyme belongs to its row's edition. Rows that share an id needn't all give it, and a bad one stops only `propose` and `accept`.
+- In the demo, a word with an `=` in it is a choice, even if it begins with `hold:`, since a speller may be any text.
