@@ -206,7 +206,18 @@ export fn Grouping.propose(self, rhymes: [Rhyme]) -> Advice fails BadRhyme {
 
   claim if succeeds { result.is_ranked(@evidence.survey, @forest) }
 
-  advise(@evidence, @forest, rhymes)
+  advise(@evidence, @forest, rhymes, [])
+}
+
+// Answers as `propose` does, except that a doubt whose entry is in `held` gets no proposal, and is
+// listed as open. It fails for a bad rhyme, or else for the first held id that wasn't gathered.
+export fn Grouping.propose_holding(self, rhymes: [Rhyme], held: [EntryId]) -> Advice
+    fails BadRhyme | UnknownEntry {
+  // This comes first, since a bad rhyme is reported before a bad hold.
+  advice = advise(@evidence, @forest, rhymes, held)
+  for id in held { @check_gathered(id) }
+
+  advice
 }
 
 // Returns the characters that the edition has no entry for, whether they were asked for or turned

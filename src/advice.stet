@@ -12,7 +12,7 @@ import ./rhymes { BadRhyme, Rhyme, are_acceptable }
 import ./rounds { Schedule, find_rounds }
 import ./survey { Survey }
 
-// The answer to `propose`. Every doubt is either proposed or open.
+// The answer to `propose` or `propose_holding`. Every doubt is either proposed or open.
 pub data Advice {
   // In order of their rounds, and then of their entries' ids.
   proposals: List<Proposal>,
@@ -150,7 +150,8 @@ pub spec fn Advice.is_ranked(self, survey: Survey, before: Forest) -> Bool {
   }
 }
 
-pub fn advise(evidence: Evidence, forest: Forest, rhymes: [Rhyme]) -> Advice fails BadRhyme {
+pub fn advise(evidence: Evidence, forest: Forest, rhymes: [Rhyme], held: [EntryId]) -> Advice
+    fails BadRhyme {
   proved require are_targets(forest.links, evidence)
   claim succeeds == are_acceptable(rhymes, evidence.survey)
   claim if succeeds { result.lists_the_doubts(evidence, rhymes) }
@@ -162,7 +163,7 @@ pub fn advise(evidence: Evidence, forest: Forest, rhymes: [Rhyme]) -> Advice fai
   claim if succeeds { result.is_ranked(evidence.survey, forest) }
 
   doubts = find_doubts(evidence, rhymes)
-  rounds = find_rounds(doubts, evidence.survey, forest)
+  rounds = find_rounds(doubts, Set.of(held), evidence.survey, forest)
   proposals = list_proposals(doubts, rounds)
   accepted = evidence.with_choices(proposals.map(proposal => proposal.choice)) catch _ {
     panic("a proposal names a reading of its entry's speller")

@@ -53,7 +53,12 @@ pub spec fn Schedule.is_right_after(self, done: Int) -> Bool {
 }
 
 // Returns the round in which each doubt gets a proposal, or none for one that stays open.
-pub fn find_rounds(doubts: [Doubt], survey: Survey, forest: Forest) -> List<Int?> {
+pub fn find_rounds(
+  doubts: [Doubt],
+  held: Set<EntryId>,
+  survey: Survey,
+  forest: Forest,
+) -> List<Int?> {
   claim result.size == doubts.size
   claim every it in result {
     if it is some(round) { round >= 1 }
@@ -82,7 +87,7 @@ pub fn find_rounds(doubts: [Doubt], survey: Survey, forest: Forest) -> List<Int?
     // A later round can't make an earlier one wrong.
     invariant every earlier in 0..done { before.is_right_after(earlier) }
 
-    ready = find_ready(doubts, rounds, edit joined, edit classes)
+    ready = find_ready(doubts, held, rounds, edit joined, edit classes)
     if ready.is_empty() {
       prove every later: Int {
         if later >= done { before.is_right_after(later) }
@@ -101,9 +106,11 @@ pub fn find_rounds(doubts: [Doubt], survey: Survey, forest: Forest) -> List<Int?
   }
 }
 
-// Returns the positions of the remaining doubts that have candidates, all in one class.
+// Returns the positions of the remaining doubts that aren't held and have candidates, all in one
+// class.
 fn find_ready(
   doubts: [Doubt],
+  held: Set<EntryId>,
   rounds: [Int?],
   edit joined: [Size],
   edit classes: Merging,
@@ -121,7 +128,9 @@ fn find_ready(
 
     if rounds[at] is not none or doubt.candidates.is_empty() { continue }
     joined[at] = count_joined(doubt.candidates, joined[at], edit classes)
-    if joined[at] == doubt.candidates.size { ready.push(at) }
+
+    // The holds are looked at last, so that a doubt that's still waiting costs no lookup.
+    if joined[at] == doubt.candidates.size and not held.has(doubt.entry.id) { ready.push(at) }
   }
 
   ready

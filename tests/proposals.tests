@@ -1,6 +1,6 @@
 // Proposals and open doubts, in cases that were worked out by hand.
 
-import /sound_chains { Grouping }
+import /sound_chains { Grouping, UnknownEntry }
 import /src/advice { Advice }
 import /src/dictionary { EntryId }
 import /src/doubts { Doubt }
@@ -130,4 +130,58 @@ test "a weight counts entries and not characters, with the proposals made" {
   advice = book(lines).grouped(:opening).propose([])
   expect proposed(advice) == ["round 1: 長=3@5 of [3, 4]"]
   expect left_open(advice) == ["行 weighs 3: 3 of [1, 2]"]
+}
+
+test "a held doubt is open, with its candidates, and counts toward the weight" {
+  advice = endings().propose_holding(rhymes(), ids(each([3], [3, 3])))
+  expect proposed(advice) == ["round 1: 中=2@4 of [2] not 1 (other_rhyme)"]
+  expect left_open(advice) == [
+    "中 weighs 3: 3 of [1] not 2 (other_rhyme); "
+      + "5 of [] not 1 (other_rhyme) not 2 (other_rhyme); 6 of [1, 2]",
+  ]
+
+  expect classes_after(endings(), advice) == [ids([1]), ids([2, 4]), ids([3]), ids([5]), ids([6])]
+}
+
+test "holding nothing, a candidate or a doubt that's open anyway changes nothing" {
+  expect endings().propose_holding(rhymes(), ids(each([], [1, 5]))) == endings().propose(rhymes())
+}
+
+test "the first held id that wasn't gathered refuses the question, unless a bad rhyme does" {
+  held = ids([3, 99, 98])
+  expect endings().propose_holding(rhymes(), held) fails UnknownEntry { id: EntryId(99) }
+  expect endings().propose_holding([rhyme(1, "□韻")] + rhymes()[1..], held) fails :illegible(
+    EntryId(1)
+  )
+
+  // Opening sounds ignore the rhymes, but not the holds.
+  expect book(["中 陟弓"])
+    .grouped(:opening)
+    .propose_holding([rhyme(1, "□韻")], held) fails UnknownEntry { id: EntryId(3) }
+}
+
+test "a held doubt weighs as its whole class, and only in the question that holds it" {
+  grouping =
+    book(["中 陟弓", "中 陟仲", "丁 中莖", "當 丁浪", "都 當孤", "蟲 中弓"]).grouped(:opening)
+  advice = grouping.propose_holding([], ids([3]))
+  expect proposed(advice) == ["round 1: 中=1@6 of [1, 2]"]
+  expect left_open(advice) == ["中 weighs 3: 3 of [1, 2]"]
+
+  again = grouping.propose([])
+  expect proposed(again) == ["round 1: 中=1@3 of [1, 2]", "round 1: 中=1@6 of [1, 2]"]
+  expect again.open.is_empty()
+}
+
+test "a doubt that needs a held one's proposal stays open" {
+  grouping = book(["中 陟弓", "中 陟仲", "丁 中莖", "丁 陟經", "當 丁浪"]).grouped(:opening)
+  advice = grouping.propose_holding([], ids([3]))
+  expect advice.proposals.is_empty()
+  expect left_open(advice) == ["中 weighs 1: 3 of [1, 2]", "丁 weighs 1: 5 of [3, 4]"]
+}
+
+test "a held doubt can be the reading that's proposed for another" {
+  grouping = book(["中 陟弓", "中 陟仲", "長 中良", "長 長丈"]).grouped(:opening)
+  advice = grouping.propose_holding([], ids([3]))
+  expect proposed(advice) == ["round 1: 長=3@4 of [3] not 4 (entry_itself)"]
+  expect left_open(advice) == ["中 weighs 2: 3 of [1, 2]"]
 }
