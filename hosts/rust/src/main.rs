@@ -1,8 +1,9 @@
 use rhyme_report::{report, Database};
 use std::{env, fs, io, io::Write, process::ExitCode};
-use stet_sound_chains::{stet::BoxError, Choice, EntryId, Grouping, Part, Rhyme};
+use stet_sound_chains::{stet::BoxError, Choice, EntryId, Grouping, Part, Rhyme, UnknownEntry};
 
-const USAGE: &str = "usage: rhyme_report TABLE EDITION opening|ending [CHOICE|accept...] COMMAND
+const USAGE: &str =
+    "usage: rhyme_report TABLE EDITION opening|ending [CHOICE|hold:ID|accept...] COMMAND
   classes                        list the classes, and the spellers that link nothing
   chain ID ID                    cite the entries that link two others
   effect CHOICE...               show how further choices would change the classes
@@ -10,7 +11,8 @@ const USAGE: &str = "usage: rhyme_report TABLE EDITION opening|ending [CHOICE|ac
   without ID                     show what would be left of an entry's class
   propose                        list the choices that need no guess, and rank the other doubts
 A CHOICE is SPELLER=ID to read a speller as entry ID does, or SPELLER=ID@ID for just one entry.
-The word accept makes all the choices that would be proposed at that point.";
+The word accept makes all the choices that would be proposed at that point.
+hold:ID keeps an entry out of the proposals, for each accept after it and for propose.";
 
 fn run(args: &[&str]) -> Result<String, BoxError> {
     let [path, edition, part, rest @ ..] = args else { return Err(USAGE.into()) };
@@ -19,35 +21,61 @@ fn run(args: &[&str]) -> Result<String, BoxError> {
         "ending" => Part::Ending,
         _ => return Err(USAGE.into()),
     };
-    let (choices, command) =
-        rest.split_at(rest.iter().take_while(|&&it| it.contains('=') || it == "accept").count());
+    let is_step = |word: &str| word.contains('=') || is_hold(word) || word == "accept";
+    let (steps, command) = rest.split_at(rest.iter().take_while(|word| is_step(word)).count());
     let table = fs::read_to_string(path).map_err(|error| format!("{path}: {error}"))?;
     let database = Database::parse(&table)?;
     let grouping = Grouping::gather(edition, part, &database.characters(edition)?, &database)?;
     let rhymes = database.rhymes(edition)?;
-    let grouping = choose(grouping, choices, rhymes)?;
+    let (grouping, held) = choose(grouping, steps, rhymes)?;
+    // The library checks the holds of a question, and reports a bad rhyme before them.
+    if command != ["propose"] {
+        for &id in &held {
+            grouping.entry(id)?.ok_or(UnknownEntry { id })?;
+        }
+    }
     match command {
         ["classes"] => report::classes(&grouping),
         ["chain", first, second] => report::chain(&grouping, id(first)?, id(second)?),
         ["effect", further @ ..] => report::effect(&grouping, &parse_choices(further)?),
         ["critical"] => report::critical(&grouping),
         ["without", entry] => report::removal(&grouping, id(entry)?),
-        ["propose"] => report::advice(&grouping, rhymes),
+        ["propose"] => report::advice_holding(&grouping, rhymes, &held),
         _ => Err(USAGE.into()),
     }
 }
 
 /// Makes the choices from left to right, and at each `accept` all that would then be proposed.
-fn choose(mut grouping: Grouping, words: &[&str], rhymes: &[Rhyme]) -> Result<Grouping, BoxError> {
+/// Returns the grouping with those choices, and the entries that were held along the way.
+fn choose(
+    mut grouping: Grouping,
+    words: &[&str],
+    rhymes: &[Rhyme],
+) -> Result<(Grouping, Vec<EntryId>), BoxError> {
+    let mut held = vec![];
     for (index, typed) in words.split(|&word| word == "accept").enumerate() {
         if index > 0 {
-            let proposals = grouping.propose(rhymes)?.proposals;
+            let proposals = grouping.propose_holding(rhymes, &held)?.proposals;
             let choices: Vec<_> = proposals.into_iter().map(|proposal| proposal.choice).collect();
             grouping = grouping.with_choices(&choices)?;
         }
-        grouping = grouping.with_choices(&parse_choices(typed)?)?;
+        let (holds, choices): (Vec<_>, Vec<_>) = typed.iter().partition(|word| is_hold(word));
+        for word in holds {
+            held.push(parse_hold(word)?);
+        }
+        grouping = grouping.with_choices(&parse_choices(&choices)?)?;
     }
-    Ok(grouping)
+    Ok((grouping, held))
+}
+
+/// A speller may begin with `hold:` too, so a word with an = in it is a choice.
+fn is_hold(word: &str) -> bool {
+    word.starts_with("hold:") && !word.contains('=')
+}
+
+fn parse_hold(word: &str) -> Result<EntryId, BoxError> {
+    let entry = word.strip_prefix("hold:").and_then(|rest| id(rest).ok());
+    Ok(entry.ok_or_else(|| format!("{word} doesn't give an entry's id"))?)
 }
 
 fn parse_choices(words: &[&str]) -> Result<Vec<Choice>, BoxError> {

@@ -1,6 +1,6 @@
 //! Puts the library's answers into words.
 
-use std::fmt::Write;
+use std::{collections::HashSet, fmt::Write};
 use stet_sound_chains::{
     stet::BoxError, Basis, Choice, Class, Connection, Doubt, Effect, Entry, EntryId, Grouping,
     Link, MeetingPoint, Objection, Rhyme,
@@ -66,7 +66,17 @@ pub fn removal(grouping: &Grouping, id: EntryId) -> Result<String, BoxError> {
 
 /// Lists the choices that need no guess, and then the doubts that are left.
 pub fn advice(grouping: &Grouping, rhymes: &[Rhyme]) -> Result<String, BoxError> {
-    let advice = grouping.propose(rhymes)?;
+    advice_holding(grouping, rhymes, &[])
+}
+
+/// Does the same with some entries held, and marks their doubts.
+pub fn advice_holding(
+    grouping: &Grouping,
+    rhymes: &[Rhyme],
+    held: &[EntryId],
+) -> Result<String, BoxError> {
+    let advice = grouping.propose_holding(rhymes, held)?;
+    let held: HashSet<_> = held.iter().collect();
     let mut out = String::new();
     if advice.proposals.is_empty() {
         writeln!(out, "Nothing is proposed.")?;
@@ -81,7 +91,8 @@ pub fn advice(grouping: &Grouping, rhymes: &[Rhyme]) -> Result<String, BoxError>
     for open in &advice.open {
         writeln!(out, "Open: {}, of weight {}", open.speller, open.weight)?;
         for doubt in &open.doubts {
-            writeln!(out, "  {}", candidates(doubt))?;
+            let mark = if held.contains(&doubt.entry.id) { " (held)" } else { "" };
+            writeln!(out, "  {}{mark}", candidates(doubt))?;
         }
     }
     Ok(out)
