@@ -3,7 +3,8 @@
 use rhyme_report::Database;
 use std::{cell::RefCell, io};
 use stet_sound_chains::{
-    stet, stet::BoxError, BadEntry, Dictionary, Entry, EntryId, Grouping, Part,
+    stet, stet::BoxError, BadEntry, BadRhyme, Dictionary, Entry, EntryId, Grouping,
+    GroupingProposeHoldingFailure, Part, Rhyme, UnknownEntry,
 };
 
 /// Notes what it's asked, and goes down when that's one character.
@@ -61,6 +62,22 @@ fn an_illegible_speller_can_be_told_from_a_blank_one() {
         .map(|part| Grouping::gather("a", part, &["東".into()], &database));
     assert!(matches!(opening, Err(stet::Error::Failed(BadEntry::IllegibleSpeller(EntryId(7))))));
     assert!(matches!(ending, Err(stet::Error::Failed(BadEntry::BlankSpeller(EntryId(7))))));
+}
+
+#[test]
+fn a_bad_hold_can_be_told_from_a_bad_rhyme() {
+    use GroupingProposeHoldingFailure as Failure;
+
+    let database = Database::parse("a\t7\t東\t德\t紅\tp. 1").unwrap();
+    let grouping = Grouping::gather("a", Part::Ending, &["東".into()], &database).unwrap();
+    let refusal = |name: &str| {
+        let rhymes = [Rhyme { entry: EntryId(7), name: name.into() }];
+        let result = grouping.propose_holding(&rhymes, &[EntryId(99)]);
+        let Err(stet::Error::Failed(failure)) = result else { panic!("it should be refused") };
+        failure
+    };
+    assert!(matches!(refusal("東"), Failure::UnknownEntry(UnknownEntry { id: EntryId(99) })));
+    assert!(matches!(refusal("□"), Failure::BadRhyme(BadRhyme::Illegible(EntryId(7)))));
 }
 
 #[test]

@@ -109,6 +109,27 @@ fn threads_can_try_choices_on_one_grouping_at_the_same_time() {
     assert_eq!(grouping.classes().unwrap(), before);
 }
 
+#[test]
+fn threads_can_hold_different_entries_at_the_same_time() {
+    let grouping = large_dictionary();
+    let unheld = grouping.propose(&[]).unwrap();
+    let ids = |advice: &Advice| -> Vec<_> {
+        advice.proposals.iter().map(|it| it.doubt.entry.id).collect()
+    };
+    let proposed = ids(&unheld);
+    assert!(proposed.len() > 1);
+    let questions: Vec<_> = proposed.chunks(1).take(8).collect();
+    let ask = |held| grouping.propose_holding(&[], held).unwrap();
+    let alone: Vec<_> = questions.iter().map(|held| ask(held)).collect();
+    thread::scope(|scope| {
+        for (&held, expected) in questions.iter().zip(&alone) {
+            assert!(!ids(expected).contains(&held[0]));
+            scope.spawn(move || assert_eq!(ask(held), *expected));
+        }
+    });
+    assert_eq!(grouping.propose(&[]).unwrap(), unheld);
+}
+
 const MANY: i64 = 200_000;
 
 #[test]
@@ -141,12 +162,12 @@ fn one_speller_with_many_readings_and_uses() {
 
 const DOUBTS: i64 = 2_000;
 
-/// Asks about 4,000 entries. The first 2,000 are one class, and the rest are doubts. Character `n`
+/// Gathers 4,000 entries. The first 2,000 are one class, and the rest are doubts. Character `n`
 /// has `shared` readings in that class, and one in the doubt that's spelled with `n - 1`. So each
 /// doubt waits for the one before, which has a higher id.
-fn ask_about_a_ladder(shared: i64, rhyme_of: impl Fn(i64) -> &'static str) -> (Advice, Duration) {
+fn ladder(shared: i64) -> Grouping {
     let ending = |id, speller| Entry { ending: Some(format!("{speller}")), ..entry(id, None) };
-    let grouping = gather_part(Part::Ending, DOUBTS + 1, |character| {
+    gather_part(Part::Ending, DOUBTS + 1, |character| {
         if character < 0 {
             return vec![];
         }
@@ -157,7 +178,11 @@ fn ask_about_a_ladder(shared: i64, rhyme_of: impl Fn(i64) -> &'static str) -> (A
             _ => ending(2 * DOUBTS - character, character - 1),
         });
         entries
-    });
+    })
+}
+
+fn ask_about_a_ladder(shared: i64, rhyme_of: impl Fn(i64) -> &'static str) -> (Advice, Duration) {
+    let grouping = ladder(shared);
     let rhymes: Vec<_> =
         (0..2 * DOUBTS).map(|id| Rhyme { entry: EntryId(id), name: rhyme_of(id).into() }).collect();
     let start = Instant::now();
@@ -189,6 +214,15 @@ fn two_thousand_rounds_with_most_readings_ruled_out() {
     let (advice, _) =
         ask_about_a_ladder(DOUBTS, |id| if (1..DOUBTS).contains(&id) { "送" } else { "東" });
     assert_one_in_each_round(&advice);
+}
+
+#[test]
+fn holding_the_top_half_of_the_ladder_leaves_a_thousand_rounds() {
+    let grouping = ladder(1);
+    let held: Vec<_> = (0..DOUBTS + DOUBTS / 2).cycle().take(MANY as usize).map(EntryId).collect();
+    let advice = timed("propose_holding", || grouping.propose_holding(&[], &held).unwrap());
+    assert_eq!(advice.proposals, grouping.propose(&[]).unwrap().proposals[..DOUBTS as usize / 2]);
+    assert_eq!(advice.open.len(), DOUBTS as usize / 2);
 }
 
 #[test]
