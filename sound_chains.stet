@@ -201,18 +201,52 @@ export fn Grouping.propose(self, rhymes: [Rhyme]) -> Advice fails BadRhyme {
   }
 
   claim if succeeds {
-    result.has_right_rounds(@forest) and result.allows(result.choices())
+    result.has_right_rounds(@forest, []) and result.allows(result.choices())
   }
 
   claim if succeeds { result.is_ranked(@evidence.survey, @forest) }
 
-  advise(@evidence, @forest, rhymes, [])
+  // **Holding is optional.** So the lemmas below about `propose_holding` cover this too.
+  claim if succeeds {
+    @propose_holding(rhymes, []) returns advice and result == advice
+  }
+
+  @propose_holding(rhymes, []) catch UnknownEntry(_) { panic("no entry is held") }
 }
 
 // Answers as `propose` does, except that a doubt whose entry is in `held` gets no proposal, and is
 // listed as open. It fails for a bad rhyme, or else for the first held id that wasn't gathered.
 export fn Grouping.propose_holding(self, rhymes: [Rhyme], held: [EntryId]) -> Advice
     fails BadRhyme | UnknownEntry {
+  spec unknown = held.first_where(id => not @evidence.survey.entries.has(id))
+
+  claim if not are_acceptable(rhymes, @evidence.survey) {
+    fails BadRhyme
+  } else if unknown is some(first) {
+    fails UnknownEntry { id } and id == first
+  } else {
+    succeeds
+  }
+
+  // **A hold holds.**
+  claim if succeeds {
+    every id in held {
+      not result.is_proposed(id)
+        and if speller_in_doubt(id, @evidence) is not none { result.is_open(id) }
+    }
+  }
+
+  claim if succeeds { result.lists_the_doubts(@evidence, rhymes) }
+  claim if succeeds {
+    every proposal in result.proposals { proposal.names_the_lowest() }
+  }
+
+  claim if succeeds {
+    result.has_right_rounds(@forest, held) and result.allows(result.choices())
+  }
+
+  claim if succeeds { result.is_ranked(@evidence.survey, @forest) }
+
   // This comes first, since a bad rhyme is reported before a bad hold.
   advice = advise(@evidence, @forest, rhymes, held)
   for id in held { @check_gathered(id) }
@@ -264,56 +298,63 @@ spec fn Grouping.becomes(self, after: Grouping, choices: [Choice]) -> Bool {
 pub proof fn proposals_are_no_guess(
   grouping: Grouping,
   rhymes: [Rhyme],
+  held: [EntryId],
   first: [Choice],
   second: [Choice],
   one: Grouping,
   other: Grouping,
 ) {
-  require grouping.propose(rhymes) returns advice and advice.allows(first) and advice.allows(second)
+  require grouping.propose_holding(rhymes, held) returns advice
+    and advice.allows(first)
+    and advice.allows(second)
   require grouping.becomes(one, first), grouping.becomes(other, second)
   claim every a: EntryId {
     every b: EntryId { one.forest.joins(a, b) == other.forest.joins(a, b) }
   }
 
-  advice = grouping.propose(rhymes)
+  advice = grouping.propose_holding(rhymes, held)
   links_are_made(
     advice, first, grouping.evidence, one.evidence, rhymes, grouping.forest, one.forest,
   )
   links_are_made(
     advice, second, grouping.evidence, other.evidence, rhymes, grouping.forest, other.forest,
   )
-  any_candidates_join_as_much(advice, grouping.forest, one.forest, other.forest)
-  any_candidates_join_as_much(advice, grouping.forest, other.forest, one.forest)
+  any_candidates_join_as_much(advice, held, grouping.forest, one.forest, other.forest)
+  any_candidates_join_as_much(advice, held, grouping.forest, other.forest, one.forest)
 }
 
 // **My choices stand.** The proposed choices are accepted, and making them changes no link that
-// there was. Asking again then proposes nothing, and leaves the same entries open.
+// there was. Asking the same question again then proposes nothing, and leaves the same entries
+// open.
 pub proof fn proposals_can_be_made(
   grouping: Grouping,
   rhymes: [Rhyme],
+  held: [EntryId],
   choices: [Choice],
   after: Grouping,
 ) {
-  require grouping.propose(rhymes) returns advice and advice.allows(choices)
+  require grouping.propose_holding(rhymes, held) returns advice and advice.allows(choices)
   claim every choice in choices { choice.fits(grouping.evidence.survey) }
   claim if grouping.becomes(after, choices) {
     every node, target in grouping.forest.links { after.forest.links.get(node) == target }
   }
 
-  claim if grouping.becomes(after, choices) and after.propose(rhymes) returns again {
-    again.proposals.size == 0
-      and every id: EntryId { again.is_open(id) == grouping.propose(rhymes).is_open(id) }
+  claim if grouping.becomes(after, choices) and after.propose_holding(rhymes, held) returns again {
+    again.proposals.size == 0 and every id: EntryId {
+      again.is_open(id) == grouping.propose_holding(rhymes, held).is_open(id)
+    }
   }
 
-  advice = grouping.propose(rhymes)
+  advice = grouping.propose_holding(rhymes, held)
   choices_fit(advice, choices, grouping.evidence, rhymes)
   if grouping.becomes(after, choices) {
     links_are_made(
       advice, choices, grouping.evidence, after.evidence, rhymes, grouping.forest, after.forest,
     )
-    if after.propose(rhymes) returns again {
+    if after.propose_holding(rhymes, held) returns again {
       nothing_is_left(
-        advice, again, grouping.evidence, after.evidence, rhymes, grouping.forest, after.forest,
+        advice, again, grouping.evidence, after.evidence, rhymes, held, grouping.forest,
+        after.forest,
       )
     }
   }

@@ -40,7 +40,7 @@ pub data OpenSpeller {
 
 pub spec fn Advice.choices(self) -> [Choice] { @proposals.map(proposal => proposal.choice) }
 
-spec fn Advice.is_proposed(self, id: EntryId) -> Bool {
+pub spec fn Advice.is_proposed(self, id: EntryId) -> Bool {
   any proposal in @proposals { proposal.doubt.entry.id == id }
 }
 
@@ -94,8 +94,8 @@ pub spec fn Advice.leads_to(self, done: Int, before: Forest, after: Forest) -> B
 }
 
 // Each of those entries is then in the class of all its candidates. Of the other doubts, just the
-// next round's have candidates that are all in one class.
-spec fn Advice.fits(self, done: Int, after: Forest) -> Bool {
+// next round's have candidates that are all in one class, unless they're held.
+spec fn Advice.fits(self, done: Int, after: Forest, held: [EntryId]) -> Bool {
   (every it in @proposals {
     if it.round <= done {
       every candidate in it.doubt.candidates { after.joins(it.doubt.entry.id, candidate) }
@@ -104,18 +104,18 @@ spec fn Advice.fits(self, done: Int, after: Forest) -> Bool {
     }
   })
     and every it in @open {
-      every doubt in it.doubts { not doubt.is_settled_in(after) }
+      every doubt in it.doubts { held.has(doubt.entry.id) or not doubt.is_settled_in(after) }
     }
 }
 
 // That holds before the first round and after each one, whichever candidates were named.
-pub spec fn Advice.has_right_rounds(self, before: Forest) -> Bool {
+pub spec fn Advice.has_right_rounds(self, before: Forest, held: [EntryId]) -> Bool {
   opaque
   (every proposal in @proposals { proposal.round >= 1 })
     and @proposals.sorted((a, b) => a.round < b.round)
     and every done: Int {
       every after: Forest {
-        if done >= 0 and @leads_to(done, before, after) { @fits(done, after) }
+        if done >= 0 and @leads_to(done, before, after) { @fits(done, after, held) }
       }
     }
 }
@@ -159,11 +159,16 @@ pub fn advise(evidence: Evidence, forest: Forest, rhymes: [Rhyme], held: [EntryI
     every proposal in result.proposals { proposal.names_the_lowest() }
   }
 
-  claim if succeeds { result.has_right_rounds(forest) }
+  claim if succeeds {
+    every proposal in result.proposals { not held.has(proposal.doubt.entry.id) }
+  }
+
+  claim if succeeds { result.has_right_rounds(forest, held) }
   claim if succeeds { result.is_ranked(evidence.survey, forest) }
 
   doubts = find_doubts(evidence, rhymes)
-  rounds = find_rounds(doubts, Set.of(held), evidence.survey, forest)
+  held_set = Set.of(held)
+  rounds = find_rounds(doubts, held_set, evidence.survey, forest)
   proposals = list_proposals(doubts, rounds)
   accepted = evidence.with_choices(proposals.map(proposal => proposal.choice)) catch _ {
     panic("a proposal names a reading of its entry's speller")
@@ -173,8 +178,8 @@ pub fn advise(evidence: Evidence, forest: Forest, rhymes: [Rhyme], held: [EntryI
   after = Forest(link_targets(accepted))
   advice = Advice { proposals, open: rank(left, evidence.survey, after) }
   proof each_doubt_is_listed(advice, doubts, rounds, evidence, rhymes)
-  proof rounds_are_listed(advice, Schedule { forest, doubts, rounds })
-  proof open_is_ranked(advice, evidence, accepted, rhymes, forest, after)
+  proof rounds_are_listed(advice, Schedule { forest, doubts, held: held_set, rounds }, held)
+  proof open_is_ranked(advice, evidence, accepted, rhymes, held, forest, after)
   advice
 }
 

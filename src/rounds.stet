@@ -10,7 +10,7 @@ import ./survey { Survey }
 
 // The doubts of a forest, and the round in which each gets a proposal. The claims are stated in its
 // terms, which only look at whole forests, and share none of the merging below.
-pub spec data Schedule { forest: Forest, doubts: [Doubt], rounds: [Int?] }
+pub spec data Schedule { forest: Forest, doubts: [Doubt], held: Set<EntryId>, rounds: [Int?] }
 
 // The doubt at this position has had its proposal, once `done` rounds are over.
 pub spec fn Schedule.is_made(self, at: Int, done: Int) -> Bool {
@@ -34,13 +34,14 @@ pub spec fn Schedule.leads_to(self, done: Int, after: Forest) -> Bool {
 }
 
 // A doubt that was proposed is then in the class of all its candidates. Of the others, the next
-// round has just those whose candidates are in one class.
+// round has just those that aren't held and whose candidates are in one class.
 pub spec fn Schedule.fits(self, done: Int, after: Forest) -> Bool {
   every at in 0..@doubts.size {
     if @is_made(at, done) {
       every candidate in @doubts[at].candidates { after.joins(@doubts[at].entry.id, candidate) }
     } else {
-      @is_made(at, done + 1) == @doubts[at].is_settled_in(after)
+      @is_made(at, done + 1)
+        == (@doubts[at].is_settled_in(after) and not @held.has(@doubts[at].entry.id))
     }
   }
 }
@@ -64,9 +65,13 @@ pub fn find_rounds(
     if it is some(round) { round >= 1 }
   }
 
+  claim every at in 0..doubts.size {
+    if held.has(doubts[at].entry.id) { result[at] is none }
+  }
+
   claim every done: Int {
     if done >= 0 {
-      Schedule { forest, doubts, rounds: result }.is_right_after(done)
+      Schedule { forest, doubts, held, rounds: result }.is_right_after(done)
     }
   }
 
@@ -77,9 +82,9 @@ pub fn find_rounds(
   // merge, so a round never has to look at those again.
   var joined: List<Size> = List.filled(doubts.size, 0)
   var done = 0
-  proof tracking_starts(Schedule { forest, doubts, rounds }, classes)
+  proof tracking_starts(Schedule { forest, doubts, held, rounds }, classes)
   loop {
-    spec before = Schedule { forest, doubts, rounds }
+    spec before = Schedule { forest, doubts, held, rounds }
 
     // The classes are those that the rounds so far would give.
     invariant before.is_tracked(done, classes)
@@ -101,7 +106,14 @@ pub fn find_rounds(
     // These links come last, since a round only sees those of the earlier rounds.
     spec seen = classes
     make_round(done + 1, ready, doubts, edit rounds, edit classes)
-    proof round_is_added(before, Schedule { forest, doubts, rounds }, done, ready, seen, classes)
+    proof round_is_added(
+      before,
+      Schedule { forest, doubts, held, rounds },
+      done,
+      ready,
+      seen,
+      classes,
+    )
     done += 1
   }
 }
@@ -118,13 +130,13 @@ fn find_ready(
   proved require rounds.size == doubts.size, are_joined(joined, doubts, classes)
   claim are_joined(joined, doubts, classes)
   claim every node: Node { classes.label(node) == (old classes).label(node) }
-  claim are_ready(result, doubts, rounds, classes)
+  claim are_ready(result, doubts, held, rounds, classes)
 
   spec start = classes
   var ready = List<Size>()
   for at, doubt in doubts {
     invariant every node: Node { classes.label(node) == start.label(node) }
-    invariant are_ready(ready, doubts[..at], rounds[..at], start)
+    invariant are_ready(ready, doubts[..at], held, rounds[..at], start)
 
     if rounds[at] is not none or doubt.candidates.is_empty() { continue }
     joined[at] = count_joined(doubt.candidates, joined[at], edit classes)

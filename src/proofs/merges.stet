@@ -27,13 +27,24 @@ spec fn lists(positions: [Size], at: Int) -> Bool {
   any position in positions { position == at }
 }
 
-spec fn are_ready(ready: [Size], doubts: [Doubt], rounds: [Int?], classes: Merging) -> Bool {
+spec fn are_ready(
+  ready: [Size],
+  doubts: [Doubt],
+  held: Set<EntryId>,
+  rounds: [Int?],
+  classes: Merging,
+) -> Bool {
   rounds.size == doubts.size
     and (every at in ready {
-      at < doubts.size and rounds[at] is none and is_ready(doubts[at], classes)
+      at < doubts.size
+        and rounds[at] is none
+        and is_ready(doubts[at], classes)
+        and not held.has(doubts[at].entry.id)
     })
     and every at in 0..doubts.size {
-      if rounds[at] is none and not lists(ready, at) { is_split(doubts[at], classes) }
+      if rounds[at] is none and not lists(ready, at) {
+        is_split(doubts[at], classes) or held.has(doubts[at].entry.id)
+      }
     }
 }
 
@@ -97,6 +108,7 @@ proof fn tracking_starts(schedule: Schedule, classes: Merging) {
 spec fn Schedule.agrees(self, done: Int, other: Schedule, other_done: Int) -> Bool {
   identical(@forest, other.forest)
     and identical(@doubts, other.doubts)
+    and identical(@held, other.held)
     and every at in 0..@doubts.size { @is_made(at, done) == other.is_made(at, other_done) }
 }
 
@@ -118,8 +130,9 @@ proof fn round_is_right(schedule: Schedule, done: Int, classes: Merging) {
     if not schedule.is_made(at, done) {
       if schedule.is_made(at, done + 1) {
         is_ready(schedule.doubts[at], classes)
+          and not schedule.held.has(schedule.doubts[at].entry.id)
       } else {
-        is_split(schedule.doubts[at], classes)
+        is_split(schedule.doubts[at], classes) or schedule.held.has(schedule.doubts[at].entry.id)
       }
     }
   }
@@ -137,7 +150,7 @@ proof fn round_is_right(schedule: Schedule, done: Int, classes: Merging) {
 
 proof fn nothing_follows(schedule: Schedule, done: Int, later: Int, classes: Merging) {
   require schedule.ends_by(done), later >= done, schedule.is_tracked(done, classes)
-  require are_ready([], schedule.doubts, schedule.rounds, classes)
+  require are_ready([], schedule.doubts, schedule.held, schedule.rounds, classes)
   claim schedule.is_right_after(later)
 
   round_is_right(schedule, later, classes)
@@ -161,7 +174,8 @@ proof fn round_is_added(
   require done >= 0, before.ends_by(done), before.is_tracked(done, seen)
   require every earlier in 0..done { before.is_right_after(earlier) }
   require identical(schedule.forest, before.forest), identical(schedule.doubts, before.doubts)
-  require are_ready(ready, before.doubts, before.rounds, seen),
+  require identical(schedule.held, before.held)
+  require are_ready(ready, before.doubts, before.held, before.rounds, seen),
     has_links(classes, seen, ready, before.doubts)
   require schedule.rounds.size == before.rounds.size
   require every at in 0..schedule.rounds.size {

@@ -21,7 +21,9 @@ proof fn each_doubt_is_listed(
   claim advice.lists_the_doubts(evidence, rhymes)
 }
 
-proof fn rounds_are_listed(advice: Advice, schedule: Schedule) {
+proof fn rounds_are_listed(advice: Advice, schedule: Schedule, held: [EntryId]) {
+  require every id: EntryId { schedule.held.has(id) == held.has(id) }
+  require every proposal in advice.proposals { not held.has(proposal.doubt.entry.id) }
   require are_proposals(advice.proposals, schedule.doubts, schedule.rounds)
   require are_open(advice.open, schedule.doubts, schedule.rounds)
   require advice.proposals.sorted((a, b) => a.round < b.round)
@@ -33,7 +35,7 @@ proof fn rounds_are_listed(advice: Advice, schedule: Schedule) {
     if done >= 0 { schedule.is_right_after(done) }
   }
 
-  claim advice.has_right_rounds(schedule.forest)
+  claim advice.has_right_rounds(schedule.forest, held)
 }
 
 pub proof fn choices_fit(advice: Advice, choices: [Choice], evidence: Evidence, rhymes: [Rhyme]) {
@@ -113,11 +115,12 @@ pub proof fn links_are_made(
 // the first.
 pub proof fn any_candidates_join_as_much(
   advice: Advice,
+  held: [EntryId],
   before: Forest,
   first: Forest,
   second: Forest,
 ) {
-  require advice.has_right_rounds(before),
+  require advice.has_right_rounds(before, held),
     advice.is_made(before, first),
     advice.is_made(before, second)
   claim every a: EntryId {
@@ -126,13 +129,13 @@ pub proof fn any_candidates_join_as_much(
     }
   }
 
-  prove advice.fits(Int.max_value(), second)
+  prove advice.fits(Int.max_value(), second, held)
 
   groups_keep_a_label(first, node => second.root(node))
 }
 
-proof fn first_is_settled(advice: Advice, forest: Forest) {
-  require advice.has_right_rounds(forest), advice.proposals.size > 0
+proof fn first_is_settled(advice: Advice, held: [EntryId], forest: Forest) {
+  require advice.has_right_rounds(forest, held), advice.proposals.size > 0
   claim advice.proposals[0].doubt.is_settled_in(forest)
 
   prove advice.leads_to(advice.proposals[0].round - 1, forest, forest)
@@ -144,14 +147,17 @@ proof fn settled_is_not_open(
   before: Evidence,
   after: Evidence,
   rhymes: [Rhyme],
+  held: [EntryId],
   forest: Forest,
 ) {
   require settled.is_exact(after, rhymes),
     settled.is_settled_in(forest),
+    not held.has(settled.entry.id),
     identical(after.survey, before.survey)
   require every it in advice.open {
     every doubt in it.doubts {
-      doubt.is_exact(before, rhymes) and not doubt.is_settled_in(forest)
+      doubt.is_exact(before, rhymes)
+        and (held.has(doubt.entry.id) or not doubt.is_settled_in(forest))
     }
   }
 
@@ -168,11 +174,13 @@ pub proof fn nothing_is_left(
   before: Evidence,
   after: Evidence,
   rhymes: [Rhyme],
+  held: [EntryId],
   old_forest: Forest,
   new_forest: Forest,
 ) {
-  require advice.lists_the_doubts(before, rhymes), advice.has_right_rounds(old_forest)
-  require again.lists_the_doubts(after, rhymes), again.has_right_rounds(new_forest)
+  require advice.lists_the_doubts(before, rhymes), advice.has_right_rounds(old_forest, held)
+  require again.lists_the_doubts(after, rhymes), again.has_right_rounds(new_forest, held)
+  require every proposal in again.proposals { not held.has(proposal.doubt.entry.id) }
   require identical(after.survey, before.survey), advice.is_made(old_forest, new_forest)
   require every id, _ in before.survey.entries {
     speller_in_doubt(id, after)
@@ -185,10 +193,10 @@ pub proof fn nothing_is_left(
   // The first new proposal would be for a doubt that was left open with these very classes.
   if again.proposals.size > 0 {
     first = again.proposals[0].doubt
-    first_is_settled(again, new_forest)
+    first_is_settled(again, held, new_forest)
     doubt_is_gathered(first, after, rhymes)
-    prove advice.fits(Int.max_value(), new_forest)
-    settled_is_not_open(advice, first, before, after, rhymes, new_forest)
+    prove advice.fits(Int.max_value(), new_forest, held)
+    settled_is_not_open(advice, first, before, after, rhymes, held, new_forest)
   }
 
   prove every it in advice.open {
@@ -244,10 +252,11 @@ proof fn open_is_ranked(
   before: Evidence,
   after: Evidence,
   rhymes: [Rhyme],
+  held: [EntryId],
   old_forest: Forest,
   new_forest: Forest,
 ) {
-  require advice.lists_the_doubts(before, rhymes), advice.has_right_rounds(old_forest)
+  require advice.lists_the_doubts(before, rhymes), advice.has_right_rounds(old_forest, held)
   require every proposal in advice.proposals { proposal.names_the_lowest() }
   require identical(after.survey, before.survey),
     has_choices_added(after.choices, before.choices, advice.choices())
@@ -279,8 +288,8 @@ proof fn open_is_ranked(
     }
   } by {
     sizes_add_up(it.doubts, before.survey, new_forest)
-    any_candidates_join_as_much(advice, old_forest, new_forest, other)
-    any_candidates_join_as_much(advice, old_forest, other, new_forest)
+    any_candidates_join_as_much(advice, held, old_forest, new_forest, other)
+    any_candidates_join_as_much(advice, held, old_forest, other, new_forest)
     weight_follows_the_classes(it.doubts, before.survey, new_forest, other)
   }
 }
