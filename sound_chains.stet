@@ -346,6 +346,8 @@ pub proof fn proposals_can_be_made(
   }
 
   advice = grouping.propose_holding(rhymes, held)
+
+  // A candidate is a reading of its entry's speller, so each choice is accepted.
   choices_fit(advice, choices, grouping.evidence, rhymes)
   if grouping.becomes(after, choices) {
     links_are_made(
