@@ -53,6 +53,7 @@ That's hosts/rust/examples/first.rs. A `Grouping` covers one edition and one par
 | `effect_of_removing(id)` | An entry's class, and what would be left of it |
 | `unresolved_spellers()` | The spellers that link nothing, because they have several readings |
 | `propose(rhymes)` | The choices among those readings that need no guess, and the other doubts, heaviest first |
+| `propose_holding(rhymes, held)` | The same, with the held entries' doubts left open |
 | `effect_of(choices)` | The classes that choosing among those readings would change, before and after |
 | `with_choices(choices)` | A new grouping with the choices made. Keep the old one to take them back |
 | `unlisted_characters()`, `entry(id)` | The characters that the edition lacks, and one entry |
@@ -77,6 +78,17 @@ Making all the proposals gives the same classes whichever candidates they name. 
 
 The question fails with a `BadRhyme` if a gathered entry's rhyme is blank or has one of the six marks, or if it's given two different ones. Ids that weren't gathered are ignored, and a grouping of opening sounds ignores all the rhymes.
 
+### Holding an entry back
+If you distrust a spelling, hold its entry and take the rest:
+
+```rust
+let advice = grouping.propose_holding(&rhymes, &[EntryId(16)])?;
+```
+
+A held doubt gets no proposal. It's listed in `advice.open` like any other open doubt, and counts toward its speller's weight. The answer doesn't mark it, so look for its id in your list. A held entry can still be another doubt's candidate, and holds count only in the question that they're given with.
+
+This fails with a `GroupingProposeHoldingFailure`. That's a `BadRhyme` as above, or else an `UnknownEntry` for the first held id that wasn't gathered.
+
 ## The demo
 hosts/rust is a small caller that reads a table of entries, in UTF-8. It ignores padding around a field, and refuses a row with no edition or no character. To give a speller as lost, leave its field empty. A seventh field may give the row's rhyme, and an empty one means none. Once the crate is built:
 
@@ -90,8 +102,9 @@ hosts/rust is a small caller that reads a table of entries, in UTF-8. It ignores
     cargo run -q -- sample.tsv 廣韻 opening 當=15 chain 17 11
     cargo run -q -- sample.tsv 廣韻 opening propose
     cargo run -q -- sample.tsv 廣韻 opening accept classes
+    cargo run -q -- sample.tsv 廣韻 opening hold:16 propose
 
-`propose` prints each choice as you'd type it. Among the choices before a command, `accept` makes all that would be proposed at that point.
+`propose` prints each choice as you'd type it. Among the choices before a command, `accept` makes all that would be proposed at that point, and `hold:16` holds entry 16 for each `accept` after it and for `propose`, which ends a held doubt's line with ` (held)`. Repeat it to hold other entries. A hold that isn't a gathered entry's id stops any command.
 
 test/hosts.sh builds the crate and runs the caller's tests. On a generated dictionary of 54,000 readings in 4,500 entries, gathering takes about 100 ms, listing the classes 30 ms, and finding the critical entries or one effect under 5 ms. Proposals take about as long there. With 4,000 entries and 2,000 doubts in as many rounds they take 0.1 s, or 0.3 s if each speller has 2,000 readings. That time grows with the number of rounds times the number of doubts.
 
@@ -108,9 +121,10 @@ These are claimed of the functions that Rust calls, in sound_chains.stet, for an
 - **Effects.** `effect_of` accepts the same choices as `with_choices`, and shows exactly the classes that would differ, whole, before and after. `effect_of_removing` shows the entry's class, and then the rest of it, divided by the chains that remain.
 - **What's reported.** `unresolved_spellers` has just the entries whose speller has several readings and no choice, each under that speller and its readings. `unlisted_characters` has just the characters that were looked up and had no entry.
 - **Doubts.** `propose` refuses if, and only if, the grouping is of endings and a gathered entry has a rhyme that's blank or has a mark, or two different ones. Otherwise every doubt is proposed or open, exactly once, with just its candidates, and the right reason for each other reading.
-- **Proposals.** Each round has just the remaining doubts whose candidates are by then in one class, and no open doubt's ever are. A proposal names its lowest candidate, for its entry alone.
-- **A proposal is never a guess.** `with_choices` accepts the proposals, and making them all gives the same classes whichever candidates they name. It changes no link that there was, so it overrules no choice of yours. Asking again with the same rhymes then proposes nothing, and leaves the same entries open.
+- **Proposals.** Each round has just the remaining doubts that aren't held and whose candidates are by then in one class. An open doubt's never are, unless it's held. A proposal names its lowest candidate, for its entry alone.
+- **A proposal is never a guess.** `with_choices` accepts the proposals, and making them all gives the same classes whichever candidates they name. It changes no link that there was, so it overrules no choice of yours. Asking again with the same rhymes and holds then proposes nothing, and leaves the same entries open.
 - **Weights.** Each open speller is listed once, with the number of entries in its open doubts' classes once the proposals are made.
+- **Holds.** A held doubt is never proposed, and is always open. `propose_holding` refuses the same rhymes as `propose`. Otherwise it refuses if, and only if, a held id wasn't gathered, and names the first. Everything above about doubts, proposals and weights holds of its answers too, and with nothing held its answer is that of `propose`.
 
 The compiler also checks that only gathering calls the database, and that no method changes a grouping. No answer can say that two classes sound different, since the types have no such case.
 
@@ -123,9 +137,10 @@ The compiler also checks that only gathering calls the database, and that no met
 ## What's only tested
 - That a chain is the shortest.
 - The order of results, other than that of `pieces`, rounds and weights, and that it doesn't depend on the order of the characters or of the database's rows.
-- What counts as blank or as having a mark, and which reason, entry or choice a refusal names.
+- What counts as blank or as having a mark, and which reason, entry or choice a refusal names, other than for a hold.
 - That a doubt lists no reading twice, and that asking again shows the open doubts with the same weights and in the same order.
+- That making the proposals with some entries held, and then the rest with none, ends with the same classes as never holding them.
 - That gathering looks up nothing more than it needs, that an unresolved speller and its uses are listed only once, and `entry`.
 - Speed, use from several threads, that a database's error comes back to you, and the Rust caller.
 
-The classes, chains, effects, critical entries, proposals and open doubts are also compared with a slow model, on generated dictionaries with any ids and with characters that look alike. Removals are checked too by really deleting each entry and gathering again, in 4,000 small dictionaries and in generated ones with choices. Any split that this makes has to have been shown.
+The classes, chains, effects, critical entries, proposals and open doubts, with and without holds, are also compared with a slow model, on generated dictionaries with any ids and with characters that look alike. Removals are checked too by really deleting each entry and gathering again, in 4,000 small dictionaries and in generated ones with choices. Any split that this makes has to have been shown.
