@@ -114,25 +114,27 @@ These are claimed of the functions that Rust calls, in sound_chains.stet, for an
 - **Gathering** asks the database about each character that you give and each speller that turns up, once, in the edition that you name. It keeps every reading that comes back, and makes none up. It refuses the answers if, and only if, an entry has a blank citation, a speller for this part that's blank or has a mark, or the id of a different entry.
 - **Classes.** Each gathered reading is listed exactly once, and nothing else is. Two entries are in one class if, and only if, the evidence has a chain between them.
 - **Chains.** `connection` always finds an unbroken chain of gathered entries within a class, and finds none between classes. Every link is its entry's speller for the grouping's own part, so opening sounds and endings are never mixed.
-- **Damage isn't evidence.** No link has a mark in its speller, so no class rests on one.
-- **No guessing.** A speller with several readings links only to the one that was chosen. A new grouping has no choices, and `with_choices` adds exactly those that you give, with the later of two winning. It changes no link of an entry that they aren't about.
+- **Damage isn't evidence.** No class rests on a speller that has one of the six marks.
+- **No guessing.** A speller with several readings links only to the one that was chosen. A new grouping has no choices, and `with_choices` adds exactly those that you give, and changes no link of an entry that they aren't about. A choice for one entry outranks a choice for all the uses of its speller, and otherwise the later one wins.
 - **Choices are accepted** if, and only if, each names a reading of its speller, and any entry that it names uses that speller for this part.
-- **Critical entries.** An entry is listed if, and only if, two others of its class have no chain left without it. Its `pieces` are the sizes of the classes that would be left, largest first.
+- **Critical entries.** An entry is listed if, and only if, the rest of its class would fall apart without it. Its `pieces` are the sizes of the classes that would be left, largest first.
 - **Effects.** `effect_of` accepts the same choices as `with_choices`, and shows exactly the classes that would differ, whole, before and after. `effect_of_removing` shows the entry's class, and then the rest of it, divided by the chains that remain.
 - **What's reported.** `unresolved_spellers` has just the entries whose speller has several readings and no choice, each under that speller and its readings. `unlisted_characters` has just the characters that were looked up and had no entry.
 - **Doubts.** `propose` refuses if, and only if, the grouping is of endings and a gathered entry has a rhyme that's blank or has a mark, or two different ones. Otherwise every doubt is proposed or open, exactly once, with just its candidates, and the right reason for each other reading.
-- **Proposals.** Each round has just the remaining doubts that aren't held and whose candidates are by then in one class. An open doubt's never are, unless it's held. A proposal names its lowest candidate, for its entry alone.
-- **A proposal is never a guess.** `with_choices` accepts the proposals, and making them all gives the same classes whichever candidates they name. It changes no link that there was, so it overrules no choice of yours. Asking again with the same rhymes and holds then proposes nothing, and leaves the same entries open.
+- **Proposals.** A doubt that isn't held is proposed in the first round in which it has candidates and they're all in one class. If there's no such round, it stays open. A proposal names its lowest candidate, for its entry alone.
+- **A proposal is never a guess.** `with_choices` accepts the proposals, and making them all gives the same classes whichever candidates they name. That only adds links, so it overrules no choice that you've already made. Asking again with the same rhymes and holds then proposes nothing, and leaves the same entries open.
 - **Weights.** Each open speller is listed once, with the number of entries in its open doubts' classes once the proposals are made.
-- **Holds.** A held doubt is never proposed, and is always open. `propose_holding` refuses the same rhymes as `propose`. Otherwise it refuses if, and only if, a held id wasn't gathered, and names the first. Everything above about doubts, proposals and weights holds of its answers too, and with nothing held its answer is that of `propose`.
+- **Holds.** A held doubt is never proposed, and is always open. `propose_holding` refuses the same rhymes as `propose`. Otherwise it refuses if, and only if, a held id wasn't gathered, and names the first. Everything above about doubts, proposals and weights is true of its answers too. With nothing held, it answers as `propose` does.
 
 The compiler also checks that only gathering calls the database, and that no method changes a grouping. No answer can say that two classes sound different, since the types have no such case.
 
 ## Where the proofs stop
-- They take your database's answers as the truth about the edition, and don't cover your Rust code or the generated crate that passes values to and from it.
+- They take your database's answers and your rhymes as the truth about the edition, and don't cover your Rust code or the generated crate that passes values to and from it.
 - They're about calls that return. Only `connection` is proved always to end without a panic. In the other methods, lookups and sums are checked at run time, and one that failed would end that call with an error.
-- "Without an entry" means that no other spelling takes a new meaning, as NOTES.md says. Deleting the entry from the database can also settle a speller on another reading, and those new links may join pieces that were shown apart.
-- The claims use the code's own tests of what's blank and of what has a mark.
+- "Never a guess" assumes that your earlier choices stand. If you change one of them, the proposals that you've made stay, and a class may then depend on which candidate they named. To avoid that, make the change in the grouping from before the proposals, and ask again.
+- "Without an entry" means that no other spelling takes a new meaning. Entries that were linked to it by the same speller stay together, unless that speller would still have several readings. Deleting the entry from the database can also settle a speller on another reading, and those new links may join pieces that were shown apart.
+- A speller that the edition doesn't list counts as evidence, and joins the entries that share it. That includes a placeholder other than the six marks, and a variant form of a speller that has several readings.
+- The claims rely on the code to say what's blank and what has a mark.
 
 ## What's only tested
 - That a chain is the shortest.
