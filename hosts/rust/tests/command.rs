@@ -2,6 +2,8 @@
 
 use std::{fs, process::Command};
 
+const SAMPLE: &str = include_str!("../sample.tsv");
+
 fn run(args: &str) -> Result<String, String> {
     run_on("sample.tsv", args)
 }
@@ -93,7 +95,7 @@ fn saved(name: &str, table: &str) -> String {
 /// Saves the sample with another opening speller for entry 8, and returns the path.
 fn respelled_sample(name: &str, speller: &str) -> String {
     let row = format!("\t8\t公\t{speller}\t");
-    saved(name, &include_str!("../sample.tsv").replace("\t8\t公\t古\t", &row))
+    saved(name, &SAMPLE.replace("\t8\t公\t古\t", &row))
 }
 
 #[test]
@@ -184,8 +186,7 @@ fn accept_sees_just_the_choices_before_it() {
     assert_eq!(chain("accept 中=19"), chain("中=3"));
 
     // The typed choice puts both readings of 丁 in one class, which settles entry 20.
-    let table =
-        saved("twice", &include_str!("../sample.tsv").replace("\t15\t當\t都", "\t15\t當\t陟"));
+    let table = saved("twice", &SAMPLE.replace("\t15\t當\t都", "\t15\t當\t陟"));
     let classes = |choices: &str| run_on(&table, &format!("opening {choices} classes")).unwrap();
     assert_eq!(classes("accept 當=15@17 accept"), classes("中=3 當=15 丁=16"));
     assert_eq!(classes("accept 當=15@17"), classes("中=3 當=15@17"));
@@ -305,4 +306,82 @@ fn an_argument_that_is_not_utf8_is_an_error() {
         .unwrap();
     assert_eq!(output.status.code(), Some(1));
     assert_eq!(String::from_utf8(output.stderr).unwrap(), "argument 2 isn't UTF-8\n");
+}
+
+const COMMANDS: [&str; 6] =
+    ["classes", "chain 17 11", "effect", "critical", "without 20", "propose"];
+
+/// Returns what every command prints for a table, or its error.
+fn answers(name: &str, table: &str) -> Vec<Result<String, String>> {
+    let path = saved(name, table);
+    let ask = |part| COMMANDS.map(|command| run_on(&path, &format!("{part} {command}")));
+    [ask("opening"), ask("ending")].concat()
+}
+
+fn assert_every_command_fails(name: &str, table: &str, refusal: &str) {
+    for answer in answers(name, table) {
+        assert_eq!(answer, Err(format!("{refusal}\n")));
+    }
+}
+
+/// Makes a table from rows such as "中 陟 弓 東": a character, its two spellers, and any rhyme.
+fn table_of(rows: &[&str]) -> String {
+    let line = |(row, id): (&&str, i64)| {
+        let mut fields: Vec<_> = row.split(' ').collect();
+        fields.insert(3, "p. 1");
+        format!("廣韻\t{id}\t{}\n", fields.join("\t"))
+    };
+    rows.iter().zip(1..).map(line).collect()
+}
+
+#[test]
+fn an_invisible_character_does_not_lose_a_reading() {
+    let expected = answers("unpadded", SAMPLE);
+    assert_eq!(expected[1].as_deref(), Ok("No link was found. They may still sound the same.\n"));
+    for padding in ['\u{200B}', '\u{200E}', '\u{2060}', '\u{AD}', '\0'] {
+        for (before, after) in [("廣韻", "\t20\t"), ("\t20\t當", "\t"), ("\t6\t弓", " 宮")] {
+            let padded = format!("{before}{padding}{after}");
+            let table = SAMPLE.replace(&format!("{before}{after}"), &padded);
+            assert_eq!(answers("padded", &table), expected, "{padded:?}");
+        }
+    }
+}
+
+#[test]
+fn a_field_with_only_an_invisible_character_is_empty() {
+    let table = SAMPLE.replace("廣韻\t20\t", "\u{200B}\t20\t");
+    assert_every_command_fails("invisible_edition", &table, "line 22 has no edition");
+    let respelled =
+        |it| answers("invisible_speller", &SAMPLE.replace("公\t古\t", &format!("公\t{it}\t")));
+    assert_eq!(respelled("\u{200B}"), respelled(""));
+}
+
+#[test]
+fn an_invisible_character_does_not_make_another_rhyme() {
+    let table = table_of(&["中 陟 弓 東\u{200B}", "中 直 眾 東", "蟲 直 中 東"]);
+    assert_eq!(
+        run_on(&saved("padded_rhyme", &table), "ending propose").unwrap(),
+        "Nothing is proposed.
+Open: 中, of weight 1
+  #3 直中切 (p. 1) may read 中 as in #1 or #2
+"
+    );
+}
+
+#[test]
+fn of_the_invisible_characters_just_a_variation_selector_makes_another_speller() {
+    let classes = |after: &str| {
+        let (third, fourth) = (format!("丁 中{after} 莖"), format!("蟲 中{after} 弓"));
+        let table = table_of(&["中 陟 弓", "中 直 仲", &third, &fourth]);
+        run_on(&saved("selected", &table), "opening classes").unwrap()
+    };
+    assert_eq!(
+        classes("\u{200B}"),
+        "[中#1]\n[中#2]\n[丁#3]\n[蟲#4]\nUnresolved: 中 in #3, #4 may be read as in #1 or #2\n\
+         Not in this edition: 直 陟\n"
+    );
+    for after in ["\u{FE00}", "\u{FE00}\u{200B}"] {
+        let expected = "[中#1]\n[中#2]\n[丁#3 蟲#4]\nNot in this edition: 中\u{FE00} 直 陟\n";
+        assert_eq!(classes(after), expected);
+    }
 }
