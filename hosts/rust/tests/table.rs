@@ -64,7 +64,9 @@ fn entry(database: &Database, id: EntryId) -> Result<Option<Entry>, BoxError> {
 fn padding_around_any_field_changes_nothing() {
     let tidy = Database::parse(SAMPLE).unwrap();
     let expected = classes(SAMPLE, "廣韻", Part::Opening).unwrap();
-    for (before, after) in [(" ", ""), ("", " "), ("\u{3000}", "\u{A0}"), ("\u{FEFF}", "\r")] {
+    let pads = [" ", "\u{200B}", "\u{200E}", "\u{2060}", "\u{AD}", "\0"];
+    let one_sided = pads.into_iter().flat_map(|pad| [(pad, ""), ("", pad)]);
+    for (before, after) in one_sided.chain([("\u{3000}", "\u{A0}"), ("\u{FEFF}", "\r")]) {
         for (id, table) in edited_samples(|field| format!("{before}{field}{after}")) {
             let database = Database::parse(&table).unwrap();
             assert_eq!(entry(&database, id).unwrap(), entry(&tidy, id).unwrap());
@@ -77,7 +79,7 @@ fn padding_around_any_field_changes_nothing() {
 
 #[test]
 fn a_row_with_an_empty_field_is_read_or_refused_but_never_dropped() {
-    for blank in ["", " "] {
+    for blank in ["", " ", "\u{200B}"] {
         let mut read_count = 0;
         let samples = edited_samples(|_| blank.into());
         for (id, table) in &samples {
