@@ -17,6 +17,7 @@
 11. **My choices stand.** Asking for proposals changes nothing, and no choice of mine is overruled.
 12. **A hold holds.** A held doubt is never proposed, and is always shown as open.
 13. **Holding is optional.** With nothing held, the answer is the same as if I couldn't hold entries, and Rust code that doesn't hold any needs no change.
+14. **Padding changes nothing.** Padding never changes the demo's answer, and every row of its table is either read or refused.
 
 ## Other rules
 - A variant reading is one of a speller's several readings, and choosing it says which one a spelling means. Another witness's text is another edition.
@@ -40,5 +41,6 @@
 - Holding an entry that isn't a doubt does nothing, and an id given twice counts once.
 - A held id that wasn't gathered refuses the question, for either part. The refusal is for the first such in my list, and a bad rhyme is reported before it.
 - A proposal that I've made is a choice for one entry, so it outranks my later choice for all the uses of its speller.
+- In the demo, only white space separates a row's characters. Anything else that's invisible between two of them leaves them run together.
 - In the demo, a rhyme belongs to its row's edition. Rows that share an id needn't all give it, and a bad one stops only `propose` and `accept`.
 - In the demo, a word with an `=` in it is a choice, even if it begins with `hold:`, since a speller may be any text.

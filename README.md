@@ -90,7 +90,12 @@ A held doubt gets no proposal. It's listed in `advice.open` like any other open 
 This fails with a `GroupingProposeHoldingFailure`. That's a `BadRhyme` as above, or else an `UnknownEntry` for the first held id that wasn't gathered.
 
 ## The demo
-hosts/rust is a small caller that reads a table of entries, in UTF-8. It ignores padding around a field, and refuses a row with no edition or no character. To give a speller as lost, leave its field empty. A seventh field may give the row's rhyme, and an empty one means none. Once the crate is built:
+hosts/rust is a small caller that reads a table of entries, in UTF-8. To give a speller as lost, leave its field empty. A seventh field may give the row's rhyme, and an empty one means none.
+
+- Everything that counts as blank, such as a space, a control or a zero-width space, is padding. It's ignored around a field and around each of a row's characters, and a field or line of padding alone is empty. But a variation selector (U+FE00 to U+FE0F, U+E0100 to U+E01EF) straight after a visible character belongs to it.
+- A row with no edition or no character is refused.
+
+Once the crate is built:
 
     cd hosts/rust
     cargo run -q --example first

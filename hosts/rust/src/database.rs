@@ -1,3 +1,4 @@
+use crate::padding::unpadded;
 use std::collections::HashMap;
 use stet_sound_chains::{stet::BoxError, Dictionary, Entry, EntryId, Rhyme};
 
@@ -15,7 +16,7 @@ struct Edition {
 
 impl Database {
     /// Reads a table in the form of sample.tsv. An empty speller is one that's lost, an empty
-    /// rhyme is none, and padding around a field is ignored.
+    /// rhyme is none, and padding around a field or a character is ignored.
     pub fn parse(table: &str) -> Result<Database, BoxError> {
         let mut editions = HashMap::<String, Edition>::new();
         for (line, number) in table.lines().zip(1..) {
@@ -43,7 +44,8 @@ impl Database {
                 ending: legible(ending),
             };
             let edition = editions.entry(edition.into()).or_default();
-            for character in characters.split_whitespace() {
+            let characters = characters.split_whitespace().map(unpadded);
+            for character in characters.filter(|it| !it.is_empty()) {
                 edition.readings.entry(character.into()).or_default().push(entry.clone());
             }
             if !rhyme.is_empty() {
@@ -72,12 +74,6 @@ impl Dictionary for Database {
     fn readings(&self, edition: String, character: String) -> Result<Vec<Entry>, BoxError> {
         Ok(self.edition(&edition)?.readings.get(&character).cloned().unwrap_or_default())
     }
-}
-
-/// The library compares text exactly, so a stray space or byte order mark would make another
-/// edition or character.
-fn unpadded(text: &str) -> &str {
-    text.trim_matches(|character: char| character.is_whitespace() || character == '\u{FEFF}')
 }
 
 fn legible(speller: &str) -> Option<String> {

@@ -55,9 +55,19 @@ fn an_entry_without_a_citation_is_refused() {
     assert!(matches!(result, Err(stet::Error::Failed(BadEntry::Uncited(EntryId(7))))));
 }
 
+/// Gives every character the same entry. Unlike a table's, its speller can be blank.
+struct OneEntry(Entry);
+
+impl Dictionary for OneEntry {
+    fn readings(&self, _edition: String, _character: String) -> Result<Vec<Entry>, BoxError> {
+        Ok(vec![self.0.clone()])
+    }
+}
+
 #[test]
 fn an_illegible_speller_can_be_told_from_a_blank_one() {
-    let database = Database::parse("a\t7\t東\t□\t\u{200B}\tp. 1").unwrap();
+    let (opening, ending) = (Some("□".into()), Some("\u{200B}".into()));
+    let database = OneEntry(Entry { id: EntryId(7), citation: "p. 1".into(), opening, ending });
     let [opening, ending] = [Part::Opening, Part::Ending]
         .map(|part| Grouping::gather("a", part, &["東".into()], &database));
     assert!(matches!(opening, Err(stet::Error::Failed(BadEntry::IllegibleSpeller(EntryId(7))))));
@@ -78,6 +88,7 @@ fn a_bad_hold_can_be_told_from_a_bad_rhyme() {
     };
     assert!(matches!(refusal("東"), Failure::UnknownEntry(UnknownEntry { id: EntryId(99) })));
     assert!(matches!(refusal("□"), Failure::BadRhyme(BadRhyme::Illegible(EntryId(7)))));
+    assert_eq!(refusal("\u{200B}").to_string(), "entry 7 has a blank rhyme");
 }
 
 #[test]

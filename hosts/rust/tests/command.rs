@@ -198,7 +198,6 @@ fn a_bad_rhyme_only_stops_proposals_for_endings() {
     for (name, refusal) in [
         ("送", "entry 1 was given two different rhymes\n"),
         ("□韻", "entry 1 has an illegible rhyme, which has to be left out\n"),
-        ("\u{200B}", "entry 1 has a blank rhyme\n"),
     ] {
         let table = saved("bad_rhyme", &format!("{RHYMED}廣韻\t1\t中\t陟\t弓\tp. 1\t{name}"));
         assert_eq!(run_on(&table, "ending propose").unwrap_err(), refusal);
@@ -207,6 +206,9 @@ fn a_bad_rhyme_only_stops_proposals_for_endings() {
             assert_eq!(run_on(&table, args).unwrap(), run_on(&tidy, args).unwrap());
         }
     }
+    // A blank rhyme is only padding, so the row gives none.
+    let table = format!("{RHYMED}廣韻\t1\t中\t陟\t弓\tp. 1\t\u{200B}");
+    assert_eq!(answers("blank_rhyme", &table), answers("good_rhyme", RHYMED));
 }
 
 #[test]
