@@ -387,3 +387,20 @@ fn of_the_invisible_characters_just_a_variation_selector_makes_another_speller()
         assert_eq!(classes(after), expected);
     }
 }
+
+#[test]
+fn a_row_with_a_field_left_out_is_refused() {
+    for (whole, short) in [("同\t徒\t", "同\t"), ("同小韻\t東", "同小韻")] {
+        let refusal = "line 4 doesn't have seven fields, as line 3 does";
+        assert_every_command_fails("short_row", &SAMPLE.replace(whole, short), refusal);
+    }
+}
+
+#[test]
+fn a_rhyme_may_be_empty_or_left_out_of_every_row() {
+    let rows = SAMPLE.lines().map(|line| line.rsplit_once('\t').map_or(line, |(rest, _)| rest));
+    for table in [SAMPLE.replace("同小韻\t東", "同小韻\t"), rows.collect::<Vec<_>>().join("\n")]
+    {
+        assert_eq!(run_on(&saved("unrhymed", &table), "opening classes"), run("opening classes"));
+    }
+}
