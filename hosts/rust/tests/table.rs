@@ -122,3 +122,28 @@ fn the_rhymes_of_the_sample_are_those_of_its_citations() {
         assert!(citation.starts_with(&format!("{}韻 ", rhyme.name)));
     }
 }
+
+#[test]
+fn a_table_is_read_just_if_its_rows_all_have_six_fields_or_all_have_seven() {
+    let row = |edition, count: usize| {
+        [edition, "1", "東", "德", "紅", "p. 1", "東", "more"][..count].join("\t")
+    };
+    // Every table of three rows, each of one to eight fields, on lines 2, 4 and 5.
+    for code in 0..8 * 8 * 8 {
+        let [first, second, third] = [code / 64, code / 8 % 8, code % 8].map(|it| it + 1);
+        let table =
+            format!("#\t\n{}\n\t\n{}\n{}", row("a", first), row("a", second), row("b", third));
+        let differing = [(4, second), (5, third)].into_iter().find(|&(_, count)| count != first);
+        let expected = match (first, differing) {
+            (6 | 7, None) => None,
+            (6, Some((line, _))) => {
+                Some(format!("line {line} doesn't have six fields, as line 2 does"))
+            }
+            (7, Some((line, _))) => {
+                Some(format!("line {line} doesn't have seven fields, as line 2 does"))
+            }
+            _ => Some("line 2 doesn't have six or seven fields".into()),
+        };
+        assert_eq!(Database::parse(&table).err().map(|it| it.to_string()), expected, "{table:?}");
+    }
+}
