@@ -93,7 +93,10 @@ This fails with a `GroupingProposeHoldingFailure`. That's a `BadRhyme` as above,
 hosts/rust is a small caller that reads a table of entries, in UTF-8. To give a speller as lost, leave its field empty. A seventh field may give the row's rhyme, and an empty one means none.
 
 - Everything that counts as blank, such as a space, a control or a zero-width space, is padding. It's ignored around a field and around each of a row's characters, and a field or line of padding alone is empty. But a variation selector (U+FE00 to U+FE0F, U+E0100 to U+E01EF) straight after a visible character belongs to it.
+- Every row must have as many fields as the table's first, six or seven. The first that differs is refused, and the error names both lines.
 - A row with no edition or no character is refused.
+
+Some slips get past these checks. Fields can be misplaced unnoticed if their number is right.
 
 Once the crate is built:
 

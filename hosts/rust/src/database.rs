@@ -19,11 +19,19 @@ impl Database {
     /// rhyme is none, and padding around a field or a character is ignored.
     pub fn parse(table: &str) -> Result<Database, BoxError> {
         let mut editions = HashMap::<String, Edition>::new();
+        let mut first_row = None;
         for (line, number) in table.lines().zip(1..) {
             if unpadded(line).is_empty() || unpadded(line).starts_with('#') {
                 continue;
             }
             let mut fields: Vec<&str> = line.split('\t').map(unpadded).collect();
+            // Otherwise a row of seven fields that has lost one would pass for a row of six.
+            let (first, field_count) = *first_row.get_or_insert((number, fields.len()));
+            if fields.len() != field_count {
+                let count = if field_count == 6 { "six" } else { "seven" };
+                let fault = format!("doesn't have {count} fields, as line {first} does");
+                return Err(format!("line {number} {fault}").into());
+            }
             if fields.len() == 6 {
                 fields.push("");
             }

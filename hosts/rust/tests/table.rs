@@ -96,7 +96,7 @@ fn a_row_with_an_empty_field_is_read_or_refused_but_never_dropped() {
 #[test]
 fn a_rhyme_is_optional_and_belongs_to_its_edition() {
     let table = "a\t1\t東\t\t\tp. 1\t東\na\t2\t同\t\t\tp. 2\t\na\t3\t中\t\t\tp. 3\t \n\
-                 a\t4\t終\t\t\tp. 4\nb\t1\t冬\t\t\tp. 1\t冬";
+                 a\t4\t終\t\t\tp. 4\t\nb\t1\t冬\t\t\tp. 1\t冬";
     let database = Database::parse(table).unwrap();
     for (edition, name) in [("a", "東"), ("b", "冬")] {
         let expected = [Rhyme { entry: EntryId(1), name: name.into() }];
