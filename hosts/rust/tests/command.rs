@@ -8,15 +8,23 @@ fn run(args: &str) -> Result<String, String> {
     run_on("sample.tsv", args)
 }
 
-/// Returns what the command prints, or its error, which has to come with no report.
+/// Returns what the command prints for a table of one edition, or its error.
 fn run_on(table: &str, args: &str) -> Result<String, String> {
+    let (report, note) = run_noting(table, args)?;
+    assert_eq!(note, "");
+    Ok(report)
+}
+
+/// Returns the command's standard output and standard error, or its error, which has to come with
+/// no report.
+fn run_noting(table: &str, args: &str) -> Result<(String, String), String> {
     let output = Command::new(env!("CARGO_BIN_EXE_rhyme_report"))
         .args([table, "廣韻"])
         .args(args.split(' '))
         .output()
         .unwrap();
     if output.status.success() {
-        Ok(String::from_utf8(output.stdout).unwrap())
+        Ok((String::from_utf8(output.stdout).unwrap(), String::from_utf8(output.stderr).unwrap()))
     } else {
         assert!(output.stdout.is_empty());
         Err(String::from_utf8(output.stderr).unwrap())
@@ -403,4 +411,33 @@ fn a_rhyme_may_be_empty_or_left_out_of_every_row() {
     {
         assert_eq!(run_on(&saved("unrhymed", &table), "opening classes"), run("opening classes"));
     }
+}
+
+#[test]
+fn characters_with_a_comma_between_them_are_refused() {
+    for characters in ["當、擋", "當，擋", "當, 擋"] {
+        let table = SAMPLE.replace("\t20\t當", &format!("\t20\t{characters}"));
+        let refusal = "line 22 has a comma among its characters, which take spaces between them";
+        assert_every_command_fails("comma", &table, refusal);
+    }
+}
+
+#[test]
+fn a_comment_that_ends_in_a_carriage_return_does_not_hide_a_row() {
+    let table = SAMPLE.replace("廣韻\t20\t", "# note\r廣韻\t20\t");
+    let refusal = "line 22 is a comment that goes on after a carriage return";
+    assert_every_command_fails("hidden_row", &table, refusal);
+    assert_eq!(answers("crlf", &SAMPLE.replace('\n', "\r\n")), answers("lf", SAMPLE));
+}
+
+#[test]
+fn a_misspelled_edition_shows_in_the_count_of_rows() {
+    let table = saved("misspelled", &SAMPLE.replace("廣韻\t20\t", "廣韵\t20\t"));
+    let rest: Vec<_> = SAMPLE.lines().filter(|line| !line.contains("\t20\t")).collect();
+    let report = run_on(&saved("row_deleted", &rest.join("\n")), "opening classes").unwrap();
+    assert_eq!(
+        run_noting(&table, "opening classes"),
+        Ok((report, "Rows: 廣韻 21, 廣韵 1\n".into()))
+    );
+    assert_eq!(run_noting(&table, "opening without 20").unwrap_err(), "entry 20 wasn't gathered\n");
 }
