@@ -441,3 +441,38 @@ fn a_misspelled_edition_shows_in_the_count_of_rows() {
     );
     assert_eq!(run_noting(&table, "opening without 20").unwrap_err(), "entry 20 wasn't gathered\n");
 }
+
+#[test]
+fn unless_a_table_is_refused_each_row_is_in_a_class_or_counted_under_another_edition() {
+    // A row's edition, and what's between its two characters.
+    let rows = [("廣韻", " "), ("廣韻", "、"), ("集韻", " "), ("切韻", " ")];
+    // Every three lines that are such rows or comments, with either ending, and then one good row.
+    for code in 0..1_000 {
+        let (mut table, mut has_slip) = (String::new(), false);
+        let (mut editions, mut classes) = (vec![], String::new());
+        for (id, digit) in [code / 100, code / 10 % 10, code % 10, 0].into_iter().enumerate() {
+            let ending = ["\n", "\r"][digit % 2];
+            has_slip |= ending == "\r";
+            let Some(&(edition, between)) = rows.get(digit / 2) else {
+                table += &format!("# note{ending}");
+                continue;
+            };
+            table += &format!("{edition}\t{id}\t擋{between}當\t\t\tp. 1{ending}");
+            has_slip |= between != " ";
+            editions.push(edition);
+            if edition == "廣韻" {
+                classes += &format!("[擋#{id} 當#{id}]\n");
+            }
+        }
+        let counts: Vec<_> = (editions.iter().enumerate())
+            .filter(|&(at, edition)| !editions[..at].contains(edition))
+            .map(|(_, name)| format!("{name} {}", editions.iter().filter(|&it| it == name).count()))
+            .collect();
+        let note =
+            if counts.len() > 1 { format!("Rows: {}\n", counts.join(", ")) } else { "".into() };
+        match run_noting(&saved("slips", &table), "opening classes") {
+            Ok(answer) => assert_eq!(answer, (classes, note), "{table:?}"),
+            Err(error) => assert!(has_slip && error.starts_with("line "), "{table:?}: {error}"),
+        }
+    }
+}

@@ -94,3 +94,16 @@ fn nothing_visible_is_taken_for_padding() {
         assert_eq!(found, characters);
     }
 }
+
+#[test]
+fn a_comment_is_refused_just_if_something_visible_follows_a_carriage_return() {
+    let after = |comment: String| contents(&format!("{comment}\na\t1\t東\t\t\tp. 1")).err();
+    for blank in &CHARACTERS.0 {
+        assert_eq!(after(format!("\r{blank}# note\r{blank}\r")), None, "{blank:?}");
+        let refusal = after(format!("# note\r{blank}.\r")).unwrap_or_default();
+        assert_eq!(
+            refusal, "line 1 is a comment that goes on after a carriage return",
+            "{blank:?}"
+        );
+    }
+}

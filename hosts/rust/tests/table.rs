@@ -147,3 +147,15 @@ fn a_table_is_read_just_if_its_rows_all_have_six_fields_or_all_have_seven() {
         assert_eq!(Database::parse(&table).err().map(|it| it.to_string()), expected, "{table:?}");
     }
 }
+
+#[test]
+fn a_comma_is_refused_anywhere_among_the_characters_and_in_no_other_field() {
+    for comma in ["、", "，", ","] {
+        for characters in ["_", "_當", "當_", "當_擋", "當 _ 擋"] {
+            let table = format!("a\t1\t{}\t\t\tp. 1", characters.replace('_', comma));
+            let error = classes(&table, "a", Part::Opening).unwrap_err();
+            assert!(error.to_string().starts_with("line 1 has a comma"));
+        }
+        assert!(Database::parse(&"#_\na_\t1\t當\t_\t_\t_\t_".replace('_', comma)).is_ok());
+    }
+}
