@@ -42,5 +42,7 @@
 - A held id that wasn't gathered refuses the question, for either part. The refusal is for the first such in my list, and a bad rhyme is reported before it.
 - A proposal that I've made is a choice for one entry, so it outranks my later choice for all the uses of its speller.
 - In the demo, only white space separates a row's characters. Anything else that's invisible between two of them leaves them run together.
+- In the demo, a comment starts at its `#`, so a carriage return before that is only padding.
+- The demo's count of rows includes those that share an id, and leaves out comments and empty lines.
 - In the demo, a rhyme belongs to its row's edition. Rows that share an id needn't all give it, and a bad one stops only `propose` and `accept`.
 - In the demo, a word with an `=` in it is a choice, even if it begins with `hold:`, since a speller may be any text.

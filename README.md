@@ -94,9 +94,11 @@ hosts/rust is a small caller that reads a table of entries, in UTF-8. To give a 
 
 - Everything that counts as blank, such as a space, a control or a zero-width space, is padding. It's ignored around a field and around each of a row's characters, and a field or line of padding alone is empty. But a variation selector (U+FE00 to U+FE0F, U+E0100 to U+E01EF) straight after a visible character belongs to it.
 - Every row must have as many fields as the table's first, six or seven. The first that differs is refused, and the error names both lines.
-- A row with no edition or no character is refused.
+- A row is refused if it has no edition or no character, or if its characters field has 、 or ， or a plain comma. Put spaces between the characters.
+- A line that begins with `#` is a comment. It's refused if anything visible in it follows a carriage return.
+- If the table has several editions, a command that succeeds also writes a line such as `Rows: 廣韻 21, 廣韵 1` to standard error, in order of first appearance.
 
-Some slips get past these checks. Fields can be misplaced unnoticed if their number is right.
+Some slips get past these checks. A misspelled edition is another edition, and that line is the only sign of it. Characters that are run together are taken for one. Fields can be misplaced unnoticed if their number is right.
 
 Once the crate is built:
 

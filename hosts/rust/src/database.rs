@@ -9,6 +9,9 @@ pub struct Database {
 
 #[derive(Default)]
 struct Edition {
+    /// How many other editions appear before it in the table.
+    position: usize,
+    row_count: usize,
     /// The entries of each character.
     readings: HashMap<String, Vec<Entry>>,
     rhymes: Vec<Rhyme>,
@@ -18,49 +21,75 @@ impl Database {
     /// Reads a table in the form of sample.tsv. An empty speller is one that's lost, an empty
     /// rhyme is none, and padding around a field or a character is ignored.
     pub fn parse(table: &str) -> Result<Database, BoxError> {
-        let mut editions = HashMap::<String, Edition>::new();
+        let mut database = Database { editions: HashMap::new() };
         let mut first_row = None;
         for (line, number) in table.lines().zip(1..) {
-            if unpadded(line).is_empty() || unpadded(line).starts_with('#') {
+            let refusal = |fault: &str| BoxError::from(format!("line {number} {fault}"));
+            let text = unpadded(line);
+            // An editor may show what follows the carriage return as a row.
+            if text.starts_with('#') && text.contains('\r') {
+                return Err(refusal("is a comment that goes on after a carriage return"));
+            }
+            if text.is_empty() || text.starts_with('#') {
                 continue;
             }
-            let mut fields: Vec<&str> = line.split('\t').map(unpadded).collect();
+            let fields: Vec<&str> = line.split('\t').map(unpadded).collect();
             // Otherwise a row of seven fields that has lost one would pass for a row of six.
             let (first, field_count) = *first_row.get_or_insert((number, fields.len()));
             if fields.len() != field_count {
                 let count = if field_count == 6 { "six" } else { "seven" };
-                let fault = format!("doesn't have {count} fields, as line {first} does");
-                return Err(format!("line {number} {fault}").into());
+                return Err(refusal(&format!("doesn't have {count} fields, as line {first} does")));
             }
-            if fields.len() == 6 {
-                fields.push("");
-            }
-            let [edition, id, characters, opening, ending, citation, rhyme] = fields[..] else {
-                return Err(format!("line {number} doesn't have six or seven fields").into());
-            };
-            if edition.is_empty() {
-                return Err(format!("line {number} has no edition").into());
-            }
-            if characters.is_empty() {
-                return Err(format!("line {number} has no character").into());
-            }
-            let id = id.parse().map_err(|_| format!("line {number} has a bad id"))?;
-            let entry = Entry {
-                id: EntryId(id),
-                citation: citation.into(),
-                opening: legible(opening),
-                ending: legible(ending),
-            };
-            let edition = editions.entry(edition.into()).or_default();
-            let characters = characters.split_whitespace().map(unpadded);
-            for character in characters.filter(|it| !it.is_empty()) {
-                edition.readings.entry(character.into()).or_default().push(entry.clone());
-            }
-            if !rhyme.is_empty() {
-                edition.rhymes.push(Rhyme { entry: entry.id, name: rhyme.into() });
-            }
+            database.add_row(fields).map_err(refusal)?;
         }
-        Ok(Database { editions })
+        Ok(database)
+    }
+
+    /// Adds a row to its edition, or says what's wrong with it.
+    fn add_row(&mut self, mut fields: Vec<&str>) -> Result<(), &'static str> {
+        if fields.len() == 6 {
+            fields.push("");
+        }
+        let [edition, id, characters, opening, ending, citation, rhyme] = fields[..] else {
+            return Err("doesn't have six or seven fields");
+        };
+        if edition.is_empty() {
+            return Err("has no edition");
+        }
+        if characters.is_empty() {
+            return Err("has no character");
+        }
+        let id = id.parse().map_err(|_| "has a bad id")?;
+        // They would be taken for one character, and each would lose this reading.
+        if characters.contains(['、', '，', ',']) {
+            return Err("has a comma among its characters, which take spaces between them");
+        }
+        let entry = Entry {
+            id: EntryId(id),
+            citation: citation.into(),
+            opening: legible(opening),
+            ending: legible(ending),
+        };
+        let position = self.editions.len();
+        let edition = self
+            .editions
+            .entry(edition.into())
+            .or_insert(Edition { position, ..Edition::default() });
+        edition.row_count += 1;
+        for character in characters.split_whitespace().map(unpadded).filter(|it| !it.is_empty()) {
+            edition.readings.entry(character.into()).or_default().push(entry.clone());
+        }
+        if !rhyme.is_empty() {
+            edition.rhymes.push(Rhyme { entry: entry.id, name: rhyme.into() });
+        }
+        Ok(())
+    }
+
+    /// Returns each edition's name and number of rows, in order of first appearance.
+    pub fn row_counts(&self) -> Vec<(&str, usize)> {
+        let mut editions: Vec<_> = self.editions.iter().collect();
+        editions.sort_by_key(|(_, edition)| edition.position);
+        editions.into_iter().map(|(name, edition)| (name.as_str(), edition.row_count)).collect()
     }
 
     /// Returns every character of an edition.

@@ -14,7 +14,7 @@ A CHOICE is SPELLER=ID to read a speller as entry ID does, or SPELLER=ID@ID for 
 The word accept makes all the choices that would be proposed at that point.
 hold:ID keeps an entry out of the proposals, for each accept after it and for propose.";
 
-fn run(args: &[&str]) -> Result<String, BoxError> {
+fn run(args: &[&str]) -> Result<(), BoxError> {
     let [path, edition, part, rest @ ..] = args else { return Err(USAGE.into()) };
     let part = match *part {
         "opening" => Part::Opening,
@@ -34,7 +34,7 @@ fn run(args: &[&str]) -> Result<String, BoxError> {
             grouping.entry(id)?.ok_or(UnknownEntry { id })?;
         }
     }
-    match command {
+    let answer = match command {
         ["classes"] => report::classes(&grouping),
         ["chain", first, second] => report::chain(&grouping, id(first)?, id(second)?),
         ["effect", further @ ..] => report::effect(&grouping, &parse_choices(further)?),
@@ -42,7 +42,12 @@ fn run(args: &[&str]) -> Result<String, BoxError> {
         ["without", entry] => report::removal(&grouping, id(entry)?),
         ["propose"] => report::advice_holding(&grouping, rhymes, &held),
         _ => Err(USAGE.into()),
+    }?;
+    io::stdout().write_all(answer.as_bytes())?;
+    if let Some(rows) = report::rows(&database) {
+        eprintln!("{rows}");
     }
+    Ok(())
 }
 
 /// Makes the choices from left to right, and at each `accept` all that would then be proposed.
@@ -101,7 +106,7 @@ fn print_report() -> Result<(), BoxError> {
     let words = (args.iter().zip(1..))
         .map(|(arg, number)| arg.to_str().ok_or_else(|| format!("argument {number} isn't UTF-8")))
         .collect::<Result<Vec<_>, _>>()?;
-    Ok(io::stdout().write_all(run(&words)?.as_bytes())?)
+    run(&words)
 }
 
 fn main() -> ExitCode {

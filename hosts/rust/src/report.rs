@@ -1,5 +1,6 @@
 //! Puts the library's answers into words.
 
+use crate::Database;
 use std::{collections::HashSet, fmt::Write};
 use stet_sound_chains::{
     stet::BoxError, Basis, Choice, Class, Connection, Doubt, Effect, Entry, EntryId, Grouping,
@@ -96,6 +97,13 @@ pub fn advice_holding(
         }
     }
     Ok(out)
+}
+
+/// Counts each edition's rows if there are several editions, since one may be a misspelling.
+pub fn rows(database: &Database) -> Option<String> {
+    let counts: Vec<_> =
+        database.row_counts().iter().map(|(edition, count)| format!("{edition} {count}")).collect();
+    (counts.len() > 1).then(|| format!("Rows: {}", counts.join(", ")))
 }
 
 /// Writes a choice as it's given on the command line.

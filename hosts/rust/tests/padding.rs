@@ -87,7 +87,9 @@ fn just_the_selector_that_is_straight_after_a_character_belongs_to_it() {
 #[test]
 fn nothing_visible_is_taken_for_padding() {
     for chunk in CHARACTERS.1.chunks(1_000) {
-        let characters: Vec<_> = chunk.iter().map(char::to_string).collect();
+        // A row can't have these three among its characters.
+        let allowed = chunk.iter().filter(|&&it| !"、，,".contains(it));
+        let characters: Vec<_> = allowed.map(char::to_string).collect();
         let table = format!("a\t1\t{}\t\t\tp. 1", characters.join(" "));
         let mut found = Database::parse(&table).unwrap().characters("a").unwrap();
         found.sort();
