@@ -9,7 +9,7 @@ import ./src/dictionary { Dictionary, Entry, EntryId, Part }
 import ./src/evidence { BadChoice, Choice, Evidence, has_choices_added }
 import ./src/forest { Forest, Node }
 import ./src/links {
-  Link, are_targets, is_attested, link_targets, speller_in_doubt, targets_are_spelled,
+  Link, are_targets, is_attested, link_targets, speller_at, speller_in_doubt, targets_are_spelled,
 }
 import ./src/removal { CriticalEntry, Removal, are_critical, effect_of_removal, find_critical }
 import ./src/rhymes { BadRhyme, Rhyme, are_acceptable }
@@ -276,6 +276,19 @@ pub proof fn links_are_followed(grouping: Grouping, link: Link) {
 pub proof fn links_are_legible(grouping: Grouping, link: Link) {
   require is_attested(link, grouping.evidence)
   claim not is_illegible(link.speller)
+}
+
+// **Never read as itself.** Unless an entry has a choice for it alone, a speller with several
+// readings either links it to another entry, or leaves it a doubt.
+pub proof fn entry_is_not_read_as_itself(grouping: Grouping, id: EntryId, speller: Text) {
+  require speller_at(:entry(id), grouping.evidence.survey) == speller
+  require grouping.evidence.survey.readings.get(speller) is some(readings) and readings.size > 1
+  require not grouping.evidence.choices.has((speller, id))
+  claim if grouping.forest.links.get(:entry(id)) is some(target) {
+    target is :entry(other) and other != id
+  } else {
+    speller_in_doubt(id, grouping.evidence) == speller
+  }
 }
 
 // **Unlinked isn't different,** and it isn't an oversight either: if the evidence bears out any

@@ -109,7 +109,11 @@ pub fn Model.meaning(self, id: EntryId) -> (Text, List<EntryId>)? {
 
   here = @choices.last_where(choice => choice.only_in == id)
   everywhere = @choices.last_where(choice => choice.only_in is none and choice.speller == speller)
-  (speller, [(try (here else everywhere)).reading])
+  choice = try (here else everywhere)
+
+  // A choice for all uses doesn't apply to the entry that it names.
+  if choice.only_in is none and choice.reading == id { return none }
+  (speller, [choice.reading])
 }
 
 // The traditional rule: one entry spells the other, or they share a speller that isn't in doubt.
