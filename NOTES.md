@@ -18,6 +18,7 @@
 12. **A hold holds.** A held doubt is never proposed, and is always shown as open.
 13. **Holding is optional.** With nothing held, the answer is the same as if I couldn't hold entries, and Rust code that doesn't hold any needs no change.
 14. **Padding changes nothing.** Padding never changes the demo's answer, and every row of its table is either read or refused.
+15. **Never read as itself.** A choice for all of a speller's uses never settles an entry on itself. That entry is a doubt like any other, unless it has a choice for it alone or the speller has just one reading.
 
 ## Other rules
 - A variant reading is one of a speller's several readings, and choosing it says which one a spelling means. Another witness's text is another edition.

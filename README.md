@@ -63,6 +63,8 @@ An entry can only be critical for the readings that were gathered, so pass every
 ## Proposals
 A *doubt* is an entry whose speller has several readings and no choice that applies to it. Its *candidates* are those readings, except the entry itself. For endings you may also give entries' rhymes (韻), whose names are compared exactly. If a doubt's entry and every reading of its speller have one, the readings in other rhymes are ruled out too. That may leave no candidate.
 
+A choice for all of a speller's uses doesn't apply to the entry that it names, since no syllable is spelled with itself. It still replaces an earlier choice for all uses, so that entry is a doubt like any other, unless it has a choice for it alone. Such a choice may name the entry itself.
+
 ```rust
 let advice = grouping.propose(&[Rhyme { entry: EntryId(1), name: "東".into() }])?;
 let choices: Vec<_> = advice.proposals.iter().map(|it| it.choice.clone()).collect();
@@ -126,10 +128,11 @@ These are claimed of the functions that Rust calls, in sound_chains.stet, for an
 - **Chains.** `connection` always finds an unbroken chain of gathered entries within a class, and finds none between classes. Every link is its entry's speller for the grouping's own part, so opening sounds and endings are never mixed.
 - **Damage isn't evidence.** No class rests on a speller that has one of the six marks.
 - **No guessing.** A speller with several readings links only to the one that was chosen. A new grouping has no choices, and `with_choices` adds exactly those that you give, and changes no link of an entry that they aren't about. A choice for one entry outranks a choice for all the uses of its speller, and otherwise the later one wins.
+- **Never read as itself.** Unless an entry has a choice for it alone, a speller with several readings either links it to another entry or leaves it a doubt.
 - **Choices are accepted** if, and only if, each names a reading of its speller, and any entry that it names uses that speller for this part.
 - **Critical entries.** An entry is listed if, and only if, the rest of its class would fall apart without it. Its `pieces` are the sizes of the classes that would be left, largest first.
 - **Effects.** `effect_of` accepts the same choices as `with_choices`, and shows exactly the classes that would differ, whole, before and after. `effect_of_removing` shows the entry's class, and then the rest of it, divided by the chains that remain.
-- **What's reported.** `unresolved_spellers` has just the entries whose speller has several readings and no choice, each under that speller and its readings. `unlisted_characters` has just the characters that were looked up and had no entry.
+- **What's reported.** `unresolved_spellers` has just the entries whose speller has several readings and no choice that applies to them, each under that speller and its readings. `unlisted_characters` has just the characters that were looked up and had no entry.
 - **Doubts.** `propose` refuses if, and only if, the grouping is of endings and a gathered entry has a rhyme that's blank or has a mark, or two different ones. Otherwise every doubt is proposed or open, exactly once, with just its candidates, and the right reason for each other reading.
 - **Proposals.** A doubt that isn't held is proposed in the first round in which it has candidates and they're all in one class. If there's no such round, it stays open. A proposal names its lowest candidate, for its entry alone.
 - **A proposal is never a guess.** `with_choices` accepts the proposals, and making them all gives the same classes whichever candidates they name. That only adds links, so it overrules no choice that you've already made. Asking again with the same rhymes and holds then proposes nothing, and leaves the same entries open.

@@ -8,7 +8,7 @@ pub data Choice {
   speller: Text,
   reading: EntryId,
   // The one entry whose spelling this is about, or none for all that use the speller. A choice for
-  // one entry outranks a choice for all.
+  // one entry outranks a choice for all, which doesn't apply to the entry that it names.
   only_in: EntryId? = none,
 }
 
@@ -110,9 +110,12 @@ pub fn Evidence.with_choices(self, choices: [Choice]) -> Evidence fails BadChoic
   Evidence { survey: @survey, choices: chosen }
 }
 
-// Returns the reading that was chosen for this entry's use of a speller.
+// Returns the reading that was chosen for this entry's use of a speller. No syllable is spelled
+// with itself, so a choice for all uses doesn't apply to the entry that it names.
 pub fn Evidence.chosen_reading(self, speller: Str, id: EntryId) -> EntryId? {
-  @choices.get((speller, id)) else @choices.get((speller, none))
+  if @choices.get((speller, id)) is some(reading) { return reading }
+  reading = try @choices.get((speller, none))
+  if reading == id { none } else { reading }
 }
 
 fn is_reading_of(character: Str, reading: EntryId, survey: Survey) -> Bool {

@@ -55,10 +55,11 @@ spec fn was_chosen(reading: EntryId, link: Link, evidence: Evidence) -> Bool {
     return chosen == reading
   }
 
-  evidence.choices.get((link.speller, none)) == reading
+  evidence.choices.get((link.speller, none)) == reading and reading != link.entry.id
 }
 
-// Returns none if the entry's speller is lost, or has several readings of which none was chosen.
+// Returns none if the entry's speller is lost, or has several readings of which none was chosen for
+// it.
 pub fn link_from(id: EntryId, evidence: Evidence) -> Link? {
   require evidence.survey.entries.has(id)
   claim never panics
@@ -134,7 +135,8 @@ pub spec fn speller_at(node: Node, survey: Survey) -> Text? {
 pub spec fn speller_in_doubt(id: EntryId, evidence: Evidence) -> Text? {
   speller = try speller_at(:entry(id), evidence.survey)
   readings = try evidence.survey.readings.get(speller)
-  is_chosen = evidence.choices.has((speller, id)) or evidence.choices.has((speller, none))
+  is_chosen = evidence.choices.has((speller, id))
+    or (evidence.choices.get((speller, none)) is some(reading) and reading != id)
   if readings.size > 1 and not is_chosen { speller } else { none }
 }
 

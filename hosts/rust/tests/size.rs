@@ -84,7 +84,15 @@ fn a_dictionary_of_real_size() {
         }
     });
     let resolved = timed("with_choices", || grouping.with_choices(&choices).unwrap());
-    assert!(resolved.unresolved_spellers().unwrap().is_empty());
+
+    // All that's left is each entry that its own speller's choice names.
+    let mut expected = grouping.unresolved_spellers().unwrap();
+    for it in &mut expected {
+        it.used_in.retain(|&id| id == it.readings[0]);
+    }
+    expected.retain(|it| !it.used_in.is_empty());
+    expected.sort_by_key(|it| it.used_in[0]);
+    assert_eq!(resolved.unresolved_spellers().unwrap(), expected);
 }
 
 #[test]
