@@ -476,3 +476,45 @@ fn unless_a_table_is_refused_each_row_is_in_a_class_or_counted_under_another_edi
         }
     }
 }
+
+/// Runs a command on a table in which entry 5's proposal rests on a choice for entry 3.
+fn run_on_layers(name: &str, args: &str) -> Result<String, String> {
+    let table = table_of(&["中 陟 弓", "中 直 仲", "丁 中 莖", "丁 陟 經", "當 丁 浪"]);
+    run_on(&saved(name, &table), &format!("opening {args}"))
+}
+
+fn too_late(choice: &str) -> String {
+    format!(
+        "{choice} would take away a reading that was chosen before an accept, \
+         so put it before the first accept\n"
+    )
+}
+
+#[test]
+fn a_choice_cannot_undo_one_that_was_typed_before_an_accept() {
+    for (args, refusal) in [
+        ("中=1 accept 中=2 classes", too_late("中=2")),
+        ("中=1 accept effect 中=2", too_late("中=2")),
+        ("中=1 accept 中=2@3 classes", too_late("中=2@3")),
+        // Each choice is judged in turn, so a later one can't make up for it, or be named first.
+        ("中=1 accept 中=2 中=1 classes", too_late("中=2")),
+        ("中=1 accept 中=2 中=9 classes", too_late("中=2")),
+        ("中=1 accept 中=9 中=2 classes", "entry 9 isn't a reading of 中\n".into()),
+        ("中=1 accept 丁=4@3 classes", "entry 3 doesn't spell this part with 丁\n".into()),
+    ] {
+        assert_eq!(run_on_layers("undone", args), Err(refusal), "{args}");
+    }
+}
+
+#[test]
+fn any_other_choice_can_come_before_or_after_an_accept() {
+    assert_eq!(
+        run_on_layers("not_undone", "中=1 中=2 accept classes").unwrap(),
+        "[中#1 丁#4]\n[中#2 丁#3]\n[當#5]\nUnresolved: 丁 in #5 may be read as in #3 or #4\n\
+         Not in this edition: 直 陟\n"
+    );
+    for steps in ["中=1 accept 中=1", "中=1@3 accept 中=2", "中=1 accept 丁=4@5"] {
+        let report = run_on_layers("not_undone", &format!("{steps} classes")).unwrap();
+        assert_eq!(report, "[中#1 丁#3 丁#4 當#5]\n[中#2]\nNot in this edition: 直 陟\n");
+    }
+}
