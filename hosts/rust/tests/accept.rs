@@ -1,0 +1,135 @@
+//! Runs the built caller on drawn lists of choices and `accept`s.
+
+use rhyme_report::{report, Database};
+use std::{fs, process::Command};
+use stet_sound_chains::{Choice, EntryId, Grouping, Part};
+
+/// Each entry's character and opening speller, from entry 1. The proposals for 丁 rest on a choice
+/// for entry 3, and entry 6 is one of its own speller's readings.
+const ROWS: [(&str, &str); 8] = [
+    ("中", "陟"),
+    ("中", "直"),
+    ("丁", "中"),
+    ("丁", "陟"),
+    ("當", "丁"),
+    ("丁", "丁"),
+    ("蟲", "中"),
+    ("都", "當"),
+];
+
+#[derive(Clone)]
+enum Step {
+    Typed(Choice),
+    Proposed(Choice),
+    Accept,
+}
+
+/// Draws a number below `count`, the same on each run.
+fn draw(seed: &mut u64, count: usize) -> usize {
+    *seed = seed.wrapping_mul(6364136223846793005).wrapping_add(1442695040888963407);
+    (*seed >> 33) as usize % count
+}
+
+/// Draws a choice that the library accepts, and returns it with the word for it.
+fn draw_choice(seed: &mut u64) -> (Choice, String) {
+    let entry = [3, 3, 5, 6, 7, 8][draw(seed, 6)];
+    let speller = ROWS[entry - 1].1;
+    let readings: Vec<_> = (1..).zip(ROWS).filter(|(_, row)| row.0 == speller).collect();
+    let reading = readings[draw(seed, readings.len())].0;
+    let only_in = (draw(seed, 2) == 0).then_some(EntryId(entry as i64));
+    let word = format!("{speller}={reading}{}", only_in.map_or("".into(), |_| format!("@{entry}")));
+    (Choice { speller: speller.into(), reading: EntryId(reading), only_in }, word)
+}
+
+/// Returns the reading that an entry has from these steps, and whether a typed choice gave it.
+fn reading_after(steps: &[Step], entry: EntryId) -> Option<(EntryId, bool)> {
+    let last_for = |only_in| {
+        let choices = steps.iter().rev().filter_map(|step| match step {
+            Step::Typed(choice) => Some((choice, true)),
+            Step::Proposed(choice) => Some((choice, false)),
+            Step::Accept => None,
+        });
+        choices
+            .filter(|(it, _)| it.speller == ROWS[entry.0 as usize - 1].1 && it.only_in == only_in)
+            .map(|(it, is_typed)| (it.reading, is_typed))
+            .next()
+    };
+    last_for(Some(entry)).or(last_for(None).filter(|&(reading, _)| reading != entry))
+}
+
+/// Some entry no longer has the reading that a typed choice gave it at the time of an `accept`.
+fn has_undone_a_choice(steps: &[Step]) -> bool {
+    let mut accepts = (0..steps.len()).filter(|&at| matches!(steps[at], Step::Accept));
+    accepts.any(|at| {
+        (1..=ROWS.len() as i64).map(EntryId).any(|entry| {
+            let Some((then, true)) = reading_after(&steps[..at], entry) else { return false };
+            reading_after(steps, entry).map(|(now, _)| now) != Some(then)
+        })
+    })
+}
+
+#[test]
+fn no_guess_is_left_behind_and_only_a_choice_that_undoes_another_is_refused() {
+    let rows = (1..).zip(ROWS).map(|(id, row)| format!("a\t{id}\t{}\t{}\t\tp. 1\n", row.0, row.1));
+    let table: String = rows.collect();
+    let path = format!("{}/accept.tsv", env!("CARGO_TARGET_TMPDIR"));
+    fs::write(&path, &table).unwrap();
+    let run = |words: &[String]| {
+        let mut command = Command::new(env!("CARGO_BIN_EXE_rhyme_report"));
+        let output = command.args([&path, "a", "opening"]).args(words).output().unwrap();
+        let text = String::from_utf8([output.stdout, output.stderr].concat()).unwrap();
+        if output.status.success() {
+            Ok(text)
+        } else {
+            Err(text)
+        }
+    };
+    let database = Database::parse(&table).unwrap();
+    let characters = database.characters("a").unwrap();
+    let start = Grouping::gather("a", Part::Opening, &characters, &database).unwrap();
+
+    let (mut seed, mut refused_count, mut compared_count) = (1, 0, 0);
+    for _ in 0..2_000 {
+        let (mut words, mut steps, mut refused) = (vec![], vec![], None);
+        // The same choices, except that each proposal names its highest candidate.
+        let mut otherwise = vec![];
+        let mut is_proposal_replaced = false;
+        for _ in 0..2 + draw(&mut seed, 7) {
+            if draw(&mut seed, 3) == 0 {
+                words.push("accept".into());
+                steps.push(Step::Accept);
+                for it in start.with_choices(&otherwise).unwrap().propose(&[]).unwrap().proposals {
+                    let highest = *it.doubt.candidates.last().unwrap();
+                    otherwise.push(Choice { reading: highest, ..it.choice.clone() });
+                    steps.push(Step::Proposed(it.choice));
+                }
+            } else {
+                let (choice, word) = draw_choice(&mut seed);
+                is_proposal_replaced |= (steps.iter())
+                    .any(|step| matches!(step, Step::Proposed(it) if it.only_in == choice.only_in));
+                otherwise.push(choice.clone());
+                steps.push(Step::Typed(choice));
+                refused = refused.or(has_undone_a_choice(&steps).then(|| word.clone()));
+                words.push(word);
+            }
+        }
+        let classes = run(&[&words[..], &["classes".into()]].concat());
+
+        // The harm, whatever the rule: the classes mustn't depend on which candidates were named.
+        if classes.is_ok() && !is_proposal_replaced {
+            let expected = report::classes(&start.with_choices(&otherwise).unwrap()).unwrap();
+            assert_eq!(classes, Ok(expected), "{words:?}");
+            compared_count += 1;
+        }
+
+        // The rule, which is the same if the last few choices are given to `effect`.
+        let last_few = words.iter().rev().take_while(|&word| word != "accept").count();
+        words.insert(words.len() - draw(&mut seed, last_few + 1), "effect".into());
+        for answer in [classes, run(&words)] {
+            let named = answer.err().map(|error| error.split(" would take").next().unwrap().into());
+            assert_eq!(named, refused, "{words:?}");
+        }
+        refused_count += usize::from(refused.is_some());
+    }
+    assert!(refused_count > 200 && compared_count > 1_000);
+}
