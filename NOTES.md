@@ -46,4 +46,6 @@
 - In the demo, a comment starts at its `#`, so a carriage return before that is only padding.
 - The demo's count of rows includes those that share an id, and leaves out comments and empty lines.
 - In the demo, a rhyme belongs to its row's edition. Rows that share an id needn't all give it, and a bad one stops only `propose` and `accept`.
+- In the demo, every reading that a typed choice gave is kept once an `accept` follows, even if that proposed nothing. A choice that gives the entry the same reading again is accepted, and so is one for all uses that changes no such entry.
+- In the demo, a choice that the library refuses is reported as that, even if it also comes too late.
 - In the demo, a word with an `=` in it is a choice, even if it begins with `hold:`, since a speller may be any text.

@@ -118,6 +118,8 @@ Once the crate is built:
 
 `propose` prints each choice as you'd type it. Among the choices before a command, `accept` makes all that would be proposed at that point, and `hold:16` holds entry 16 for each `accept` after it and for `propose`, which ends a held doubt's line with ` (held)`. Repeat it to hold other entries. A hold that isn't a gathered entry's id stops any command.
 
+Accepted proposals rest on the choices before them. So the demo refuses a choice, also in `effect`, that would take from an entry the reading that a choice typed before an earlier `accept` gave it. It judges each choice in turn, and the error names the one to put before the first `accept`. You may still replace an accepted proposal, but other proposals can rest on the one that you've replaced, and they stay.
+
 test/hosts.sh builds the crate and runs the caller's tests. On a generated dictionary of 54,000 readings in 4,500 entries, gathering takes about 100 ms, listing the classes 30 ms, and finding the critical entries or one effect under 5 ms. Proposals take about as long there. With 4,000 entries and 2,000 doubts in as many rounds they take 0.1 s, or 0.3 s if each speller has 2,000 readings. That time grows with the number of rounds times the number of doubts.
 
 ## What's proved
@@ -144,7 +146,7 @@ The compiler also checks that only gathering calls the database, and that no met
 ## Where the proofs stop
 - They take your database's answers and your rhymes as the truth about the edition, and don't cover your Rust code or the generated crate that passes values to and from it.
 - They're about calls that return. Only `connection` is proved always to end without a panic. In the other methods, lookups and sums are checked at run time, and one that failed would end that call with an error.
-- "Never a guess" assumes that your earlier choices stand. If you change one of them, the proposals that you've made stay, and a class may then depend on which candidate they named. To avoid that, make the change in the grouping from before the proposals, and ask again.
+- "Never a guess" assumes that your earlier choices stand. If you change one of them, the proposals that you've made stay, and a class may then depend on which candidate they named. To avoid that, make the change in the grouping from before the proposals, and ask again. The library doesn't refuse such a change, though the demo does if the choice was typed.
 - "Without an entry" means that no other spelling takes a new meaning. Entries that were linked to it by the same speller stay together, unless that speller would still have several readings. Deleting the entry from the database can also settle a speller on another reading, and those new links may join pieces that were shown apart.
 - A speller that the edition doesn't list counts as evidence, and joins the entries that share it. That includes a placeholder other than the six marks, and a variant form of a speller that has several readings.
 - The claims rely on the code to say what's blank and what has a mark.

@@ -1,3 +1,6 @@
+mod history;
+
+use history::History;
 use rhyme_report::{report, Database};
 use std::{env, fs, io, io::Write, process::ExitCode};
 use stet_sound_chains::{stet::BoxError, Choice, EntryId, Grouping, Part, Rhyme, UnknownEntry};
@@ -27,7 +30,8 @@ fn run(args: &[&str]) -> Result<(), BoxError> {
     let database = Database::parse(&table)?;
     let grouping = Grouping::gather(edition, part, &database.characters(edition)?, &database)?;
     let rhymes = database.rhymes(edition)?;
-    let (grouping, held) = choose(grouping, steps, rhymes)?;
+    let mut history = History::new(grouping.unresolved_spellers()?);
+    let (grouping, held) = choose(grouping, steps, rhymes, &mut history)?;
     // The library checks the holds of a question, and reports a bad rhyme before them.
     if command != ["propose"] {
         for &id in &held {
@@ -37,7 +41,9 @@ fn run(args: &[&str]) -> Result<(), BoxError> {
     let answer = match command {
         ["classes"] => report::classes(&grouping),
         ["chain", first, second] => report::chain(&grouping, id(first)?, id(second)?),
-        ["effect", further @ ..] => report::effect(&grouping, &parse_choices(further)?),
+        ["effect", further @ ..] => {
+            report::effect(&grouping, &typed_choices(further, &grouping, &mut history)?)
+        }
         ["critical"] => report::critical(&grouping),
         ["without", entry] => report::removal(&grouping, id(entry)?),
         ["propose"] => report::advice_holding(&grouping, rhymes, &held),
@@ -56,6 +62,7 @@ fn choose(
     mut grouping: Grouping,
     words: &[&str],
     rhymes: &[Rhyme],
+    history: &mut History,
 ) -> Result<(Grouping, Vec<EntryId>), BoxError> {
     let mut held = vec![];
     for (index, typed) in words.split(|&word| word == "accept").enumerate() {
@@ -63,12 +70,13 @@ fn choose(
             let proposals = grouping.propose_holding(rhymes, &held)?.proposals;
             let choices: Vec<_> = proposals.into_iter().map(|proposal| proposal.choice).collect();
             grouping = grouping.with_choices(&choices)?;
+            history.accept(&choices);
         }
         let (holds, choices): (Vec<_>, Vec<_>) = typed.iter().partition(|word| is_hold(word));
         for word in holds {
             held.push(parse_hold(word)?);
         }
-        grouping = grouping.with_choices(&parse_choices(&choices)?)?;
+        grouping = grouping.with_choices(&typed_choices(&choices, &grouping, history)?)?;
     }
     Ok((grouping, held))
 }
@@ -83,8 +91,20 @@ fn parse_hold(word: &str) -> Result<EntryId, BoxError> {
     Ok(entry.ok_or_else(|| format!("{word} doesn't give an entry's id"))?)
 }
 
-fn parse_choices(words: &[&str]) -> Result<Vec<Choice>, BoxError> {
-    words.iter().map(|word| parse_choice(word)).collect()
+/// Parses some choices and adds them to the history, or refuses the first that comes too late.
+fn typed_choices(
+    words: &[&str],
+    grouping: &Grouping,
+    history: &mut History,
+) -> Result<Vec<Choice>, BoxError> {
+    let choices = words.iter().map(|word| parse_choice(word)).collect::<Result<Vec<_>, _>>()?;
+    let Some(at) = choices.iter().position(|choice| !history.try_add(choice)) else {
+        return Ok(choices);
+    };
+    // If the library refuses this choice or an earlier one, that's the error.
+    grouping.with_choices(&choices[..=at])?;
+    let fault = "would take away a reading that was chosen before an accept";
+    Err(format!("{} {fault}, so put it before the first accept", words[at]).into())
 }
 
 fn parse_choice(word: &str) -> Result<Choice, BoxError> {
