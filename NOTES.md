@@ -1,7 +1,8 @@
 # Notes
 
 ## Open questions
-- In the demo a bad hold "stops any command, with an error that names it", but a question reports a bad rhyme first. Which is named if there are both? For now `propose` and `accept` name the rhyme, as the library does, unless a hold before them isn't even a number.
+- In the demo's table, should a lone carriage return inside a row be refused, as it is in a comment? For now it's part of its field, so a row that ends in one and is followed by a comment gets that comment in its rhyme or citation.
+- Should the other characters that an editor may show as a line break (U+000B, U+000C, U+0085, U+2028 and U+2029) be refused in a comment too? For now they aren't, so a row after one is part of the comment.
 
 ## Rules that must always hold
 1. **Never mixed.** Classes of opening sounds rest only on opening spellers, and classes of endings only on ending spellers.
@@ -48,4 +49,5 @@
 - In the demo, a rhyme belongs to its row's edition. Rows that share an id needn't all give it, and a bad one stops only `propose` and `accept`.
 - In the demo, every reading that a typed choice gave is kept once an `accept` follows, even if that proposed nothing. A choice that gives the entry the same reading again is accepted, and so is one for all uses that changes no such entry.
 - In the demo, a choice that the library refuses is reported as that, even if it also comes too late.
+- In the demo, if there's both a bad rhyme and a bad hold, `propose` and `accept` name the rhyme, unless a hold before them isn't even a number.
 - In the demo, a word with an `=` in it is a choice, even if it begins with `hold:`, since a speller may be any text.

@@ -89,6 +89,8 @@ let advice = grouping.propose_holding(&rhymes, &[EntryId(16)])?;
 
 A held doubt gets no proposal. It's listed in `advice.open` like any other open doubt, and counts toward its speller's weight. The answer doesn't mark it, so look for its id in your list. A held entry can still be another doubt's candidate, and holds count only in the question that they're given with.
 
+Holding an entry that isn't a doubt does nothing. It keeps its link, so proposals can still rest on its spelling.
+
 This fails with a `GroupingProposeHoldingFailure`. That's a `BadRhyme` as above, or else an `UnknownEntry` for the first held id that wasn't gathered.
 
 ## The demo
@@ -158,6 +160,7 @@ The compiler also checks that only gathering calls the database, and that no met
 - That a doubt lists no reading twice, and that asking again shows the open doubts with the same weights and in the same order.
 - That making the proposals with some entries held, and then the rest with none, ends with the same classes as never holding them.
 - That gathering looks up nothing more than it needs, that an unresolved speller and its uses are listed only once, and `entry`.
-- Speed, use from several threads, that a database's error comes back to you, and the Rust caller.
+- Speed, use from several threads, and that a database's error comes back to you.
+- The demo, including how it reads its table and which choices it refuses after an `accept`. Its padding is compared with what the library calls blank, for every character.
 
 The classes, chains, effects, critical entries, proposals and open doubts, with and without holds, are also compared with a slow model, on generated dictionaries with any ids and with characters that look alike. Removals are checked too by really deleting each entry and gathering again, in 4,000 small dictionaries and in generated ones with choices. Any split that this makes has to have been shown.

@@ -1,4 +1,5 @@
 # Reviews
+The bug below is fixed, and the owner has decided all nine questions. The program has changed for 1, 6, 8 and 9, and the rest are settled as built.
 
 ## 2027-01-08, at 524c377
 **No bug found.**
