@@ -102,7 +102,7 @@ hosts/rust is a small caller that reads a table of entries, in UTF-8. To give a 
 - A line that begins with `#` is a comment. It's refused if anything visible in it follows a carriage return.
 - If the table has several editions, a command that succeeds also writes a line such as `Rows: 廣韻 21, 廣韵 1` to standard error, in order of first appearance.
 
-Some slips get past these checks. A misspelled edition is another edition, which only the `Rows:` line shows. Characters that are run together are taken for one. Fields can be misplaced unnoticed if their number is right.
+Some slips get past these checks. A misspelled edition is another edition, which only the `Rows:` line shows. Characters that are run together are taken for one. Fields can be misplaced unnoticed if their number is right. Only a line feed ends a line of the table. So a comment after a row's lone carriage return is part of its last field, and a row after another kind of line break in a comment is part of that comment.
 
 Once the crate is built:
 

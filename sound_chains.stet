@@ -206,7 +206,7 @@ export fn Grouping.propose(self, rhymes: [Rhyme]) -> Advice fails BadRhyme {
 
   claim if succeeds { result.is_ranked(@evidence.survey, @forest) }
 
-  // **Holding is optional.** So the lemmas below about `propose_holding` cover this too.
+  // It's the same as holding nothing, so the lemmas below about `propose_holding` cover this too.
   claim if succeeds {
     @propose_holding(rhymes, []) returns advice and result == advice
   }
