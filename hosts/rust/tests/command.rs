@@ -18,14 +18,15 @@ fn run_on(table: &str, args: &str) -> Result<String, String> {
 /// Returns the command's standard output and standard error, or its error, which has to come with
 /// no report.
 fn run_noting(table: &str, args: &str) -> Result<(String, String), String> {
-    let output = Command::new(env!("CARGO_BIN_EXE_rhyme_report"))
-        .args([table, "廣韻"])
-        .args(args.split(' '))
-        .output()
-        .unwrap();
+    run_with([table, "廣韻"].into_iter().chain(args.split(' ')))
+}
+
+fn run_with<'a>(args: impl IntoIterator<Item = &'a str>) -> Result<(String, String), String> {
+    let output = Command::new(env!("CARGO_BIN_EXE_rhyme_report")).args(args).output().unwrap();
     if output.status.success() {
         Ok((String::from_utf8(output.stdout).unwrap(), String::from_utf8(output.stderr).unwrap()))
     } else {
+        assert_eq!(output.status.code(), Some(1));
         assert!(output.stdout.is_empty());
         Err(String::from_utf8(output.stderr).unwrap())
     }
@@ -335,10 +336,12 @@ fn assert_every_command_fails(name: &str, table: &str, refusal: &str) {
 }
 
 /// Makes a table from rows such as "中 陟 弓 東": a character, its two spellers, and any rhyme.
+/// The entries are numbered from 1, and entry N is cited as `p. N`.
 fn table_of(rows: &[&str]) -> String {
     let line = |(row, id): (&&str, i64)| {
+        let citation = format!("p. {id}");
         let mut fields: Vec<_> = row.split(' ').collect();
-        fields.insert(3, "p. 1");
+        fields.insert(3, &citation);
         format!("廣韻\t{id}\t{}\n", fields.join("\t"))
     };
     rows.iter().zip(1..).map(line).collect()
@@ -373,7 +376,7 @@ fn an_invisible_character_does_not_make_another_rhyme() {
         run_on(&saved("padded_rhyme", &table), "ending propose").unwrap(),
         "Nothing is proposed.
 Open: 中, of weight 1
-  #3 直中切 (p. 1) may read 中 as in #1 or #2
+  #3 直中切 (p. 3) may read 中 as in #1 or #2
 "
     );
 }
@@ -516,5 +519,135 @@ fn any_other_choice_can_come_before_or_after_an_accept() {
     for steps in ["中=1 accept 中=1", "中=1@3 accept 中=2", "中=1 accept 丁=4@5"] {
         let report = run_on_layers("not_undone", &format!("{steps} classes")).unwrap();
         assert_eq!(report, "[中#1 丁#3 丁#4 當#5]\n[中#2]\nNot in this edition: 直 陟\n");
+    }
+}
+
+#[test]
+fn a_chain_can_meet_at_an_unlisted_speller_and_shows_a_lost_one_as_a_square() {
+    for (opening, shown) in [("德", "德"), ("", "□"), ("□", "□")] {
+        let table = table_of(&[&format!("東 {opening} 紅"), "同 徒 紅"]);
+        assert_eq!(
+            run_on(&saved("unlisted", &table), "ending chain 1 2").unwrap(),
+            format!(
+                "#1 {shown}紅切 (p. 1) is spelled with 紅, which isn't in this edition\n\
+                 #2 徒紅切 (p. 2) is spelled with 紅, which isn't in this edition\n\
+                 They meet at the speller 紅\n"
+            )
+        );
+    }
+}
+
+#[test]
+fn a_chain_from_an_entry_to_itself_has_no_links() {
+    assert_eq!(run("ending chain 13 13").unwrap(), "They meet at #13 當孤切 (模韻 都小韻)\n");
+}
+
+#[test]
+fn nothing_is_left_without_an_entry_that_is_alone() {
+    assert_eq!(run("opening without 2").unwrap(), "Before: [同#2]\nAfter: \n");
+}
+
+#[test]
+fn an_edition_that_the_table_lacks_is_an_error() {
+    let refusal = run_with(["sample.tsv", "集韻", "opening", "classes"]).unwrap_err();
+    assert_eq!(refusal, "there's no edition called 集韻\n");
+}
+
+#[test]
+fn a_row_whose_id_is_not_a_number_is_refused() {
+    let table = SAMPLE.replace("\t20\t", "\t二十\t");
+    assert_every_command_fails("bad_id", &table, "line 22 has a bad id");
+}
+
+#[test]
+fn a_command_line_that_makes_no_sense_gets_the_usage_text() {
+    let lines = [
+        "opening",
+        "middle classes",
+        "opening chain 1",
+        "opening propose 1",
+        "opening effect accept",
+    ];
+    for args in lines {
+        assert!(run(args).unwrap_err().starts_with("usage: rhyme_report TABLE "), "{args}");
+    }
+}
+
+#[test]
+fn an_id_that_is_not_a_number_is_an_error() {
+    assert_eq!(run("opening chain 1 x").unwrap_err(), "x isn't an entry's id\n");
+}
+
+#[test]
+fn of_two_mistakes_the_same_one_is_always_named() {
+    for (args, refusal) in [
+        ("當=x hold:y classes", "hold:y doesn't give an entry's id\n"),
+        ("當=1 當=x classes", "x isn't an entry's id\n"),
+        ("hold:99 當=1 classes", "entry 1 isn't a reading of 當\n"),
+        ("當=1 accept hold:y classes", "entry 1 isn't a reading of 當\n"),
+        ("hold:99 accept 當=1 classes", "entry 99 wasn't gathered\n"),
+        ("hold:99 chain 1 x", "entry 99 wasn't gathered\n"),
+        ("hold:99 propose 1", "entry 99 wasn't gathered\n"),
+    ] {
+        assert_eq!(run(&format!("opening {args}")).unwrap_err(), refusal, "{args}");
+    }
+    let table = saved("two_mistakes", &SAMPLE.replace("\t20\t", "\t二十\t"));
+    assert_eq!(run_on(&table, "opening hold:y chain 1").unwrap_err(), "line 22 has a bad id\n");
+}
+
+#[test]
+fn only_white_space_separates_the_characters_of_a_row() {
+    let without = |between: &str| {
+        let table = SAMPLE.replace("弓 宮", &format!("弓{between}宮"));
+        run_on(&saved("between", &table), "ending without 6").unwrap()
+    };
+    for between in [" ", "\u{3000}"] {
+        assert_eq!(
+            without(between),
+            "Before: [中#3 終#4 戎#5 宮#6 弓#6 融#7]\nAfter: [中#3] [終#4 戎#5 融#7]\n"
+        );
+    }
+    assert_eq!(
+        without("\u{200B}"),
+        "Before: [終#4 戎#5 弓\u{200B}宮#6 融#7]\nAfter: [終#4 戎#5 融#7]\n"
+    );
+}
+
+#[test]
+fn an_accept_that_proposed_nothing_still_keeps_the_choices_before_it() {
+    let table = saved("idle_accept", &table_of(&["中 陟 弓", "中 直 仲", "丁 中 莖"]));
+    let advice = run_on(&table, "opening 中=1 propose").unwrap();
+    assert_eq!(advice, "Nothing is proposed.\nNothing is open.\n");
+    assert_eq!(run_on(&table, "opening 中=1 accept 中=2 classes"), Err(too_late("中=2")));
+}
+
+#[test]
+fn rows_that_share_an_id_are_one_entry_and_are_each_counted() {
+    let more = "廣韻\t20\t擋\t丁\t浪\t宕韻 當小韻\t\n\n# note\n集韻\t1\t東\t都\t籠\tp. 1\t東\n";
+    let table = saved("shared_id", &format!("{SAMPLE}{more}"));
+    assert_eq!(
+        run_noting(&table, "opening without 20").unwrap(),
+        ("Before: [擋#20 當#20]\nAfter: \n".into(), "Rows: 廣韻 23, 集韻 1\n".into())
+    );
+}
+
+#[test]
+fn a_choice_for_a_speller_with_one_reading_is_not_shown_as_a_choice() {
+    assert_eq!(
+        run("opening 德=22 chain 1 22").unwrap(),
+        "#1 德紅切 (東韻 東小韻) is spelled with 德, whose only reading is #22\n\
+         They meet at #22 多則切 (德韻 德小韻)\n"
+    );
+}
+
+#[test]
+fn only_a_line_feed_ends_a_line() {
+    let table = saved("row_and_comment", "廣韻\t1\t東\t德\t紅\tp. 1\r# note\n");
+    let report = run_on(&table, "opening chain 1 1").unwrap();
+    assert_eq!(report, "They meet at #1 德紅切 (p. 1\r# note)\n");
+    for line_break in ['\u{B}', '\u{C}', '\u{85}', '\u{2028}', '\u{2029}'] {
+        let table = SAMPLE.replace("廣韻\t20\t", &format!("# note{line_break}廣韻\t20\t"));
+        let refusal = run_on(&saved("comment_and_row", &table), "opening without 20").unwrap_err();
+        assert_eq!(refusal, "entry 20 wasn't gathered\n", "{line_break:?}");
     }
 }
