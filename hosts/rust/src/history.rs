@@ -10,10 +10,15 @@ pub struct History {
     spellers: Vec<UnresolvedSpeller>,
     /// The reading that was last typed for all of a speller's uses.
     for_all: HashMap<String, EntryId>,
-    /// The reading that was last typed for an entry alone, or none if it has an accepted proposal.
-    for_one: HashMap<EntryId, Option<EntryId>>,
+    /// The last choice for each entry alone.
+    for_one: HashMap<EntryId, OwnChoice>,
     /// The reading that each entry had from a typed choice at the last `accept`, by speller.
     relied_on: HashMap<String, HashMap<EntryId, EntryId>>,
+}
+
+enum OwnChoice {
+    Typed { reading: EntryId },
+    AcceptedProposal,
 }
 
 impl History {
@@ -23,7 +28,9 @@ impl History {
 
     /// Notes an `accept`, and the choices that it made.
     pub fn accept(&mut self, proposed: &[Choice]) {
-        self.for_one.extend(proposed.iter().filter_map(|choice| Some((choice.only_in?, None))));
+        for entry in proposed.iter().filter_map(|choice| choice.only_in) {
+            self.for_one.insert(entry, OwnChoice::AcceptedProposal);
+        }
         for it in &self.spellers {
             let readings = (it.used_in.iter())
                 .filter_map(|&entry| Some((entry, self.typed_reading(&it.speller, entry)?)));
@@ -31,21 +38,17 @@ impl History {
         }
     }
 
-    /// Notes a typed choice, unless it would take from an entry a reading that an `accept` relied
-    /// on. Returns whether it did.
-    pub fn try_add(&mut self, choice: &Choice) -> bool {
-        if self.would_undo(choice) {
-            return false;
-        }
+    /// Notes a typed choice.
+    pub fn add(&mut self, choice: &Choice) {
         if let Some(entry) = choice.only_in {
-            self.for_one.insert(entry, Some(choice.reading));
+            self.for_one.insert(entry, OwnChoice::Typed { reading: choice.reading });
         } else {
             self.for_all.insert(choice.speller.clone(), choice.reading);
         }
-        true
     }
 
-    fn would_undo(&self, choice: &Choice) -> bool {
+    /// The choice would take from an entry a reading that an `accept` relied on.
+    pub fn is_too_late(&self, choice: &Choice) -> bool {
         let Some(relied_on) = self.relied_on.get(&choice.speller) else { return false };
         if let Some(entry) = choice.only_in {
             return relied_on.get(&entry).is_some_and(|&reading| reading != choice.reading);
@@ -56,7 +59,8 @@ impl History {
 
     fn typed_reading(&self, speller: &str, entry: EntryId) -> Option<EntryId> {
         match self.for_one.get(&entry) {
-            Some(&reading) => reading,
+            Some(&OwnChoice::Typed { reading }) => Some(reading),
+            Some(OwnChoice::AcceptedProposal) => None,
             None => self.for_all.get(speller).copied().filter(|&reading| reading != entry),
         }
     }
