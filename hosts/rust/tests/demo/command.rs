@@ -1,36 +1,6 @@
 //! Runs the built caller on the sample.
 
-use std::{fs, process::Command};
-
-const SAMPLE: &str = include_str!("../sample.tsv");
-
-fn run(args: &str) -> Result<String, String> {
-    run_on("sample.tsv", args)
-}
-
-/// Returns what the command prints for a table of one edition, or its error.
-fn run_on(table: &str, args: &str) -> Result<String, String> {
-    let (report, note) = run_noting(table, args)?;
-    assert_eq!(note, "");
-    Ok(report)
-}
-
-/// Returns the command's standard output and standard error, or its error, which has to come with
-/// no report.
-fn run_noting(table: &str, args: &str) -> Result<(String, String), String> {
-    run_with([table, "廣韻"].into_iter().chain(args.split(' ')))
-}
-
-fn run_with<'a>(args: impl IntoIterator<Item = &'a str>) -> Result<(String, String), String> {
-    let output = Command::new(env!("CARGO_BIN_EXE_rhyme_report")).args(args).output().unwrap();
-    if output.status.success() {
-        Ok((String::from_utf8(output.stdout).unwrap(), String::from_utf8(output.stderr).unwrap()))
-    } else {
-        assert_eq!(output.status.code(), Some(1));
-        assert!(output.stdout.is_empty());
-        Err(String::from_utf8(output.stderr).unwrap())
-    }
-}
+use crate::helpers::*;
 
 #[test]
 fn the_first_rhyme_has_two_classes_of_endings() {
@@ -94,22 +64,9 @@ fn the_critical_entries_are_listed_with_what_they_hold_together() {
     );
 }
 
-/// Saves a table, and returns the path.
-fn saved(name: &str, table: &str) -> String {
-    let path = format!("{}/{name}.tsv", env!("CARGO_TARGET_TMPDIR"));
-    fs::write(&path, table).unwrap();
-    path
-}
-
-/// Saves the sample with another opening speller for entry 8, and returns the path.
-fn respelled_sample(name: &str, speller: &str) -> String {
-    let row = format!("\t8\t公\t{speller}\t");
-    saved(name, &SAMPLE.replace("\t8\t公\t古\t", &row))
-}
-
 #[test]
 fn a_mark_in_a_speller_is_an_error_for_its_own_part() {
-    let table = respelled_sample("marked", "□");
+    let table = respelled_sample("□");
     assert_eq!(
         run_on(&table, "opening classes").unwrap_err(),
         "entry 8 has an illegible speller, which has to be given as lost\n"
@@ -119,7 +76,7 @@ fn a_mark_in_a_speller_is_an_error_for_its_own_part() {
 
 #[test]
 fn a_speller_that_is_given_as_lost_is_accepted() {
-    let report = run_on(&respelled_sample("lost", ""), "opening classes").unwrap();
+    let report = run_on(&respelled_sample(""), "opening classes").unwrap();
     assert!(report.lines().any(|line| line == "[公#8 古#18]"));
 }
 
@@ -147,14 +104,10 @@ Open: 丁, of weight 1
     );
 }
 
-const RHYMED: &str = "廣韻\t1\t中\t陟\t弓\tp. 1\t東\n廣韻\t2\t中\t陟\t仲\tp. 2\t送\n\
-                      廣韻\t3\t蟲\t直\t中\tp. 3\t東\n廣韻\t4\t諷\t方\t中\tp. 4\t送\n\
-                      廣韻\t5\t冬\t都\t中\tp. 5\t冬\n廣韻\t6\t風\t方\t中\tp. 6\t\n";
-
 #[test]
 fn a_reading_that_is_ruled_out_is_shown_with_the_reason() {
     assert_eq!(
-        run_on(&saved("rhymed", RHYMED), "ending propose").unwrap(),
+        run_on(&rhymed_table(), "ending propose").unwrap(),
         "Round 1: 中=1@3
   #3 直中切 (p. 3) may read 中 as in #1; #2 is in another rhyme
 Round 1: 中=2@4
@@ -164,7 +117,7 @@ Open: 中, of weight 2
   #6 方中切 (p. 6) may read 中 as in #1 or #2
 "
     );
-    let table = saved("itself", "廣韻\t1\t長\t直\t良\tp. 1\n廣韻\t2\t長\t長\t丈\tp. 2");
+    let table = table_of(&["長 直 良", "長 長 丈"]);
     assert_eq!(
         run_on(&table, "opening propose").unwrap(),
         "Round 1: 長=1@2
@@ -178,7 +131,7 @@ Nothing is open.
 fn accept_makes_the_proposals() {
     assert_eq!(run("opening accept classes").unwrap(), run("opening 中=3@16 classes").unwrap());
     assert_ne!(run("opening accept classes").unwrap(), run("opening classes").unwrap());
-    let table = saved("accepted", RHYMED);
+    let table = rhymed_table();
     assert_eq!(
         run_on(&table, "ending accept classes").unwrap(),
         run_on(&table, "ending 中=1@3 中=2@4 classes").unwrap()
@@ -195,7 +148,7 @@ fn accept_sees_just_the_choices_before_it() {
     assert_eq!(chain("accept 中=19"), chain("中=3"));
 
     // The typed choice puts both readings of 丁 in one class, which settles entry 20.
-    let table = saved("twice", &SAMPLE.replace("\t15\t當\t都", "\t15\t當\t陟"));
+    let table = SAMPLE.replace("\t15\t當\t都", "\t15\t當\t陟");
     let classes = |choices: &str| run_on(&table, &format!("opening {choices} classes")).unwrap();
     assert_eq!(classes("accept 當=15@17 accept"), classes("中=3 當=15 丁=16"));
     assert_eq!(classes("accept 當=15@17"), classes("中=3 當=15@17"));
@@ -203,12 +156,12 @@ fn accept_sees_just_the_choices_before_it() {
 
 #[test]
 fn a_bad_rhyme_only_stops_proposals_for_endings() {
-    let tidy = saved("good_rhyme", RHYMED);
+    let tidy = rhymed_table();
     for (name, refusal) in [
         ("送", "entry 1 was given two different rhymes\n"),
         ("□韻", "entry 1 has an illegible rhyme, which has to be left out\n"),
     ] {
-        let table = saved("bad_rhyme", &format!("{RHYMED}廣韻\t1\t中\t陟\t弓\tp. 1\t{name}"));
+        let table = format!("{tidy}廣韻\t1\t中\t陟\t弓\tp. 1\t{name}");
         assert_eq!(run_on(&table, "ending propose").unwrap_err(), refusal);
         assert_eq!(run_on(&table, "ending accept classes").unwrap_err(), refusal);
         for args in ["opening accept propose", "opening propose", "ending classes"] {
@@ -216,15 +169,15 @@ fn a_bad_rhyme_only_stops_proposals_for_endings() {
         }
     }
     // A blank rhyme is only padding, so the row gives none.
-    let table = format!("{RHYMED}廣韻\t1\t中\t陟\t弓\tp. 1\t\u{200B}");
-    assert_eq!(answers("blank_rhyme", &table), answers("good_rhyme", RHYMED));
+    let table = format!("{tidy}廣韻\t1\t中\t陟\t弓\tp. 1\t\u{200B}");
+    assert_eq!(answers(&table), answers(&tidy));
 }
 
 #[test]
 fn any_proposed_choice_can_be_typed_as_it_is_shown() {
-    let table = saved("signs", "廣韻\t-1\ta=@b\t\t\tp. 1\n廣韻\t-2\ta=@b\ta=@b\t\tp. 2");
-    assert!(run_on(&table, "opening propose").unwrap().starts_with("Round 1: a=@b=-1@-2\n"));
-    assert_eq!(run_on(&table, "opening a=@b=-1@-2 classes").unwrap(), "[a=@b#-2 a=@b#-1]\n");
+    let table = "廣韻\t-1\ta=@b\t\t\tp. 1\n廣韻\t-2\ta=@b\ta=@b\t\tp. 2";
+    assert!(run_on(table, "opening propose").unwrap().starts_with("Round 1: a=@b=-1@-2\n"));
+    assert_eq!(run_on(table, "opening a=@b=-1@-2 classes").unwrap(), "[a=@b#-2 a=@b#-1]\n");
 }
 
 #[test]
@@ -243,7 +196,7 @@ Open: 丁, of weight 1
     );
     // Entry 5 would be open anyway, and entry 1 isn't a doubt.
     assert_eq!(
-        run_on(&saved("held", RHYMED), "ending hold:3 hold:1 hold:5 hold:3 propose").unwrap(),
+        run_on(&rhymed_table(), "ending hold:3 hold:1 hold:5 hold:3 propose").unwrap(),
         "Round 1: 中=2@4
   #4 方中切 (p. 4) may read 中 as in #2; #1 is in another rhyme
 Open: 中, of weight 3
@@ -287,7 +240,7 @@ fn a_bad_hold_stops_any_command() {
 
 #[test]
 fn a_question_reports_a_bad_rhyme_before_a_bad_hold() {
-    let table = saved("held_bad_rhyme", &RHYMED.replace("p. 1\t東", "p. 1\t□韻"));
+    let table = rhymed_table().replace("p. 1\t東", "p. 1\t□韻");
     let refusal =
         |rest| run_on(&table, &format!("ending hold:3 hold:99 hold:98 {rest}")).unwrap_err();
     for rest in ["propose", "accept classes"] {
@@ -298,9 +251,8 @@ fn a_question_reports_a_bad_rhyme_before_a_bad_hold() {
 
 #[test]
 fn a_speller_that_looks_like_a_hold_can_still_be_chosen() {
-    let table =
-        saved("hold_speller", "廣韻\t-1\thold:1\t\t\tp. 1\n廣韻\t-2\thold:1\thold:1\t\tp. 2");
-    let report = run_on(&table, "opening hold:-2 hold:1=-1@-2 classes").unwrap();
+    let table = "廣韻\t-1\thold:1\t\t\tp. 1\n廣韻\t-2\thold:1\thold:1\t\tp. 2";
+    let report = run_on(table, "opening hold:-2 hold:1=-1@-2 classes").unwrap();
     assert_eq!(report, "[hold:1#-2 hold:1#-1]\n");
 }
 
@@ -311,51 +263,19 @@ fn an_argument_that_is_not_utf8_is_an_error() {
 
     // This is 廣韻 as a terminal that's set to Big5 sends it.
     let edition = OsStr::from_bytes(b"\xBCs\xC3\xFD");
-    let output = Command::new(env!("CARGO_BIN_EXE_rhyme_report"))
-        .args(["sample.tsv".as_ref(), edition, "opening".as_ref(), "classes".as_ref()])
-        .output()
-        .unwrap();
-    assert_eq!(output.status.code(), Some(1));
-    assert_eq!(String::from_utf8(output.stderr).unwrap(), "argument 2 isn't UTF-8\n");
-}
-
-const COMMANDS: [&str; 6] =
-    ["classes", "chain 17 11", "effect", "critical", "without 20", "propose"];
-
-/// Returns what every command prints for a table, or its error.
-fn answers(name: &str, table: &str) -> Vec<Result<String, String>> {
-    let path = saved(name, table);
-    let ask = |part| COMMANDS.map(|command| run_on(&path, &format!("{part} {command}")));
-    [ask("opening"), ask("ending")].concat()
-}
-
-fn assert_every_command_fails(name: &str, table: &str, refusal: &str) {
-    for answer in answers(name, table) {
-        assert_eq!(answer, Err(format!("{refusal}\n")));
-    }
-}
-
-/// Makes a table from rows such as "中 陟 弓 東": a character, its two spellers, and any rhyme.
-/// The entries are numbered from 1, and entry N is cited as `p. N`.
-fn table_of(rows: &[&str]) -> String {
-    let line = |(row, id): (&&str, i64)| {
-        let citation = format!("p. {id}");
-        let mut fields: Vec<_> = row.split(' ').collect();
-        fields.insert(3, &citation);
-        format!("廣韻\t{id}\t{}\n", fields.join("\t"))
-    };
-    rows.iter().zip(1..).map(line).collect()
+    let args = ["sample.tsv".as_ref(), edition, "opening".as_ref(), "classes".as_ref()];
+    assert_eq!(run_with(args).unwrap_err(), "argument 2 isn't UTF-8\n");
 }
 
 #[test]
 fn an_invisible_character_does_not_lose_a_reading() {
-    let expected = answers("unpadded", SAMPLE);
+    let expected = answers(SAMPLE);
     assert_eq!(expected[1].as_deref(), Ok("No link was found. They may still sound the same.\n"));
     for padding in ['\u{200B}', '\u{200E}', '\u{2060}', '\u{AD}', '\0'] {
         for (before, after) in [("廣韻", "\t20\t"), ("\t20\t當", "\t"), ("\t6\t弓", " 宮")] {
             let padded = format!("{before}{padding}{after}");
             let table = SAMPLE.replace(&format!("{before}{after}"), &padded);
-            assert_eq!(answers("padded", &table), expected, "{padded:?}");
+            assert_eq!(answers(&table), expected, "{padded:?}");
         }
     }
 }
@@ -363,17 +283,15 @@ fn an_invisible_character_does_not_lose_a_reading() {
 #[test]
 fn a_field_with_only_an_invisible_character_is_empty() {
     let table = SAMPLE.replace("廣韻\t20\t", "\u{200B}\t20\t");
-    assert_every_command_fails("invisible_edition", &table, "line 22 has no edition");
-    let respelled =
-        |it| answers("invisible_speller", &SAMPLE.replace("公\t古\t", &format!("公\t{it}\t")));
-    assert_eq!(respelled("\u{200B}"), respelled(""));
+    assert_every_command_fails(&table, "line 22 has no edition");
+    assert_eq!(answers(&respelled_sample("\u{200B}")), answers(&respelled_sample("")));
 }
 
 #[test]
 fn an_invisible_character_does_not_make_another_rhyme() {
     let table = table_of(&["中 陟 弓 東\u{200B}", "中 直 眾 東", "蟲 直 中 東"]);
     assert_eq!(
-        run_on(&saved("padded_rhyme", &table), "ending propose").unwrap(),
+        run_on(&table, "ending propose").unwrap(),
         "Nothing is proposed.
 Open: 中, of weight 1
   #3 直中切 (p. 3) may read 中 as in #1 or #2
@@ -386,7 +304,7 @@ fn of_the_invisible_characters_just_a_variation_selector_makes_another_speller()
     let classes = |after: &str| {
         let (third, fourth) = (format!("丁 中{after} 莖"), format!("蟲 中{after} 弓"));
         let table = table_of(&["中 陟 弓", "中 直 仲", &third, &fourth]);
-        run_on(&saved("selected", &table), "opening classes").unwrap()
+        run_on(&table, "opening classes").unwrap()
     };
     assert_eq!(
         classes("\u{200B}"),
@@ -403,7 +321,7 @@ fn of_the_invisible_characters_just_a_variation_selector_makes_another_speller()
 fn a_row_with_a_field_left_out_is_refused() {
     for (whole, short) in [("同\t徒\t", "同\t"), ("同小韻\t東", "同小韻")] {
         let refusal = "line 4 doesn't have seven fields, as line 3 does";
-        assert_every_command_fails("short_row", &SAMPLE.replace(whole, short), refusal);
+        assert_every_command_fails(&SAMPLE.replace(whole, short), refusal);
     }
 }
 
@@ -412,7 +330,7 @@ fn a_rhyme_may_be_empty_or_left_out_of_every_row() {
     let rows = SAMPLE.lines().map(|line| line.rsplit_once('\t').map_or(line, |(rest, _)| rest));
     for table in [SAMPLE.replace("同小韻\t東", "同小韻\t"), rows.collect::<Vec<_>>().join("\n")]
     {
-        assert_eq!(run_on(&saved("unrhymed", &table), "opening classes"), run("opening classes"));
+        assert_eq!(run_on(&table, "opening classes"), run("opening classes"));
     }
 }
 
@@ -421,7 +339,7 @@ fn characters_with_a_comma_between_them_are_refused() {
     for characters in ["當、擋", "當，擋", "當, 擋"] {
         let table = SAMPLE.replace("\t20\t當", &format!("\t20\t{characters}"));
         let refusal = "line 22 has a comma among its characters, which take spaces between them";
-        assert_every_command_fails("comma", &table, refusal);
+        assert_every_command_fails(&table, refusal);
     }
 }
 
@@ -429,15 +347,15 @@ fn characters_with_a_comma_between_them_are_refused() {
 fn a_comment_that_ends_in_a_carriage_return_does_not_hide_a_row() {
     let table = SAMPLE.replace("廣韻\t20\t", "# note\r廣韻\t20\t");
     let refusal = "line 22 is a comment that goes on after a carriage return";
-    assert_every_command_fails("hidden_row", &table, refusal);
-    assert_eq!(answers("crlf", &SAMPLE.replace('\n', "\r\n")), answers("lf", SAMPLE));
+    assert_every_command_fails(&table, refusal);
+    assert_eq!(answers(&SAMPLE.replace('\n', "\r\n")), answers(SAMPLE));
 }
 
 #[test]
 fn a_misspelled_edition_shows_in_the_count_of_rows() {
-    let table = saved("misspelled", &SAMPLE.replace("廣韻\t20\t", "廣韵\t20\t"));
+    let table = SAMPLE.replace("廣韻\t20\t", "廣韵\t20\t");
     let rest: Vec<_> = SAMPLE.lines().filter(|line| !line.contains("\t20\t")).collect();
-    let report = run_on(&saved("row_deleted", &rest.join("\n")), "opening classes").unwrap();
+    let report = run_on(&rest.join("\n"), "opening classes").unwrap();
     assert_eq!(
         run_noting(&table, "opening classes"),
         Ok((report, "Rows: 廣韻 21, 廣韵 1\n".into()))
@@ -473,17 +391,16 @@ fn unless_a_table_is_refused_each_row_is_in_a_class_or_counted_under_another_edi
             .collect();
         let note =
             if counts.len() > 1 { format!("Rows: {}\n", counts.join(", ")) } else { "".into() };
-        match run_noting(&saved("slips", &table), "opening classes") {
+        match run_noting(&table, "opening classes") {
             Ok(answer) => assert_eq!(answer, (classes, note), "{table:?}"),
             Err(error) => assert!(has_slip && error.starts_with("line "), "{table:?}: {error}"),
         }
     }
 }
 
-/// Runs a command on a table in which entry 5's proposal rests on a choice for entry 3.
-fn run_on_layers(name: &str, args: &str) -> Result<String, String> {
-    let table = table_of(&["中 陟 弓", "中 直 仲", "丁 中 莖", "丁 陟 經", "當 丁 浪"]);
-    run_on(&saved(name, &table), &format!("opening {args}"))
+/// Runs a command on just the first five entries, where entry 5's proposal rests on entry 3's choice.
+fn run_on_layers(args: &str) -> Result<String, String> {
+    run_on(&table_of(&crate::accept::LAYERS[..5]), &format!("opening {args}"))
 }
 
 fn too_late(choice: &str) -> String {
@@ -505,19 +422,19 @@ fn a_choice_cannot_undo_one_that_was_typed_before_an_accept() {
         ("中=1 accept 中=9 中=2 classes", "entry 9 isn't a reading of 中\n".into()),
         ("中=1 accept 丁=4@3 classes", "entry 3 doesn't spell this part with 丁\n".into()),
     ] {
-        assert_eq!(run_on_layers("undone", args), Err(refusal), "{args}");
+        assert_eq!(run_on_layers(args), Err(refusal), "{args}");
     }
 }
 
 #[test]
 fn any_other_choice_can_come_before_or_after_an_accept() {
     assert_eq!(
-        run_on_layers("not_undone", "中=1 中=2 accept classes").unwrap(),
+        run_on_layers("中=1 中=2 accept classes").unwrap(),
         "[中#1 丁#4]\n[中#2 丁#3]\n[當#5]\nUnresolved: 丁 in #5 may be read as in #3 or #4\n\
          Not in this edition: 直 陟\n"
     );
     for steps in ["中=1 accept 中=1", "中=1@3 accept 中=2", "中=1 accept 丁=4@5"] {
-        let report = run_on_layers("not_undone", &format!("{steps} classes")).unwrap();
+        let report = run_on_layers(&format!("{steps} classes")).unwrap();
         assert_eq!(report, "[中#1 丁#3 丁#4 當#5]\n[中#2]\nNot in this edition: 直 陟\n");
     }
 }
@@ -527,7 +444,7 @@ fn a_chain_can_meet_at_an_unlisted_speller_and_shows_a_lost_one_as_a_square() {
     for (opening, shown) in [("德", "德"), ("", "□"), ("□", "□")] {
         let table = table_of(&[&format!("東 {opening} 紅"), "同 徒 紅"]);
         assert_eq!(
-            run_on(&saved("unlisted", &table), "ending chain 1 2").unwrap(),
+            run_on(&table, "ending chain 1 2").unwrap(),
             format!(
                 "#1 {shown}紅切 (p. 1) is spelled with 紅, which isn't in this edition\n\
                  #2 徒紅切 (p. 2) is spelled with 紅, which isn't in this edition\n\
@@ -556,7 +473,7 @@ fn an_edition_that_the_table_lacks_is_an_error() {
 #[test]
 fn a_row_whose_id_is_not_a_number_is_refused() {
     let table = SAMPLE.replace("\t20\t", "\t二十\t");
-    assert_every_command_fails("bad_id", &table, "line 22 has a bad id");
+    assert_every_command_fails(&table, "line 22 has a bad id");
 }
 
 #[test]
@@ -591,7 +508,7 @@ fn of_two_mistakes_the_same_one_is_always_named() {
     ] {
         assert_eq!(run(&format!("opening {args}")).unwrap_err(), refusal, "{args}");
     }
-    let table = saved("two_mistakes", &SAMPLE.replace("\t20\t", "\t二十\t"));
+    let table = SAMPLE.replace("\t20\t", "\t二十\t");
     assert_eq!(run_on(&table, "opening hold:y chain 1").unwrap_err(), "line 22 has a bad id\n");
 }
 
@@ -599,7 +516,7 @@ fn of_two_mistakes_the_same_one_is_always_named() {
 fn only_white_space_separates_the_characters_of_a_row() {
     let without = |between: &str| {
         let table = SAMPLE.replace("弓 宮", &format!("弓{between}宮"));
-        run_on(&saved("between", &table), "ending without 6").unwrap()
+        run_on(&table, "ending without 6").unwrap()
     };
     for between in [" ", "\u{3000}"] {
         assert_eq!(
@@ -615,7 +532,7 @@ fn only_white_space_separates_the_characters_of_a_row() {
 
 #[test]
 fn an_accept_that_proposed_nothing_still_keeps_the_choices_before_it() {
-    let table = saved("idle_accept", &table_of(&["中 陟 弓", "中 直 仲", "丁 中 莖"]));
+    let table = table_of(&["中 陟 弓", "中 直 仲", "丁 中 莖"]);
     let advice = run_on(&table, "opening 中=1 propose").unwrap();
     assert_eq!(advice, "Nothing is proposed.\nNothing is open.\n");
     assert_eq!(run_on(&table, "opening 中=1 accept 中=2 classes"), Err(too_late("中=2")));
@@ -624,7 +541,7 @@ fn an_accept_that_proposed_nothing_still_keeps_the_choices_before_it() {
 #[test]
 fn rows_that_share_an_id_are_one_entry_and_are_each_counted() {
     let more = "廣韻\t20\t擋\t丁\t浪\t宕韻 當小韻\t\n\n# note\n集韻\t1\t東\t都\t籠\tp. 1\t東\n";
-    let table = saved("shared_id", &format!("{SAMPLE}{more}"));
+    let table = format!("{SAMPLE}{more}");
     assert_eq!(
         run_noting(&table, "opening without 20").unwrap(),
         ("Before: [擋#20 當#20]\nAfter: \n".into(), "Rows: 廣韻 23, 集韻 1\n".into())
@@ -642,12 +559,12 @@ fn a_choice_for_a_speller_with_one_reading_is_not_shown_as_a_choice() {
 
 #[test]
 fn only_a_line_feed_ends_a_line() {
-    let table = saved("row_and_comment", "廣韻\t1\t東\t德\t紅\tp. 1\r# note\n");
-    let report = run_on(&table, "opening chain 1 1").unwrap();
+    let table = "廣韻\t1\t東\t德\t紅\tp. 1\r# note\n";
+    let report = run_on(table, "opening chain 1 1").unwrap();
     assert_eq!(report, "They meet at #1 德紅切 (p. 1\r# note)\n");
     for line_break in ['\u{B}', '\u{C}', '\u{85}', '\u{2028}', '\u{2029}'] {
         let table = SAMPLE.replace("廣韻\t20\t", &format!("# note{line_break}廣韻\t20\t"));
-        let refusal = run_on(&saved("comment_and_row", &table), "opening without 20").unwrap_err();
+        let refusal = run_on(&table, "opening without 20").unwrap_err();
         assert_eq!(refusal, "entry 20 wasn't gathered\n", "{line_break:?}");
     }
 }

@@ -1,5 +1,6 @@
 //! Reading the demo's table.
 
+use crate::helpers::*;
 use rhyme_report::{report, Database};
 use stet_sound_chains::{stet::BoxError, Entry, EntryId, Grouping, Part, Rhyme};
 
@@ -32,8 +33,6 @@ fn a_row_without_a_character_is_refused() {
     let error = classes("a\t1\t德\t\t\tp. 1\na\t2\t\t德\t\tp. 2", "a", Part::Opening).unwrap_err();
     assert_eq!(error.to_string(), "line 2 has no character");
 }
-
-const SAMPLE: &str = include_str!("../sample.tsv");
 
 /// Returns the sample with one field changed, in every way, along with that row's id.
 fn edited_samples(edit: impl Fn(&str) -> String) -> Vec<(EntryId, String)> {

@@ -1,21 +1,29 @@
 //! Runs the built caller on drawn lists of choices and `accept`s.
 
+use crate::helpers::*;
 use rhyme_report::{report, Database};
-use std::{fs, process::Command};
 use stet_sound_chains::{Choice, EntryId, Grouping, Part};
 
-/// Each entry's character and opening speller, from entry 1. The proposals for 丁 rest on a choice
-/// for entry 3, and entry 6 is one of its own speller's readings.
-const ROWS: [(&str, &str); 8] = [
-    ("中", "陟"),
-    ("中", "直"),
-    ("丁", "中"),
-    ("丁", "陟"),
-    ("當", "丁"),
-    ("丁", "丁"),
-    ("蟲", "中"),
-    ("都", "當"),
+/// The proposals for 丁 rest on a choice for entry 3, and entry 6 is one of its own speller's
+/// readings.
+pub const LAYERS: [&str; 8] = [
+    "中 陟 弓",
+    "中 直 仲",
+    "丁 中 莖",
+    "丁 陟 經",
+    "當 丁 浪",
+    "丁 丁 定",
+    "蟲 中 弓",
+    "都 當 孤",
 ];
+
+fn character_of(entry: i64) -> &'static str {
+    LAYERS[entry as usize - 1].split(' ').next().unwrap()
+}
+
+fn opening_of(entry: i64) -> &'static str {
+    LAYERS[entry as usize - 1].split(' ').nth(1).unwrap()
+}
 
 #[derive(Clone)]
 enum Step {
@@ -33,10 +41,11 @@ fn draw(seed: &mut u64, count: usize) -> usize {
 /// Draws a choice that the library accepts, and returns it with the word for it.
 fn draw_choice(seed: &mut u64) -> (Choice, String) {
     let entry = [3, 3, 5, 6, 7, 8][draw(seed, 6)];
-    let speller = ROWS[entry - 1].1;
-    let readings: Vec<_> = (1..).zip(ROWS).filter(|(_, row)| row.0 == speller).collect();
-    let reading = readings[draw(seed, readings.len())].0;
-    let only_in = (draw(seed, 2) == 0).then_some(EntryId(entry as i64));
+    let speller = opening_of(entry);
+    let readings: Vec<_> =
+        (1..=LAYERS.len() as i64).filter(|&id| character_of(id) == speller).collect();
+    let reading = readings[draw(seed, readings.len())];
+    let only_in = (draw(seed, 2) == 0).then_some(EntryId(entry));
     let word = format!("{speller}={reading}{}", only_in.map_or("".into(), |_| format!("@{entry}")));
     (Choice { speller: speller.into(), reading: EntryId(reading), only_in }, word)
 }
@@ -50,7 +59,7 @@ fn reading_after(steps: &[Step], entry: EntryId) -> Option<(EntryId, bool)> {
             Step::Accept => None,
         });
         choices
-            .filter(|(it, _)| it.speller == ROWS[entry.0 as usize - 1].1 && it.only_in == only_in)
+            .filter(|(it, _)| it.speller == opening_of(entry.0) && it.only_in == only_in)
             .map(|(it, is_typed)| (it.reading, is_typed))
             .next()
     };
@@ -61,7 +70,7 @@ fn reading_after(steps: &[Step], entry: EntryId) -> Option<(EntryId, bool)> {
 fn has_undone_a_choice(steps: &[Step]) -> bool {
     let mut accepts = (0..steps.len()).filter(|&at| matches!(steps[at], Step::Accept));
     accepts.any(|at| {
-        (1..=ROWS.len() as i64).map(EntryId).any(|entry| {
+        (1..=LAYERS.len() as i64).map(EntryId).any(|entry| {
             let Some((then, true)) = reading_after(&steps[..at], entry) else { return false };
             reading_after(steps, entry).map(|(now, _)| now) != Some(then)
         })
@@ -70,23 +79,11 @@ fn has_undone_a_choice(steps: &[Step]) -> bool {
 
 #[test]
 fn no_guess_is_left_behind_and_only_a_choice_that_undoes_another_is_refused() {
-    let rows = (1..).zip(ROWS).map(|(id, row)| format!("a\t{id}\t{}\t{}\t\tp. 1\n", row.0, row.1));
-    let table: String = rows.collect();
-    let path = format!("{}/accept.tsv", env!("CARGO_TARGET_TMPDIR"));
-    fs::write(&path, &table).unwrap();
-    let run = |words: &[String]| {
-        let mut command = Command::new(env!("CARGO_BIN_EXE_rhyme_report"));
-        let output = command.args([&path, "a", "opening"]).args(words).output().unwrap();
-        let text = String::from_utf8([output.stdout, output.stderr].concat()).unwrap();
-        if output.status.success() {
-            Ok(text)
-        } else {
-            Err(text)
-        }
-    };
+    let table = table_of(&LAYERS);
+    let run_words = |words: &[String]| run_on(&table, &format!("opening {}", words.join(" ")));
     let database = Database::parse(&table).unwrap();
-    let characters = database.characters("a").unwrap();
-    let start = Grouping::gather("a", Part::Opening, &characters, &database).unwrap();
+    let characters = database.characters("廣韻").unwrap();
+    let start = Grouping::gather("廣韻", Part::Opening, &characters, &database).unwrap();
 
     let (mut seed, mut refused_count, mut compared_count) = (1, 0, 0);
     for _ in 0..2_000 {
@@ -113,7 +110,7 @@ fn no_guess_is_left_behind_and_only_a_choice_that_undoes_another_is_refused() {
                 words.push(word);
             }
         }
-        let classes = run(&[&words[..], &["classes".into()]].concat());
+        let classes = run_words(&[&words[..], &["classes".into()]].concat());
 
         // The harm, whatever the rule: the classes mustn't depend on which candidates were named.
         if classes.is_ok() && !is_proposal_replaced {
@@ -125,7 +122,7 @@ fn no_guess_is_left_behind_and_only_a_choice_that_undoes_another_is_refused() {
         // The rule, which is the same if the last few choices are given to `effect`.
         let last_few = words.iter().rev().take_while(|&word| word != "accept").count();
         words.insert(words.len() - draw(&mut seed, last_few + 1), "effect".into());
-        for answer in [classes, run(&words)] {
+        for answer in [classes, run_words(&words)] {
             let named = answer.err().map(|error| error.split(" would take").next().unwrap().into());
             assert_eq!(named, refused, "{words:?}");
         }

@@ -1,0 +1,8 @@
+//! The demo's tests. Those of the library as Rust sees it are in ../callbacks.rs and ../size.rs.
+
+mod helpers;
+
+mod accept;
+mod command;
+mod padding;
+mod table;
