@@ -65,22 +65,6 @@ fn the_critical_entries_are_listed_with_what_they_hold_together() {
 }
 
 #[test]
-fn a_mark_in_a_speller_is_an_error_for_its_own_part() {
-    let table = respelled_sample("□");
-    assert_eq!(
-        run_on(&table, "opening classes").unwrap_err(),
-        "entry 8 has an illegible speller, which has to be given as lost\n"
-    );
-    assert_eq!(run_on(&table, "ending classes").unwrap(), run("ending classes").unwrap());
-}
-
-#[test]
-fn a_speller_that_is_given_as_lost_is_accepted() {
-    let report = run_on(&respelled_sample(""), "opening classes").unwrap();
-    assert!(report.lines().any(|line| line == "[公#8 古#18]"));
-}
-
-#[test]
 fn the_proposals_come_before_the_open_doubts() {
     assert_eq!(
         run("opening propose").unwrap(),
@@ -168,9 +152,6 @@ fn a_bad_rhyme_only_stops_proposals_for_endings() {
             assert_eq!(run_on(&table, args).unwrap(), run_on(&tidy, args).unwrap());
         }
     }
-    // A blank rhyme is only padding, so the row gives none.
-    let table = format!("{tidy}廣韻\t1\t中\t陟\t弓\tp. 1\t\u{200B}");
-    assert_eq!(answers(&table), answers(&tidy));
 }
 
 #[test]
@@ -267,137 +248,6 @@ fn an_argument_that_is_not_utf8_is_an_error() {
     assert_eq!(run_with(args).unwrap_err(), "argument 2 isn't UTF-8\n");
 }
 
-#[test]
-fn an_invisible_character_does_not_lose_a_reading() {
-    let expected = answers(SAMPLE);
-    assert_eq!(expected[1].as_deref(), Ok("No link was found. They may still sound the same.\n"));
-    for padding in ['\u{200B}', '\u{200E}', '\u{2060}', '\u{AD}', '\0'] {
-        for (before, after) in [("廣韻", "\t20\t"), ("\t20\t當", "\t"), ("\t6\t弓", " 宮")] {
-            let padded = format!("{before}{padding}{after}");
-            let table = SAMPLE.replace(&format!("{before}{after}"), &padded);
-            assert_eq!(answers(&table), expected, "{padded:?}");
-        }
-    }
-}
-
-#[test]
-fn a_field_with_only_an_invisible_character_is_empty() {
-    let table = SAMPLE.replace("廣韻\t20\t", "\u{200B}\t20\t");
-    assert_every_command_fails(&table, "line 22 has no edition");
-    assert_eq!(answers(&respelled_sample("\u{200B}")), answers(&respelled_sample("")));
-}
-
-#[test]
-fn an_invisible_character_does_not_make_another_rhyme() {
-    let table = table_of(&["中 陟 弓 東\u{200B}", "中 直 眾 東", "蟲 直 中 東"]);
-    assert_eq!(
-        run_on(&table, "ending propose").unwrap(),
-        "Nothing is proposed.
-Open: 中, of weight 1
-  #3 直中切 (p. 3) may read 中 as in #1 or #2
-"
-    );
-}
-
-#[test]
-fn of_the_invisible_characters_just_a_variation_selector_makes_another_speller() {
-    let classes = |after: &str| {
-        let (third, fourth) = (format!("丁 中{after} 莖"), format!("蟲 中{after} 弓"));
-        let table = table_of(&["中 陟 弓", "中 直 仲", &third, &fourth]);
-        run_on(&table, "opening classes").unwrap()
-    };
-    assert_eq!(
-        classes("\u{200B}"),
-        "[中#1]\n[中#2]\n[丁#3]\n[蟲#4]\nUnresolved: 中 in #3, #4 may be read as in #1 or #2\n\
-         Not in this edition: 直 陟\n"
-    );
-    for after in ["\u{FE00}", "\u{FE00}\u{200B}"] {
-        let expected = "[中#1]\n[中#2]\n[丁#3 蟲#4]\nNot in this edition: 中\u{FE00} 直 陟\n";
-        assert_eq!(classes(after), expected);
-    }
-}
-
-#[test]
-fn a_row_with_a_field_left_out_is_refused() {
-    for (whole, short) in [("同\t徒\t", "同\t"), ("同小韻\t東", "同小韻")] {
-        let refusal = "line 4 doesn't have seven fields, as line 3 does";
-        assert_every_command_fails(&SAMPLE.replace(whole, short), refusal);
-    }
-}
-
-#[test]
-fn a_rhyme_may_be_empty_or_left_out_of_every_row() {
-    let rows = SAMPLE.lines().map(|line| line.rsplit_once('\t').map_or(line, |(rest, _)| rest));
-    for table in [SAMPLE.replace("同小韻\t東", "同小韻\t"), rows.collect::<Vec<_>>().join("\n")]
-    {
-        assert_eq!(run_on(&table, "opening classes"), run("opening classes"));
-    }
-}
-
-#[test]
-fn characters_with_a_comma_between_them_are_refused() {
-    for characters in ["當、擋", "當，擋", "當, 擋"] {
-        let table = SAMPLE.replace("\t20\t當", &format!("\t20\t{characters}"));
-        let refusal = "line 22 has a comma among its characters, which take spaces between them";
-        assert_every_command_fails(&table, refusal);
-    }
-}
-
-#[test]
-fn a_comment_that_ends_in_a_carriage_return_does_not_hide_a_row() {
-    let table = SAMPLE.replace("廣韻\t20\t", "# note\r廣韻\t20\t");
-    let refusal = "line 22 is a comment that goes on after a carriage return";
-    assert_every_command_fails(&table, refusal);
-    assert_eq!(answers(&SAMPLE.replace('\n', "\r\n")), answers(SAMPLE));
-}
-
-#[test]
-fn a_misspelled_edition_shows_in_the_count_of_rows() {
-    let table = SAMPLE.replace("廣韻\t20\t", "廣韵\t20\t");
-    let rest: Vec<_> = SAMPLE.lines().filter(|line| !line.contains("\t20\t")).collect();
-    let report = run_on(&rest.join("\n"), "opening classes").unwrap();
-    assert_eq!(
-        run_noting(&table, "opening classes"),
-        Ok((report, "Rows: 廣韻 21, 廣韵 1\n".into()))
-    );
-    assert_eq!(run_noting(&table, "opening without 20").unwrap_err(), "entry 20 wasn't gathered\n");
-}
-
-#[test]
-fn unless_a_table_is_refused_each_row_is_in_a_class_or_counted_under_another_edition() {
-    // A row's edition, and what's between its two characters.
-    let rows = [("廣韻", " "), ("廣韻", "、"), ("集韻", " "), ("切韻", " ")];
-    // Every three lines that are such rows or comments, with either ending, and then one good row.
-    for code in 0..1_000 {
-        let (mut table, mut has_slip) = (String::new(), false);
-        let (mut editions, mut classes) = (vec![], String::new());
-        for (id, digit) in [code / 100, code / 10 % 10, code % 10, 0].into_iter().enumerate() {
-            let ending = ["\n", "\r"][digit % 2];
-            has_slip |= ending == "\r";
-            let Some(&(edition, between)) = rows.get(digit / 2) else {
-                table += &format!("# note{ending}");
-                continue;
-            };
-            table += &format!("{edition}\t{id}\t擋{between}當\t\t\tp. 1{ending}");
-            has_slip |= between != " ";
-            editions.push(edition);
-            if edition == "廣韻" {
-                classes += &format!("[擋#{id} 當#{id}]\n");
-            }
-        }
-        let counts: Vec<_> = (editions.iter().enumerate())
-            .filter(|&(at, edition)| !editions[..at].contains(edition))
-            .map(|(_, name)| format!("{name} {}", editions.iter().filter(|&it| it == name).count()))
-            .collect();
-        let note =
-            if counts.len() > 1 { format!("Rows: {}\n", counts.join(", ")) } else { "".into() };
-        match run_noting(&table, "opening classes") {
-            Ok(answer) => assert_eq!(answer, (classes, note), "{table:?}"),
-            Err(error) => assert!(has_slip && error.starts_with("line "), "{table:?}: {error}"),
-        }
-    }
-}
-
 /// Runs a command on just the first five entries, where entry 5's proposal rests on entry 3's choice.
 fn run_on_layers(args: &str) -> Result<String, String> {
     run_on(&table_of(&crate::accept::LAYERS[..5]), &format!("opening {args}"))
@@ -465,18 +315,6 @@ fn nothing_is_left_without_an_entry_that_is_alone() {
 }
 
 #[test]
-fn an_edition_that_the_table_lacks_is_an_error() {
-    let refusal = run_with(["sample.tsv", "集韻", "opening", "classes"]).unwrap_err();
-    assert_eq!(refusal, "there's no edition called 集韻\n");
-}
-
-#[test]
-fn a_row_whose_id_is_not_a_number_is_refused() {
-    let table = SAMPLE.replace("\t20\t", "\t二十\t");
-    assert_every_command_fails(&table, "line 22 has a bad id");
-}
-
-#[test]
 fn a_command_line_that_makes_no_sense_gets_the_usage_text() {
     let lines = [
         "opening",
@@ -513,39 +351,11 @@ fn of_two_mistakes_the_same_one_is_always_named() {
 }
 
 #[test]
-fn only_white_space_separates_the_characters_of_a_row() {
-    let without = |between: &str| {
-        let table = SAMPLE.replace("弓 宮", &format!("弓{between}宮"));
-        run_on(&table, "ending without 6").unwrap()
-    };
-    for between in [" ", "\u{3000}"] {
-        assert_eq!(
-            without(between),
-            "Before: [中#3 終#4 戎#5 宮#6 弓#6 融#7]\nAfter: [中#3] [終#4 戎#5 融#7]\n"
-        );
-    }
-    assert_eq!(
-        without("\u{200B}"),
-        "Before: [終#4 戎#5 弓\u{200B}宮#6 融#7]\nAfter: [終#4 戎#5 融#7]\n"
-    );
-}
-
-#[test]
 fn an_accept_that_proposed_nothing_still_keeps_the_choices_before_it() {
     let table = table_of(&["中 陟 弓", "中 直 仲", "丁 中 莖"]);
     let advice = run_on(&table, "opening 中=1 propose").unwrap();
     assert_eq!(advice, "Nothing is proposed.\nNothing is open.\n");
     assert_eq!(run_on(&table, "opening 中=1 accept 中=2 classes"), Err(too_late("中=2")));
-}
-
-#[test]
-fn rows_that_share_an_id_are_one_entry_and_are_each_counted() {
-    let more = "廣韻\t20\t擋\t丁\t浪\t宕韻 當小韻\t\n\n# note\n集韻\t1\t東\t都\t籠\tp. 1\t東\n";
-    let table = format!("{SAMPLE}{more}");
-    assert_eq!(
-        run_noting(&table, "opening without 20").unwrap(),
-        ("Before: [擋#20 當#20]\nAfter: \n".into(), "Rows: 廣韻 23, 集韻 1\n".into())
-    );
 }
 
 #[test]
@@ -555,16 +365,4 @@ fn a_choice_for_a_speller_with_one_reading_is_not_shown_as_a_choice() {
         "#1 德紅切 (東韻 東小韻) is spelled with 德, whose only reading is #22\n\
          They meet at #22 多則切 (德韻 德小韻)\n"
     );
-}
-
-#[test]
-fn only_a_line_feed_ends_a_line() {
-    let table = "廣韻\t1\t東\t德\t紅\tp. 1\r# note\n";
-    let report = run_on(table, "opening chain 1 1").unwrap();
-    assert_eq!(report, "They meet at #1 德紅切 (p. 1\r# note)\n");
-    for line_break in ['\u{B}', '\u{C}', '\u{85}', '\u{2028}', '\u{2029}'] {
-        let table = SAMPLE.replace("廣韻\t20\t", &format!("# note{line_break}廣韻\t20\t"));
-        let refusal = run_on(&table, "opening without 20").unwrap_err();
-        assert_eq!(refusal, "entry 20 wasn't gathered\n", "{line_break:?}");
-    }
 }

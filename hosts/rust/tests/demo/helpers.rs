@@ -1,6 +1,8 @@
-//! Makes tables, and runs the built demo on them.
+//! Makes tables, and runs the built demo or its parts on them.
 
+use rhyme_report::{report, Database};
 use std::{ffi::OsStr, fs, process::Command, thread};
+use stet_sound_chains::{stet::BoxError, Entry, EntryId, Grouping, Part};
 
 pub const SAMPLE: &str = include_str!("../../sample.tsv");
 
@@ -32,6 +34,25 @@ pub fn rhymed_table() -> String {
 /// Returns the sample with another opening speller for entry 8.
 pub fn respelled_sample(speller: &str) -> String {
     SAMPLE.replace("\t8\t公\t古\t", &format!("\t8\t公\t{speller}\t"))
+}
+
+/// Returns the sample with one field changed, in every way, along with that row's id.
+pub fn edited_samples(edit: impl Fn(&str) -> String) -> Vec<(EntryId, String)> {
+    let lines: Vec<&str> = SAMPLE.lines().collect();
+    let mut samples = vec![];
+    for (row, line) in lines.iter().enumerate().filter(|(_, line)| !line.starts_with('#')) {
+        let fields: Vec<&str> = line.split('\t').collect();
+        for column in 0..fields.len() {
+            let edited = replaced(&fields, column, &edit(fields[column])).join("\t");
+            let id = EntryId(fields[1].parse().unwrap());
+            samples.push((id, replaced(&lines, row, &edited).join("\n")));
+        }
+    }
+    samples
+}
+
+fn replaced<'a>(items: &[&'a str], at: usize, item: &'a str) -> Vec<&'a str> {
+    [&items[..at], &[item], &items[at + 1..]].concat()
 }
 
 /// Returns what the demo prints for the sample, or its error. `args` begins with the part.
@@ -80,4 +101,17 @@ pub fn assert_every_command_fails(table: &str, refusal: &str) {
     for answer in answers(table) {
         assert_eq!(answer, Err(format!("{refusal}\n")));
     }
+}
+
+/// Returns the report of an edition's classes, without starting the demo.
+pub fn classes(table: &str, edition: &str, part: Part) -> Result<String, BoxError> {
+    let database = Database::parse(table)?;
+    report::classes(&Grouping::gather(edition, part, &database.characters(edition)?, &database)?)
+}
+
+/// Returns an entry of the edition 廣韻, as the library gathers it.
+pub fn entry(database: &Database, id: EntryId) -> Result<Option<Entry>, BoxError> {
+    let grouping =
+        Grouping::gather("廣韻", Part::Opening, &database.characters("廣韻")?, database)?;
+    Ok(grouping.entry(id)?)
 }

@@ -1,10 +1,120 @@
-//! The demo's padding is just what the library calls blank, of all the characters there are.
+//! Padding in the demo's table: some cases first, and then every character that there is.
 
+use crate::helpers::*;
 use rhyme_report::Database;
 use std::{collections::BTreeMap, sync::LazyLock};
 use stet_sound_chains::{
     stet, stet::BoxError, BadEntry, Dictionary, Entry, EntryId, Grouping, Part, Rhyme,
 };
+
+#[test]
+fn a_byte_order_mark_does_not_hide_the_first_row() {
+    let table = "\u{FEFF}a\t1\t當\t\t\tp. 1\na\t2\t當\t\t\tp. 2\na\t3\t都\t當\t\tp. 3";
+    assert_eq!(
+        classes(table, "a", Part::Opening).unwrap(),
+        "[當#1]\n[當#2]\n[都#3]\nUnresolved: 當 in #3 may be read as in #1 or #2\n"
+    );
+}
+
+#[test]
+fn a_space_after_a_speller_does_not_hide_its_readings() {
+    let table = "a\t1\t當\t當 \t\tp. 1\na\t2\t當\t當 \t\tp. 2";
+    assert_eq!(
+        classes(table, "a", Part::Opening).unwrap(),
+        "[當#1]\n[當#2]\nUnresolved: 當 in #1, #2 may be read as in #1 or #2\n"
+    );
+}
+
+#[test]
+fn padding_around_any_field_changes_nothing() {
+    let tidy = Database::parse(SAMPLE).unwrap();
+    let expected = classes(SAMPLE, "廣韻", Part::Opening).unwrap();
+    let pads = [" ", "\u{200B}", "\u{200E}", "\u{2060}", "\u{AD}", "\0"];
+    let one_sided = pads.into_iter().flat_map(|pad| [(pad, ""), ("", pad)]);
+    for (before, after) in one_sided.chain([("\u{3000}", "\u{A0}"), ("\u{FEFF}", "\r")]) {
+        for (id, table) in edited_samples(|field| format!("{before}{field}{after}")) {
+            let database = Database::parse(&table).unwrap();
+            assert_eq!(entry(&database, id).unwrap(), entry(&tidy, id).unwrap());
+            assert_eq!(database.rhymes("廣韻").unwrap(), tidy.rhymes("廣韻").unwrap());
+            assert_eq!(classes(&table, "廣韻", Part::Opening).unwrap(), expected);
+        }
+        assert_eq!(classes(&format!("{before}{SAMPLE}"), "廣韻", Part::Opening).unwrap(), expected);
+    }
+}
+
+#[test]
+fn an_invisible_character_does_not_lose_a_reading() {
+    let expected = answers(SAMPLE);
+    assert_eq!(expected[1].as_deref(), Ok("No link was found. They may still sound the same.\n"));
+    for padding in ['\u{200B}', '\u{200E}', '\u{2060}', '\u{AD}', '\0'] {
+        for (before, after) in [("廣韻", "\t20\t"), ("\t20\t當", "\t"), ("\t6\t弓", " 宮")] {
+            let padded = format!("{before}{padding}{after}");
+            let table = SAMPLE.replace(&format!("{before}{after}"), &padded);
+            assert_eq!(answers(&table), expected, "{padded:?}");
+        }
+    }
+}
+
+#[test]
+fn a_field_with_only_an_invisible_character_is_empty() {
+    let table = SAMPLE.replace("廣韻\t20\t", "\u{200B}\t20\t");
+    assert_every_command_fails(&table, "line 22 has no edition");
+    assert_eq!(answers(&respelled_sample("\u{200B}")), answers(&respelled_sample("")));
+}
+
+#[test]
+fn an_invisible_character_does_not_make_another_rhyme() {
+    let table = table_of(&["中 陟 弓 東\u{200B}", "中 直 眾 東", "蟲 直 中 東"]);
+    assert_eq!(
+        run_on(&table, "ending propose").unwrap(),
+        "Nothing is proposed.
+Open: 中, of weight 1
+  #3 直中切 (p. 3) may read 中 as in #1 or #2
+"
+    );
+}
+
+#[test]
+fn a_blank_rhyme_is_only_padding_so_its_row_gives_none() {
+    let table = format!("{}廣韻\t1\t中\t陟\t弓\tp. 1\t\u{200B}", rhymed_table());
+    assert_eq!(answers(&table), answers(&rhymed_table()));
+}
+
+#[test]
+fn of_the_invisible_characters_just_a_variation_selector_makes_another_speller() {
+    let classes = |after: &str| {
+        let (third, fourth) = (format!("丁 中{after} 莖"), format!("蟲 中{after} 弓"));
+        let table = table_of(&["中 陟 弓", "中 直 仲", &third, &fourth]);
+        run_on(&table, "opening classes").unwrap()
+    };
+    assert_eq!(
+        classes("\u{200B}"),
+        "[中#1]\n[中#2]\n[丁#3]\n[蟲#4]\nUnresolved: 中 in #3, #4 may be read as in #1 or #2\n\
+         Not in this edition: 直 陟\n"
+    );
+    for after in ["\u{FE00}", "\u{FE00}\u{200B}"] {
+        let expected = "[中#1]\n[中#2]\n[丁#3 蟲#4]\nNot in this edition: 中\u{FE00} 直 陟\n";
+        assert_eq!(classes(after), expected);
+    }
+}
+
+#[test]
+fn only_white_space_separates_the_characters_of_a_row() {
+    let without = |between: &str| {
+        let table = SAMPLE.replace("弓 宮", &format!("弓{between}宮"));
+        run_on(&table, "ending without 6").unwrap()
+    };
+    for between in [" ", "\u{3000}"] {
+        assert_eq!(
+            without(between),
+            "Before: [中#3 終#4 戎#5 宮#6 弓#6 融#7]\nAfter: [中#3] [終#4 戎#5 融#7]\n"
+        );
+    }
+    assert_eq!(
+        without("\u{200B}"),
+        "Before: [終#4 戎#5 弓\u{200B}宮#6 融#7]\nAfter: [終#4 戎#5 融#7]\n"
+    );
+}
 
 /// A dictionary whose one entry is cited by whatever character is asked about.
 struct Echo;
