@@ -10,7 +10,7 @@ pub fn unpadded(text: &str) -> &str {
     &text[..end + selector.map_or(0, char::len_utf8)]
 }
 
-/// tests/padding.rs checks that this agrees with the library for every character.
+/// tests/demo/padding.rs checks that this agrees with the library for every character.
 fn is_blank(character: char) -> bool {
     character.is_whitespace() || character.is_control() || is_default_ignorable(character)
 }

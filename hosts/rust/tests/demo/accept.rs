@@ -1,4 +1,4 @@
-//! Runs the built caller on drawn lists of choices and `accept`s.
+//! `accept`, and the choices that may follow it: some cases first, and then drawn command lines.
 
 use crate::helpers::*;
 use rhyme_report::{report, Database};
@@ -6,7 +6,7 @@ use stet_sound_chains::{Choice, EntryId, Grouping, Part};
 
 /// The proposals for 丁 rest on a choice for entry 3, and entry 6 is one of its own speller's
 /// readings.
-pub const LAYERS: [&str; 8] = [
+const LAYERS: [&str; 8] = [
     "中 陟 弓",
     "中 直 仲",
     "丁 中 莖",
@@ -16,6 +16,82 @@ pub const LAYERS: [&str; 8] = [
     "蟲 中 弓",
     "都 當 孤",
 ];
+
+/// Runs a command on just the first five of those entries.
+fn run_on_layers(args: &str) -> Result<String, String> {
+    run_on(&table_of(&LAYERS[..5]), &format!("opening {args}"))
+}
+
+fn too_late(choice: &str) -> String {
+    format!(
+        "{choice} would take away a reading that was chosen before an accept, \
+         so put it before the first accept\n"
+    )
+}
+
+#[test]
+fn accept_makes_the_proposals() {
+    assert_eq!(run("opening accept classes").unwrap(), run("opening 中=3@16 classes").unwrap());
+    assert_ne!(run("opening accept classes").unwrap(), run("opening classes").unwrap());
+    let table = rhymed_table();
+    assert_eq!(
+        run_on(&table, "ending accept classes").unwrap(),
+        run_on(&table, "ending 中=1@3 中=2@4 classes").unwrap()
+    );
+}
+
+#[test]
+fn accept_sees_just_the_choices_before_it() {
+    let chain = |choices: &str| run(&format!("opening {choices} chain 16 21")).unwrap();
+    assert_ne!(chain("中=3"), chain("中=19"));
+    assert_eq!(chain("中=19 accept"), chain("中=19"));
+    assert_eq!(chain("accept 中=19@16"), chain("中=19"));
+    // What was accepted is a choice for one entry, and so outranks a choice for all.
+    assert_eq!(chain("accept 中=19"), chain("中=3"));
+
+    // The typed choice puts both readings of 丁 in one class, which settles entry 20.
+    let table = SAMPLE.replace("\t15\t當\t都", "\t15\t當\t陟");
+    let classes = |choices: &str| run_on(&table, &format!("opening {choices} classes")).unwrap();
+    assert_eq!(classes("accept 當=15@17 accept"), classes("中=3 當=15 丁=16"));
+    assert_eq!(classes("accept 當=15@17"), classes("中=3 當=15@17"));
+}
+
+#[test]
+fn a_choice_cannot_undo_one_that_was_typed_before_an_accept() {
+    for (args, refusal) in [
+        ("中=1 accept 中=2 classes", too_late("中=2")),
+        ("中=1 accept effect 中=2", too_late("中=2")),
+        ("中=1 accept 中=2@3 classes", too_late("中=2@3")),
+        // Each choice is judged in turn, so a later one can't make up for it, or be named first.
+        ("中=1 accept 中=2 中=1 classes", too_late("中=2")),
+        ("中=1 accept 中=2 中=9 classes", too_late("中=2")),
+        ("中=1 accept 中=9 中=2 classes", "entry 9 isn't a reading of 中\n".into()),
+        ("中=1 accept 丁=4@3 classes", "entry 3 doesn't spell this part with 丁\n".into()),
+    ] {
+        assert_eq!(run_on_layers(args), Err(refusal), "{args}");
+    }
+}
+
+#[test]
+fn an_accept_that_proposed_nothing_still_keeps_the_choices_before_it() {
+    let table = table_of(&["中 陟 弓", "中 直 仲", "丁 中 莖"]);
+    let advice = run_on(&table, "opening 中=1 propose").unwrap();
+    assert_eq!(advice, "Nothing is proposed.\nNothing is open.\n");
+    assert_eq!(run_on(&table, "opening 中=1 accept 中=2 classes"), Err(too_late("中=2")));
+}
+
+#[test]
+fn any_other_choice_can_come_before_or_after_an_accept() {
+    assert_eq!(
+        run_on_layers("中=1 中=2 accept classes").unwrap(),
+        "[中#1 丁#4]\n[中#2 丁#3]\n[當#5]\nUnresolved: 丁 in #5 may be read as in #3 or #4\n\
+         Not in this edition: 直 陟\n"
+    );
+    for steps in ["中=1 accept 中=1", "中=1@3 accept 中=2", "中=1 accept 丁=4@5"] {
+        let report = run_on_layers(&format!("{steps} classes")).unwrap();
+        assert_eq!(report, "[中#1 丁#3 丁#4 當#5]\n[中#2]\nNot in this edition: 直 陟\n");
+    }
+}
 
 fn character_of(entry: i64) -> &'static str {
     LAYERS[entry as usize - 1].split(' ').next().unwrap()

@@ -3,6 +3,9 @@
 mod helpers;
 
 mod accept;
-mod command;
+mod command_line;
+mod holds;
 mod padding;
+mod proposals;
+mod reports;
 mod table;
