@@ -1,6 +1,6 @@
 // Which choices follow without a guess, and which of the other doubts matter most.
 
-part proofs/proposals
+part proofs/proposals, proofs/weights
 
 import ./classes { count_classes }
 import ./dictionary { EntryId }

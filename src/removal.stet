@@ -2,7 +2,7 @@
 // of its characters lose the rest of the class. They stay together, as if they shared an unlisted
 // speller, unless that character still has several readings.
 
-part proofs/pieces, proofs/sizes, proofs/ways, proofs/weights
+part proofs/pieces, proofs/sizes, proofs/subtrees, proofs/ways
 
 import ./classes { Class, Effect, count_classes, into_classes, is_grouped_by, lists_once }
 import ./dictionary { Entry, EntryId }
@@ -114,7 +114,7 @@ pub fn find_critical(survey: Survey, forest: Forest) -> List<CriticalEntry> {
   claim are_critical(result, survey, forest)
 
   looped = forest.looped_nodes()
-  weights = weigh(survey, forest, looped)
+  subtree_sizes = count_subtrees(survey, forest, looped)
   class_sizes = count_classes(survey, forest)
   users_of = users_of_entries(survey, forest)
 
@@ -133,9 +133,9 @@ pub fn find_critical(survey: Survey, forest: Forest) -> List<CriticalEntry> {
       }
     }
 
-    onward = class_sizes[forest.root(:entry(id))] - weights[:entry(id)]
+    onward = class_sizes[forest.root(:entry(id))] - subtree_sizes[:entry(id)]
     proof onward_is_the_rest(Removal { removed: id, survey, forest })
-    pieces = count_pieces(id, users, onward, survey, forest, looped, weights)
+    pieces = count_pieces(id, users, onward, survey, forest, looped, subtree_sizes)
     proof split_has_several_pieces(Removal { removed: id, survey, forest }, pieces)
     if pieces.size > 1 {
       sizes = largest_first(pieces)
@@ -155,7 +155,7 @@ pub fn find_critical(survey: Survey, forest: Forest) -> List<CriticalEntry> {
 
 // Returns the size of each piece, under the dead end where its entries' way to the removed one now
 // stops, or under none if they didn't lead there. `onward` counts those of the class that aren't in
-// its weight.
+// its subtree.
 fn count_pieces(
   removed: EntryId,
   users: [EntryId],
@@ -163,13 +163,13 @@ fn count_pieces(
   survey: Survey,
   forest: Forest,
   looped: Set<Node>,
-  weights: Map<Node, Int>,
+  subtree_sizes: Map<Node, Int>,
 ) -> Map<Node?, Int> {
   spec removal = Removal { removed, survey, forest }
 
   proved require removal.is_spelled(), are_users(users, removed, forest), onward == removal.onward()
   proved require every node: Node { looped.has(node) == forest.is_looped(node) }
-  proved require are_weights(weights, survey, forest)
+  proved require are_subtree_sizes(subtree_sizes, survey, forest)
   claim removal.has_pieces(result)
 
   var pieces = Map<Node?, Int>()
@@ -182,14 +182,14 @@ fn count_pieces(
     prove every way: Node? {
       removal.size_through(users[..at + 1], way)
         == removal.size_through(users[..at], way)
-          + if way == removal.way_through(:entry(user)) { removal.user_weight(user) } else { 0 }
+          + if way == removal.way_through(:entry(user)) { removal.size_behind(user) } else { 0 }
     } by {
-      user_adds_its_weight(removal, users, at, way)
+      user_adds_its_entries(removal, users, at, way)
     }
 
     // If the entry is on a loop, the entries that its own link leads to come back to it through one
     // of its characters. Otherwise they're a piece by themselves.
-    added = if looped.has(:entry(user)) { onward } else { weights[:entry(user)] }
+    added = if looped.has(:entry(user)) { onward } else { subtree_sizes[:entry(user)] }
     pieces.get_or_insert(dead_end(user, survey), 0) += added
   }
 
@@ -210,47 +210,50 @@ fn largest_first(pieces: Map<Node?, Int>) -> List<Int> {
   sizes
 }
 
-// Counts the entries that lead to each entry without following a link of a loop, including itself.
-fn weigh(survey: Survey, forest: Forest, looped: Set<Node>) -> Map<Node, Int> {
+// Counts each entry's subtree: itself, and those that lead to it without following a link of a
+// loop.
+fn count_subtrees(survey: Survey, forest: Forest, looped: Set<Node>) -> Map<Node, Int> {
   spec ids = survey.entries.keys()
 
   proved require are_spelled(forest.links, survey)
   proved require every node: Node { looped.has(node) == forest.is_looped(node) }
-  claim are_weights(result, survey, forest)
+  claim are_subtree_sizes(result, survey, forest)
 
-  var weights = Map.of(survey.entries.keys(), id => (Node.entry(id), 1))
+  var subtree_sizes = Map.of(survey.entries.keys(), id => (Node.entry(id), 1))
   order = forest.deepest_first()
-  prove every id, _ in survey.entries { weight_through([], forest, ids, :entry(id)) == 1 } by {
-    weight_starts_at_one(forest, ids, id)
+  prove every id, _ in survey.entries {
+    subtree_size_through([], forest, ids, :entry(id)) == 1
+  } by {
+    subtree_starts_at_one(forest, ids, id)
   }
 
   for at, node in order {
     invariant every id, _ in survey.entries {
-      weights.get(:entry(id)) is some(so_far)
-        and so_far == weight_through(order[..at], forest, ids, :entry(id))
+      subtree_sizes.get(:entry(id)) is some(so_far)
+        and so_far == subtree_size_through(order[..at], forest, ids, :entry(id))
     }
 
-    proof weight_is_ready(order, at, forest, ids)
+    proof subtree_is_ready(order, at, forest, ids)
     prove every id, _ in survey.entries {
-      weight_through(order[..at + 1], forest, ids, :entry(id))
-        == weight_through(order[..at], forest, ids, :entry(id))
-          + if hangs_on(forest, node, :entry(id)) { weight(forest, ids, node) } else { 0 }
+      subtree_size_through(order[..at + 1], forest, ids, :entry(id))
+        == subtree_size_through(order[..at], forest, ids, :entry(id))
+          + if hangs_on(forest, node, :entry(id)) { subtree_size(forest, ids, node) } else { 0 }
     } by {
-      weight_is_passed_on(order, at, forest, ids, :entry(id))
+      subtree_is_passed_on(order, at, forest, ids, :entry(id))
     }
 
     proof loop_goes_on(forest, node)
     target = forest.links[node]
-    if target is :entry(_) and not looped.has(node) { weights[target] += weights[node] }
+    if target is :entry(_) and not looped.has(node) { subtree_sizes[target] += subtree_sizes[node] }
   }
 
   prove every id, _ in survey.entries {
-    weight_through(order, forest, ids, :entry(id)) == weight(forest, ids, :entry(id))
+    subtree_size_through(order, forest, ids, :entry(id)) == subtree_size(forest, ids, :entry(id))
   } by {
-    weight_is_complete(order, forest, ids, :entry(id))
+    subtree_is_complete(order, forest, ids, :entry(id))
   }
 
-  weights
+  subtree_sizes
 }
 
 // Returns the entries that link to each entry, for those that have any.

@@ -1,5 +1,5 @@
 // Shows that an entry's piece depends only on where its way to the removed entry now stops, and
-// that the weights count the entries that came each way.
+// that the subtrees count the entries that came each way.
 
 part of removal
 
@@ -170,13 +170,18 @@ spec fn Removal.onward(self) -> Int {
 }
 
 proof fn onward_is_the_rest(removal: Removal) {
-  claim removal.onward() + weight(removal.forest, removal.ids(), removal.node())
+  claim removal.onward() + subtree_size(removal.forest, removal.ids(), removal.node())
     == removal.ids()
       .count(id => removal.forest.root(:entry(id)) == removal.forest.root(removal.node()))
 }
 
-spec fn Removal.user_weight(self, user: EntryId) -> Int {
-  if @forest.is_looped(:entry(user)) { @onward() } else { weight(@forest, @ids(), :entry(user)) }
+// Counts the entries that lead to the removed one through this user of it.
+spec fn Removal.size_behind(self, user: EntryId) -> Int {
+  if @forest.is_looped(:entry(user)) {
+    @onward()
+  } else {
+    subtree_size(@forest, @ids(), :entry(user))
+  }
 }
 
 spec fn Removal.came_through(self, users: [EntryId], id: EntryId) -> Bool {
@@ -192,9 +197,9 @@ proof fn nothing_is_counted_yet(removal: Removal) {
   claim every way: Node? { removal.size_through([], way) == 0 }
 }
 
-proof fn weight_counts_the_gate(removal: Removal, user: EntryId) {
+proof fn entries_behind_have_the_gate(removal: Removal, user: EntryId) {
   require removal.forest.links.get(:entry(user)) == removal.node()
-  claim removal.user_weight(user)
+  claim removal.size_behind(user)
     == removal.ids().count(id => removal.leaves(id) and removal.gate(id) == Node.entry(user))
 
   node = Node.entry(user)
@@ -229,12 +234,12 @@ proof fn counts_add(
   claim ids.count(whole) == ids.count(one) + ids.count(other)
 }
 
-proof fn user_adds_its_weight(removal: Removal, users: [EntryId], at: Int, way: Node?) {
+proof fn user_adds_its_entries(removal: Removal, users: [EntryId], at: Int, way: Node?) {
   require 0 <= at < users.size, are_users(users, removal.removed, removal.forest)
   claim removal.size_through(users[..at + 1], way)
     == removal.size_through(users[..at], way)
       + if way == removal.way_through(:entry(users[at])) {
-        removal.user_weight(users[at])
+        removal.size_behind(users[at])
       } else {
         0
       }
@@ -244,7 +249,7 @@ proof fn user_adds_its_weight(removal: Removal, users: [EntryId], at: Int, way: 
   after = users[..at + 1]
   prove not before.has(user)
   if way == removal.way_through(:entry(user)) {
-    weight_counts_the_gate(removal, user)
+    entries_behind_have_the_gate(removal, user)
     counts_add(
       removal.ids(),
       id => removal.came_through(after, id) and removal.way(id) == way,

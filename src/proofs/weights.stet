@@ -1,104 +1,86 @@
-// Says which entries a node's weight counts, and shows that adding weights from the deepest node
-// upward counts each of them once.
+// Shows that adding up the sizes of an open speller's classes gives its weight, whichever
+// candidates the proposals name.
 
-part of removal
+part of advice
 
-// The node's link leads toward its root, and isn't part of a loop.
-spec fn is_hanging(forest: Forest, node: Node) -> Bool {
-  forest.depth(node) > 0 and not forest.is_looped(node)
+spec fn sum_of_sizes(doubts: [Doubt], survey: Survey, forest: Forest) -> Int {
+  doubts.sum(
+    doubt => survey.entries.keys()
+      .count(id => forest.root(:entry(id)) == forest.root(:entry(doubt.entry.id)))
+  )
 }
 
-spec fn hangs_on(forest: Forest, node: Node, above: Node) -> Bool {
-  is_hanging(forest, node) and forest.links.get(node) == above
-}
-
-// Returns the last node on the way from `node` to `above`, if there's a way that avoids loops.
-spec fn branch(forest: Forest, node: Node, above: Node) -> Node? {
-  claim if result is some(last) {
-    hangs_on(forest, last, above)
-      and forest.depth(node) > forest.depth(above)
-      and forest.root(node) == forest.root(above)
+proof fn sizes_add_up(doubts: [Doubt], survey: Survey, forest: Forest) {
+  require doubts.all_distinct(doubt => doubt.entry.id)
+  require every doubt in doubts {
+    forest.root(:entry(doubt.entry.id)) == :entry(doubt.entry.id)
   }
 
-  decreases forest.depth(node)
+  claim sum_of_sizes(doubts, survey, forest) == weight_of(doubts, survey, forest)
+  decreases doubts.size
 
-  if not is_hanging(forest, node) { return none }
-  next = try forest.links.get(node)
-  if next == above { node } else { branch(forest, next, above) }
-}
-
-spec fn is_below(forest: Forest, id: EntryId, above: Node) -> Bool {
-  above == :entry(id) or branch(forest, :entry(id), above) is not none
-}
-
-spec fn weight(forest: Forest, ids: [EntryId], node: Node) -> Int {
-  opaque
-  ids.count(id => is_below(forest, id, node))
-}
-
-spec fn are_weights(weights: Map<Node, Int>, survey: Survey, forest: Forest) -> Bool {
-  every id, _ in survey.entries {
-    weights.get(:entry(id)) is some(found)
-      and found == weight(forest, survey.entries.keys(), :entry(id))
+  if doubts.last() is some(last) {
+    rest = doubts[..doubts.size - 1]
+    sizes_add_up(rest, survey, forest)
   }
 }
 
-spec fn comes_through(done: [Node], forest: Forest, id: EntryId, above: Node) -> Bool {
-  above == :entry(id) or (branch(forest, :entry(id), above) is some(last) and done.has(last))
-}
-
-// The part of a weight that has been added once the nodes of `done` have passed theirs on.
-spec fn weight_through(done: [Node], forest: Forest, ids: [EntryId], node: Node) -> Int {
-  opaque
-  ids.count(id => comes_through(done, forest, id, node))
-}
-
-proof fn branches_are_apart(forest: Forest, node: Node, last: Node, above: Node) {
-  require hangs_on(forest, last, above)
-  claim (branch(forest, node, above) == last)
-    == (node == last or branch(forest, node, last) is not none)
-  decreases forest.depth(node)
-
-  if is_hanging(forest, node) { branches_are_apart(forest, forest.links[node], last, above) }
-}
-
-proof fn weight_starts_at_one(forest: Forest, ids: [EntryId], id: EntryId) {
-  require ids.all_distinct(it => it), ids.has(id)
-  claim weight_through([], forest, ids, :entry(id)) == 1
-}
-
-proof fn weight_is_complete(done: [Node], forest: Forest, ids: [EntryId], above: Node) {
-  require every node, _ in forest.links {
-    if hangs_on(forest, node, above) { done.has(node) }
+proof fn weight_follows_the_classes(
+  doubts: [Doubt],
+  survey: Survey,
+  first: Forest,
+  second: Forest,
+) {
+  require every a: EntryId {
+    every b: EntryId { first.joins(a, b) == second.joins(a, b) }
   }
 
-  claim weight_through(done, forest, ids, above) == weight(forest, ids, above)
+  claim weight_of(doubts, survey, first) == weight_of(doubts, survey, second)
 }
 
-// Whatever hangs on a node is deeper, and so has had its turn.
-proof fn weight_is_ready(order: [Node], at: Int, forest: Forest, ids: [EntryId]) {
-  require 0 <= at < order.size, order.sorted((a, b) => forest.depth(a) > forest.depth(b))
-  require every node, _ in forest.links { order.has(node) }
-  claim weight_through(order[..at], forest, ids, order[at]) == weight(forest, ids, order[at])
+proof fn open_is_ranked(
+  advice: Advice,
+  before: Evidence,
+  after: Evidence,
+  rhymes: [Rhyme],
+  held: [EntryId],
+  old_forest: Forest,
+  new_forest: Forest,
+) {
+  require advice.lists_the_doubts(before, rhymes), advice.has_right_rounds(old_forest, held)
+  require every proposal in advice.proposals { proposal.names_the_lowest() }
+  require identical(after.survey, before.survey),
+    has_choices_added(after.choices, before.choices, advice.choices())
+  require are_targets(old_forest.links, before), are_targets(new_forest.links, after)
+  require advice.open.sorted((a, b) => a.weight > b.weight)
+  require every it in advice.open {
+    it.weight == sum_of_sizes(it.doubts, before.survey, new_forest)
+  }
 
-  weight_is_complete(order[..at], forest, ids, order[at])
-}
+  claim advice.is_ranked(before.survey, old_forest)
 
-proof fn weight_is_passed_on(order: [Node], at: Int, forest: Forest, ids: [EntryId], above: Node) {
-  require 0 <= at < order.size, order.all_distinct(node => node)
-  claim weight_through(order[..at + 1], forest, ids, above)
-    == weight_through(order[..at], forest, ids, above)
-      + if hangs_on(forest, order[at], above) { weight(forest, ids, order[at]) } else { 0 }
-
-  node = order[at]
-  before = order[..at]
-  after = order[..at + 1]
-  prove every other: Node { after.has(other) == (before.has(other) or other == node) }
-  if hangs_on(forest, node, above) {
-    prove every id in ids {
-      (branch(forest, :entry(id), above) == node) == is_below(forest, id, node)
-    } by {
-      branches_are_apart(forest, :entry(id), node, above)
+  links_are_made(advice, advice.choices(), before, after, rhymes, old_forest, new_forest)
+  prove every it in advice.open {
+    every doubt in it.doubts {
+      new_forest.root(:entry(doubt.entry.id)) == :entry(doubt.entry.id)
     }
+  } by {
+    doubt_is_gathered(doubt, before, rhymes)
+    prove advice.is_open(doubt.entry.id)
+    doubt_has_no_link(doubt.entry.id, after, new_forest.links)
+    dead_end_is_a_root(new_forest, :entry(doubt.entry.id))
+  }
+
+  prove every other: Forest {
+    every it in advice.open {
+      if advice.is_made(old_forest, other) {
+        it.weight == weight_of(it.doubts, before.survey, other)
+      }
+    }
+  } by {
+    sizes_add_up(it.doubts, before.survey, new_forest)
+    any_candidates_join_as_much(advice, held, old_forest, new_forest, other)
+    any_candidates_join_as_much(advice, held, old_forest, other, new_forest)
+    weight_follows_the_classes(it.doubts, before.survey, new_forest, other)
   }
 }
