@@ -95,7 +95,7 @@ pub spec fn Advice.leads_to(self, done: Int, before: Forest, after: Forest) -> B
 
 // Each of those entries is then in the class of all its candidates. Of the other doubts, just the
 // next round's have candidates that are all in one class, unless they're held.
-spec fn Advice.fits(self, done: Int, after: Forest, held: [EntryId]) -> Bool {
+spec fn Advice.is_right_in(self, done: Int, after: Forest, held: [EntryId]) -> Bool {
   (every it in @proposals {
     if it.round <= done {
       every candidate in it.doubt.candidates { after.joins(it.doubt.entry.id, candidate) }
@@ -115,13 +115,13 @@ pub spec fn Advice.has_right_rounds(self, before: Forest, held: [EntryId]) -> Bo
     and @proposals.sorted((a, b) => a.round < b.round)
     and every done: Int {
       every after: Forest {
-        if done >= 0 and @leads_to(done, before, after) { @fits(done, after, held) }
+        if done >= 0 and @leads_to(done, before, after) { @is_right_in(done, after, held) }
       }
     }
 }
 
 // `after` has the links of `before`, and those of every round.
-pub spec fn Advice.is_made(self, before: Forest, after: Forest) -> Bool {
+pub spec fn Advice.finally_leads_to(self, before: Forest, after: Forest) -> Bool {
   @leads_to(Int.max_value(), before, after)
 }
 
@@ -144,7 +144,7 @@ spec fn weight_of(doubts: [Doubt], survey: Survey, forest: Forest) -> Int {
 pub spec fn Advice.is_ranked(self, survey: Survey, before: Forest) -> Bool {
   opaque
   @open.sorted((a, b) => a.weight > b.weight) and every after: Forest {
-    if @is_made(before, after) {
+    if @finally_leads_to(before, after) {
       every it in @open { it.weight == weight_of(it.doubts, survey, after) }
     }
   }

@@ -13,7 +13,7 @@ import ./survey { Survey }
 pub spec data Schedule { forest: Forest, doubts: [Doubt], held: Set<EntryId>, rounds: [Int?] }
 
 // The doubt at this position has had its proposal, once `done` rounds are over.
-pub spec fn Schedule.is_made(self, at: Int, done: Int) -> Bool {
+pub spec fn Schedule.is_proposed_by(self, at: Int, done: Int) -> Bool {
   @rounds.get(at) is some(some(round)) and round <= done
 }
 
@@ -21,26 +21,27 @@ pub spec fn Schedule.is_made(self, at: Int, done: Int) -> Bool {
 pub spec fn Schedule.is_followed(self, done: Int, after: Forest) -> Bool {
   (every node, target in @forest.links { after.links.get(node) == target })
     and every at in 0..@doubts.size {
-      if @is_made(at, done) { @doubts[at].is_linked_in(after) }
+      if @is_proposed_by(at, done) { @doubts[at].is_linked_in(after) }
     }
 }
 
 // It has those links, and no others.
 pub spec fn Schedule.leads_to(self, done: Int, after: Forest) -> Bool {
   @is_followed(done, after) and every node, _ in after.links {
-    @forest.links.has(node)
-      or any at in 0..@doubts.size { @is_made(at, done) and node == :entry(@doubts[at].entry.id) }
+    @forest.links.has(node) or any at in 0..@doubts.size {
+      @is_proposed_by(at, done) and node == :entry(@doubts[at].entry.id)
+    }
   }
 }
 
 // A doubt that was proposed is then in the class of all its candidates. Of the others, the next
 // round has just those that aren't held and whose candidates are in one class.
-pub spec fn Schedule.fits(self, done: Int, after: Forest) -> Bool {
+pub spec fn Schedule.is_right_in(self, done: Int, after: Forest) -> Bool {
   every at in 0..@doubts.size {
-    if @is_made(at, done) {
+    if @is_proposed_by(at, done) {
       every candidate in @doubts[at].candidates { after.joins(@doubts[at].entry.id, candidate) }
     } else {
-      @is_made(at, done + 1)
+      @is_proposed_by(at, done + 1)
         == (@doubts[at].is_settled_in(after) and not @held.has(@doubts[at].entry.id))
     }
   }
@@ -49,7 +50,7 @@ pub spec fn Schedule.fits(self, done: Int, after: Forest) -> Bool {
 pub spec fn Schedule.is_right_after(self, done: Int) -> Bool {
   opaque
   every after: Forest {
-    if @leads_to(done, after) { @fits(done, after) }
+    if @leads_to(done, after) { @is_right_in(done, after) }
   }
 }
 

@@ -80,7 +80,7 @@ spec fn Schedule.is_tracked(self, done: Int, classes: Merging) -> Bool {
   opaque
   (every node, target in @forest.links { classes.label(node) == classes.label(target) })
     and (every at in 0..@doubts.size {
-      if @is_made(at, done) {
+      if @is_proposed_by(at, done) {
         every candidate in @doubts[at].candidates { classes.joins(@doubts[at].entry.id, candidate) }
       }
     })
@@ -109,7 +109,9 @@ spec fn Schedule.agrees(self, done: Int, other: Schedule, other_done: Int) -> Bo
   identical(@forest, other.forest)
     and identical(@doubts, other.doubts)
     and identical(@held, other.held)
-    and every at in 0..@doubts.size { @is_made(at, done) == other.is_made(at, other_done) }
+    and every at in 0..@doubts.size {
+      @is_proposed_by(at, done) == other.is_proposed_by(at, other_done)
+    }
 }
 
 proof fn tracking_carries_over(
@@ -127,8 +129,8 @@ proof fn tracking_carries_over(
 proof fn round_is_right(schedule: Schedule, done: Int, classes: Merging) {
   require schedule.is_tracked(done, classes)
   require every at in 0..schedule.doubts.size {
-    if not schedule.is_made(at, done) {
-      if schedule.is_made(at, done + 1) {
+    if not schedule.is_proposed_by(at, done) {
+      if schedule.is_proposed_by(at, done + 1) {
         is_ready(schedule.doubts[at], classes)
           and not schedule.held.has(schedule.doubts[at].entry.id)
       } else {
@@ -140,7 +142,7 @@ proof fn round_is_right(schedule: Schedule, done: Int, classes: Merging) {
   claim schedule.is_right_after(done)
 
   prove every after: Forest {
-    if schedule.leads_to(done, after) { schedule.fits(done, after) }
+    if schedule.leads_to(done, after) { schedule.is_right_in(done, after) }
   } by {
     // The forest joins what the classes do, and the classes follow each of its links.
     prove classes.is_within(after)
@@ -211,7 +213,7 @@ proof fn tracking_goes_on(
   }
 
   require every at in 0..schedule.doubts.size {
-    schedule.is_made(at, done + 1) == (schedule.is_made(at, done) or lists(ready, at))
+    schedule.is_proposed_by(at, done + 1) == (schedule.is_proposed_by(at, done) or lists(ready, at))
   }
 
   claim schedule.is_tracked(done + 1, classes)

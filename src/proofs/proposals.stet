@@ -86,7 +86,7 @@ pub proof fn links_are_made(
   require identical(after.survey, before.survey),
     has_choices_added(after.choices, before.choices, choices)
   require are_targets(old_forest.links, before), are_targets(new_forest.links, after)
-  claim advice.is_made(old_forest, new_forest)
+  claim advice.finally_leads_to(old_forest, new_forest)
   claim every id, _ in before.survey.entries {
     speller_in_doubt(id, after)
       == if advice.is_proposed(id) { none } else { speller_in_doubt(id, before) }
@@ -121,15 +121,15 @@ pub proof fn any_candidates_join_as_much(
   second: Forest,
 ) {
   require advice.has_right_rounds(before, held),
-    advice.is_made(before, first),
-    advice.is_made(before, second)
+    advice.finally_leads_to(before, first),
+    advice.finally_leads_to(before, second)
   claim every a: EntryId {
     every b: EntryId {
       if first.joins(a, b) { second.joins(a, b) }
     }
   }
 
-  prove advice.fits(Int.max_value(), second, held)
+  prove advice.is_right_in(Int.max_value(), second, held)
 
   groups_keep_a_label(first, node => second.root(node))
 }
@@ -181,7 +181,7 @@ pub proof fn nothing_is_left(
   require advice.lists_the_doubts(before, rhymes), advice.has_right_rounds(old_forest, held)
   require again.lists_the_doubts(after, rhymes), again.has_right_rounds(new_forest, held)
   require every proposal in again.proposals { not held.has(proposal.doubt.entry.id) }
-  require identical(after.survey, before.survey), advice.is_made(old_forest, new_forest)
+  require identical(after.survey, before.survey), advice.finally_leads_to(old_forest, new_forest)
   require every id, _ in before.survey.entries {
     speller_in_doubt(id, after)
       == if advice.is_proposed(id) { none } else { speller_in_doubt(id, before) }
@@ -195,7 +195,7 @@ pub proof fn nothing_is_left(
     first = again.proposals[0].doubt
     first_is_settled(again, held, new_forest)
     doubt_is_gathered(first, after, rhymes)
-    prove advice.fits(Int.max_value(), new_forest, held)
+    prove advice.is_right_in(Int.max_value(), new_forest, held)
     settled_is_not_open(advice, first, before, after, rhymes, held, new_forest)
   }
 

@@ -73,7 +73,7 @@ proof fn open_is_ranked(
 
   prove every other: Forest {
     every it in advice.open {
-      if advice.is_made(old_forest, other) {
+      if advice.finally_leads_to(old_forest, other) {
         it.weight == weight_of(it.doubts, before.survey, other)
       }
     }
