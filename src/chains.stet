@@ -92,17 +92,17 @@ pub fn find_connection(
   claim (result is :linked(_)) == (forest.root(:entry(first)) == forest.root(:entry(second)))
   claim if result is :linked(chain) { chain.connects(first, second, evidence) }
 
-  way = forest.meeting(:entry(first), :entry(second)) else return :no_link_found
-  proof links_stay_inside(forest.links, way.first.last() else Node.entry(first), evidence)
-  meeting: MeetingPoint = match way.node {
+  meeting = forest.meeting(:entry(first), :entry(second)) else return :no_link_found
+  proof links_stay_inside(forest.links, meeting.first.last() else Node.entry(first), evidence)
+  point: MeetingPoint = match meeting.node {
     :entry(id) => :entry(evidence.survey.entries[id])
     :unlisted(speller) => :unlisted(speller)
   }
 
   :linked(Chain {
-    from_first: cite(way.first, evidence),
-    from_second: cite(way.second, evidence),
-    meeting,
+    from_first: cite(meeting.first, evidence),
+    from_second: cite(meeting.second, evidence),
+    meeting: point,
   })
 }
 

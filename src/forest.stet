@@ -138,7 +138,7 @@ pub spec fn Meeting.joins(self, first: Node, second: Node, links: Map<Node, Node
   is_trail(links, @first, first, @node) and is_trail(links, @second, second, @node)
 }
 
-// Returns a way between two nodes that has the fewest links, if they're in the same group.
+// Returns the meeting of two nodes that has the fewest links, if they're in the same group.
 pub fn Forest.meeting(self, first: Node, second: Node) -> Meeting? {
   claim (result is not none) == (@root(first) == @root(second))
   claim if result is some(meeting) { meeting.joins(first, second, @links) }
@@ -148,9 +148,12 @@ pub fn Forest.meeting(self, first: Node, second: Node) -> Meeting? {
 
   // The tree has every link but the root's own, which either trail may take as a short cut.
   var best = @meeting_in_tree(first, second)
-  if @meeting_past_root(first, second) is some(way) and way.size() < best.size() { best = way }
-  if @meeting_past_root(second, first) is some(way) and way.size() < best.size() {
-    best = Meeting { first: way.second, second: way.first, node: way.node }
+  if @meeting_past_root(first, second) is some(other) and other.size() < best.size() {
+    best = other
+  }
+
+  if @meeting_past_root(second, first) is some(other) and other.size() < best.size() {
+    best = Meeting { first: other.second, second: other.first, node: other.node }
   }
 
   best
@@ -184,7 +187,7 @@ fn Forest.meeting_in_tree(self, first: Node, second: Node) -> Meeting {
   Meeting { first: first_trail, second: second_trail, node: a }
 }
 
-// Returns the way on which the first trail takes the root's link, if the root has one.
+// Returns the meeting in which the first trail takes the root's link, if the root has one.
 fn Forest.meeting_past_root(self, first: Node, second: Node) -> Meeting? {
   proved require @root(first) == @root(second)
   claim if result is some(meeting) { meeting.joins(first, second, @links) }

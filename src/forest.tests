@@ -46,7 +46,7 @@ fn plain_distances(links: Map<Small, Small>, start: Int) -> List<Int> {
   distances
 }
 
-fn expect_shortest_ways(links: Map<Small, Small>) {
+fn expect_shortest_meetings(links: Map<Small, Small>) {
   forest = forest_of(links)
   for a in 0..node_count {
     for b, distance in plain_distances(links, a) {
@@ -56,11 +56,13 @@ fn expect_shortest_ways(links: Map<Small, Small>) {
   }
 }
 
-test "a meeting takes the fewest links" (links: Map<Small, Small>) { expect_shortest_ways(links) }
+test "a meeting takes the fewest links" (links: Map<Small, Small>) {
+  expect_shortest_meetings(links)
+}
 
 test "a meeting takes the short way around a loop of any size" {
   size = each(1..=node_count)
   var links = Map<Small, Small>()
   for from in 0..node_count { links[from] = (from + 1) % size }
-  expect_shortest_ways(links)
+  expect_shortest_meetings(links)
 }

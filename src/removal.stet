@@ -2,7 +2,7 @@
 // of its characters lose the rest of the class. They stay together, as if they shared an unlisted
 // speller, unless that character still has several readings.
 
-part proofs/pieces, proofs/sizes, proofs/subtrees, proofs/ways
+part proofs/dead_ends, proofs/pieces, proofs/sizes, proofs/subtrees
 
 import ./classes { Class, Effect, count_classes, into_classes, is_grouped_by, lists_once }
 import ./dictionary { Entry, EntryId }
@@ -153,7 +153,7 @@ pub fn find_critical(survey: Survey, forest: Forest) -> List<CriticalEntry> {
   critical.sorted_by(found => found.entry.id)
 }
 
-// Returns the size of each piece, under the dead end where its entries' way to the removed one now
+// Returns the size of each piece, under the dead end where its entries' path to the removed one now
 // stops, or under none if they didn't lead there. `onward` counts those of the class that aren't in
 // its subtree.
 fn count_pieces(
@@ -175,27 +175,31 @@ fn count_pieces(
   var pieces = Map<Node?, Int>()
   proof nothing_is_counted_yet(removal)
   for at, user in users {
-    invariant every way: Node? {
-      (pieces.get(way) else 0) == removal.size_through(users[..at], way)
+    invariant every dead_end: Node? {
+      (pieces.get(dead_end) else 0) == removal.size_through(users[..at], dead_end)
     }
 
-    prove every way: Node? {
-      removal.size_through(users[..at + 1], way)
-        == removal.size_through(users[..at], way)
-          + if way == removal.way_through(:entry(user)) { removal.size_behind(user) } else { 0 }
+    prove every dead_end: Node? {
+      removal.size_through(users[..at + 1], dead_end)
+        == removal.size_through(users[..at], dead_end)
+          + if dead_end == removal.dead_end_through(:entry(user)) {
+            removal.size_behind(user)
+          } else {
+            0
+          }
     } by {
-      user_adds_its_entries(removal, users, at, way)
+      user_adds_its_entries(removal, users, at, dead_end)
     }
 
     // If the entry is on a loop, the entries that its own link leads to come back to it through one
     // of its characters. Otherwise they're a piece by themselves.
     added = if looped.has(:entry(user)) { onward } else { subtree_sizes[:entry(user)] }
-    pieces.get_or_insert(dead_end(user, survey), 0) += added
+    pieces.get_or_insert(dead_end_from(user, survey), 0) += added
   }
 
   if not looped.has(:entry(removed)) { pieces[none] = onward }
-  prove every way: Node? { (pieces.get(way) else 0) == removal.size(way) } by {
-    users_cover_the_pieces(removal, users, way)
+  prove every dead_end: Node? { (pieces.get(dead_end) else 0) == removal.size(dead_end) } by {
+    users_cover_the_pieces(removal, users, dead_end)
   }
 
   pieces.retain((_, size) => size > 0)
@@ -341,7 +345,7 @@ fn links_without(
     target = forest.links.get(:entry(reading.entry)) else continue
     if target != :entry(removed) {
       links[:entry(reading.entry)] = target
-    } else if dead_end(reading.entry, survey) is :unlisted(speller) {
+    } else if dead_end_from(reading.entry, survey) is :unlisted(speller) {
       links[:entry(reading.entry)] = :unlisted(speller)
     }
   }
@@ -351,7 +355,7 @@ fn links_without(
 
 // Returns where following links from `user` stops, once the entry that it links to is removed. If
 // its speller has several other readings, it could mean any of them, and so `user` has no link.
-fn dead_end(user: EntryId, survey: Survey) -> Node {
+fn dead_end_from(user: EntryId, survey: Survey) -> Node {
   speller = survey.entries[user].speller(survey.part) else panic("a linked entry has a speller")
   if survey.readings[speller].size > 2 { :entry(user) } else { :unlisted(speller) }
 }

@@ -12,7 +12,7 @@ spec fn hangs_on(forest: Forest, node: Node, above: Node) -> Bool {
   is_hanging(forest, node) and forest.links.get(node) == above
 }
 
-// Returns the last node on the way from `node` to `above`, if there's a way that avoids loops.
+// Returns the last node on the path from `node` to `above`, if there's one that avoids loops.
 spec fn branch(forest: Forest, node: Node, above: Node) -> Node? {
   claim if result is some(last) {
     hangs_on(forest, last, above)

@@ -1,5 +1,5 @@
-// Shows that an entry's piece depends only on where its way to the removed entry now stops, and
-// that the subtrees count the entries that came each way.
+// Shows that an entry's piece depends only on its dead end, which is where its path to the removed
+// entry now stops, and that the subtrees count the entries that reach each dead end.
 
 part of removal
 
@@ -14,24 +14,26 @@ spec fn are_users(users: [EntryId], id: EntryId, forest: Forest) -> Bool {
 
 spec fn Removal.node(self) -> Node { :entry(@removed) }
 
-// Returns the last node on the way from an entry of the class to the removed one, if it leads
+// Returns the last node on the path from an entry of the class to the removed one, if it leads
 // there.
 spec fn Removal.gate(self, id: EntryId) -> Node? {
   if branch(@forest, :entry(id), @node()) is some(last) { return last }
   if @forest.is_looped(@node()) { @forest.previous(@node()) } else { none }
 }
 
-spec fn Removal.way_through(self, gate: Node) -> Node? {
+spec fn Removal.dead_end_through(self, gate: Node) -> Node? {
   speller = try speller_at(gate, @survey)
   if @is_left_in_doubt(speller) { gate } else { :unlisted(speller) }
 }
 
-spec fn Removal.way(self, id: EntryId) -> Node? { @way_through(try @gate(id)) }
+// It's none for an entry that didn't lead to the removed one.
+spec fn Removal.dead_end(self, id: EntryId) -> Node? { @dead_end_through(try @gate(id)) }
 
 proof fn branch_is_cut_off(removal: Removal, node: Node) {
   require removal.is_spelled()
   claim if branch(removal.forest, node, removal.node()) is some(last) {
-    removal.way_through(last) == removal.end(node) and removal.target(removal.end(node)) is none
+    removal.dead_end_through(last) == removal.end(node)
+      and removal.target(removal.end(node)) is none
   }
 
   decreases removal.forest.depth(node)
@@ -109,13 +111,13 @@ proof fn unlisted_root_is_not_listed(removal: Removal, node: Node) {
   }
 }
 
-proof fn way_decides_piece(removal: Removal, id: EntryId) {
+proof fn dead_end_decides_piece(removal: Removal, id: EntryId) {
   require removal.is_spelled(), removal.leaves(id)
-  claim removal.piece(:entry(id)) == (removal.way(id) else removal.forest.root(removal.node()))
+  claim removal.piece(:entry(id)) == (removal.dead_end(id) else removal.forest.root(removal.node()))
   claim if removal.forest.is_looped(removal.node()) {
-    removal.way(id) is not none
+    removal.dead_end(id) is not none
   } else {
-    removal.way(id) != removal.forest.root(removal.node())
+    removal.dead_end(id) != removal.forest.root(removal.node())
   }
 
   unlisted_root_is_not_listed(removal, removal.node())
@@ -129,13 +131,13 @@ proof fn way_decides_piece(removal: Removal, id: EntryId) {
   }
 }
 
-proof fn ways_match_chains(removal: Removal, a: EntryId, b: EntryId) {
+proof fn dead_ends_match_chains(removal: Removal, a: EntryId, b: EntryId) {
   require removal.is_spelled(), removal.leaves(a), removal.leaves(b)
-  claim removal.joins(a, b) == (removal.way(a) == removal.way(b))
+  claim removal.joins(a, b) == (removal.dead_end(a) == removal.dead_end(b))
 
   pieces_match_chains(removal, a, b)
-  way_decides_piece(removal, a)
-  way_decides_piece(removal, b)
+  dead_end_decides_piece(removal, a)
+  dead_end_decides_piece(removal, b)
 }
 
 proof fn unused_entry_splits_nothing(removal: Removal) {
@@ -147,21 +149,21 @@ proof fn unused_entry_splits_nothing(removal: Removal) {
       if removal.leaves(a) and removal.leaves(b) { removal.joins(a, b) }
     }
   } by {
-    ways_match_chains(removal, a, b)
+    dead_ends_match_chains(removal, a, b)
   }
 }
 
 spec fn Removal.ids(self) -> [EntryId] { @survey.entries.keys() }
 
-// Counts the entries of the piece that came this way.
-spec fn Removal.size(self, way: Node?) -> Int {
+// Counts the entries of the piece that has this dead end.
+spec fn Removal.size(self, dead_end: Node?) -> Int {
   opaque
-  @ids().count(id => @leaves(id) and @way(id) == way)
+  @ids().count(id => @leaves(id) and @dead_end(id) == dead_end)
 }
 
 spec fn Removal.has_pieces(self, pieces: Map<Node?, Int>) -> Bool {
-  (every way, size in pieces { size == @size(way) and size > 0 })
-    and every way: Node? { pieces.has(way) or @size(way) <= 0 }
+  (every dead_end, size in pieces { size == @size(dead_end) and size > 0 })
+    and every dead_end: Node? { pieces.has(dead_end) or @size(dead_end) <= 0 }
 }
 
 spec fn Removal.onward(self) -> Int {
@@ -188,13 +190,13 @@ spec fn Removal.came_through(self, users: [EntryId], id: EntryId) -> Bool {
   @leaves(id) and @gate(id) is some(:entry(user)) and users.has(user)
 }
 
-spec fn Removal.size_through(self, users: [EntryId], way: Node?) -> Int {
+spec fn Removal.size_through(self, users: [EntryId], dead_end: Node?) -> Int {
   opaque
-  @ids().count(id => @came_through(users, id) and @way(id) == way)
+  @ids().count(id => @came_through(users, id) and @dead_end(id) == dead_end)
 }
 
 proof fn nothing_is_counted_yet(removal: Removal) {
-  claim every way: Node? { removal.size_through([], way) == 0 }
+  claim every dead_end: Node? { removal.size_through([], dead_end) == 0 }
 }
 
 proof fn entries_behind_have_the_gate(removal: Removal, user: EntryId) {
@@ -234,11 +236,11 @@ proof fn counts_add(
   claim ids.count(whole) == ids.count(one) + ids.count(other)
 }
 
-proof fn user_adds_its_entries(removal: Removal, users: [EntryId], at: Int, way: Node?) {
+proof fn user_adds_its_entries(removal: Removal, users: [EntryId], at: Int, dead_end: Node?) {
   require 0 <= at < users.size, are_users(users, removal.removed, removal.forest)
-  claim removal.size_through(users[..at + 1], way)
-    == removal.size_through(users[..at], way)
-      + if way == removal.way_through(:entry(users[at])) {
+  claim removal.size_through(users[..at + 1], dead_end)
+    == removal.size_through(users[..at], dead_end)
+      + if dead_end == removal.dead_end_through(:entry(users[at])) {
         removal.size_behind(users[at])
       } else {
         0
@@ -248,39 +250,40 @@ proof fn user_adds_its_entries(removal: Removal, users: [EntryId], at: Int, way:
   before = users[..at]
   after = users[..at + 1]
   prove not before.has(user)
-  if way == removal.way_through(:entry(user)) {
+  if dead_end == removal.dead_end_through(:entry(user)) {
     entries_behind_have_the_gate(removal, user)
     counts_add(
       removal.ids(),
-      id => removal.came_through(after, id) and removal.way(id) == way,
-      id => removal.came_through(before, id) and removal.way(id) == way,
+      id => removal.came_through(after, id) and removal.dead_end(id) == dead_end,
+      id => removal.came_through(before, id) and removal.dead_end(id) == dead_end,
       id => removal.leaves(id) and removal.gate(id) == Node.entry(user),
     )
   }
 }
 
-proof fn users_cover_the_pieces(removal: Removal, users: [EntryId], way: Node?) {
+proof fn users_cover_the_pieces(removal: Removal, users: [EntryId], dead_end: Node?) {
   require removal.is_spelled(), are_users(users, removal.removed, removal.forest)
-  claim removal.size(way)
-    == if way is none and not removal.forest.is_looped(removal.node()) {
+  claim removal.size(dead_end)
+    == if dead_end is none and not removal.forest.is_looped(removal.node()) {
       removal.onward()
     } else {
-      removal.size_through(users, way)
+      removal.size_through(users, dead_end)
     }
 
   if removal.forest.is_looped(removal.node()) { loop_has_previous(removal.forest, removal.node()) }
-  if way is none and not removal.forest.is_looped(removal.node()) {
+  if dead_end is none and not removal.forest.is_looped(removal.node()) {
     count_same(
       removal.ids(),
-      id => removal.leaves(id) and removal.way(id) == way,
+      id => removal.leaves(id) and removal.dead_end(id) == dead_end,
       id => removal.is_onward(:entry(id)),
     )
   }
 }
 
-proof fn piece_has_an_entry(removal: Removal, way: Node?) {
-  claim (removal.size(way) > 0)
-    == any id, _ in removal.survey.entries { removal.leaves(id) and removal.way(id) == way }
+proof fn piece_has_an_entry(removal: Removal, dead_end: Node?) {
+  claim (removal.size(dead_end) > 0) == any id, _ in removal.survey.entries {
+    removal.leaves(id) and removal.dead_end(id) == dead_end
+  }
 }
 
 proof fn split_has_several_pieces(removal: Removal, pieces: Map<Node?, Int>) {
@@ -290,11 +293,11 @@ proof fn split_has_several_pieces(removal: Removal, pieces: Map<Node?, Int>) {
   prove every a, _ in removal.survey.entries {
     every b, _ in removal.survey.entries {
       if removal.leaves(a) and removal.leaves(b) {
-        removal.joins(a, b) == (removal.way(a) == removal.way(b))
+        removal.joins(a, b) == (removal.dead_end(a) == removal.dead_end(b))
       }
     }
   } by {
-    ways_match_chains(removal, a, b)
+    dead_ends_match_chains(removal, a, b)
   }
 
   if pieces.size > 1 {
@@ -302,7 +305,7 @@ proof fn split_has_several_pieces(removal: Removal, pieces: Map<Node?, Int>) {
     piece_has_an_entry(removal, pieces.keys()[1])
   } else {
     prove every id, _ in removal.survey.entries {
-      if removal.leaves(id) { pieces.has(removal.way(id)) }
+      if removal.leaves(id) { pieces.has(removal.dead_end(id)) }
     }
   }
 }
