@@ -6,6 +6,7 @@ import ./src/advice {
 import ./src/chains { Chain, Connection, chain_keeps_the_root, find_connection }
 import ./src/classes { Class, Effect, compare, into_classes, is_grouped_by, lists_once }
 import ./src/dictionary { Dictionary, Entry, EntryId, Part }
+import ./src/doubts { UnresolvedSpeller, find_unresolved }
 import ./src/evidence { BadChoice, Choice, Evidence, has_choices_added }
 import ./src/forest { Forest, Node }
 import ./src/links {
@@ -18,9 +19,6 @@ import ./src/survey {
 }
 
 claim never uses Dictionary.readings except [Grouping.gather]
-
-// A speller with several readings, and the entries that it leaves without a link.
-pub data UnresolvedSpeller { speller: Text, readings: List<EntryId>, used_in: List<EntryId> }
 
 // An id that isn't one of the grouping's entries.
 pub data UnknownEntry { id: EntryId }
@@ -150,45 +148,17 @@ fn Grouping.check_gathered(self, id: EntryId) fails UnknownEntry {
 // Returns the entry with this id, if it was gathered.
 export fn Grouping.entry(self, id: EntryId) -> Entry? { @evidence.survey.entries.get(id) }
 
-spec fn Grouping.is_unresolved(self, unresolved: UnresolvedSpeller) -> Bool {
-  @evidence.survey.readings.get(unresolved.speller) == unresolved.readings
-    and unresolved.used_in.size > 0
-    and every id in unresolved.used_in { speller_in_doubt(id, @evidence) == unresolved.speller }
-}
-
-// Returns the spellers that link nothing because they have several readings and none was chosen, in
-// order of the first entry that uses each.
+// Returns the doubts' entries by speller, in order of the first entry of each. A doubt is an entry
+// whose speller has several readings, and no choice that applies to it.
 export fn Grouping.unresolved_spellers(self) -> List<UnresolvedSpeller> {
-  claim every unresolved in result { @is_unresolved(unresolved) }
+  claim every unresolved in result { unresolved.is_exact(@evidence) }
   claim every id, _ in @evidence.survey.entries {
     if speller_in_doubt(id, @evidence) is not none {
       any unresolved in result { unresolved.used_in.has(id) }
     }
   }
 
-  var found = Map<Text, UnresolvedSpeller>()
-  ids = @evidence.survey.entries.keys().sorted()
-  for at, id in ids {
-    invariant every speller, unresolved in found {
-      unresolved.speller == speller and @is_unresolved(unresolved)
-    }
-
-    invariant every done in ids[..at] {
-      if speller_in_doubt(done, @evidence) is some(speller) {
-        found.get(speller) is some(unresolved) and unresolved.used_in.has(done)
-      }
-    }
-
-    if @forest.links.has(:entry(id)) { continue }
-    speller = @evidence.survey.entries[id].speller(@evidence.survey.part) else continue
-    edit unresolved = found.get_or_insert_by(speller, () => {
-      UnresolvedSpeller { speller, readings: @evidence.survey.readings[speller], used_in: [] }
-    })
-
-    unresolved.used_in.push(id)
-  }
-
-  found.values()
+  find_unresolved(@evidence, @forest)
 }
 
 // Returns the choices that follow without a guess, and ranks the doubts that would be left. It

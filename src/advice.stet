@@ -166,7 +166,7 @@ pub fn advise(evidence: Evidence, forest: Forest, rhymes: [Rhyme], held: [EntryI
   claim if succeeds { result.has_right_rounds(forest, held) }
   claim if succeeds { result.is_ranked(evidence.survey, forest) }
 
-  doubts = find_doubts(evidence, rhymes)
+  doubts = find_doubts(evidence, forest, rhymes)
   held_set = Set.of(held)
   rounds = find_rounds(doubts, held_set, evidence.survey, forest)
   proposals = list_proposals(doubts, rounds)

@@ -3,7 +3,7 @@
 import ./dictionary { Entry, EntryId }
 import ./evidence { Evidence }
 import ./forest { Forest }
-import ./links { speller_in_doubt }
+import ./links { are_targets, speller_in_doubt }
 import ./rhymes { BadRhyme, Rhyme, RhymeNames, are_acceptable, are_names, name_rhymes, rhyme_of }
 import ./survey { Survey }
 
@@ -25,6 +25,9 @@ pub type Objection =
   | entry_itself
   // An ending speller is read in its entry's own rhyme.
   | other_rhyme
+
+// A speller with several readings, and the entries that it leaves without a link.
+pub data UnresolvedSpeller { speller: Text, readings: List<EntryId>, used_in: List<EntryId> }
 
 // Returns why the entry can't mean this one of its speller's readings, or none if it can.
 spec fn Doubt.objection(self, reading: EntryId, survey: Survey, rhymes: [Rhyme]) -> Objection? {
@@ -69,8 +72,60 @@ pub spec fn Doubt.is_linked_in(self, forest: Forest) -> Bool {
   forest.links.get(:entry(@entry.id)) is some(:entry(reading)) and @candidates.has(reading)
 }
 
+// It has the speller's readings and at least one entry, and each of those is a doubt about it.
+pub spec fn UnresolvedSpeller.is_exact(self, evidence: Evidence) -> Bool {
+  evidence.survey.readings.get(@speller) == @readings
+    and @used_in.size > 0
+    and every id in @used_in { speller_in_doubt(id, evidence) == @speller }
+}
+
+// Returns the entry's speller if the entry is a doubt. Nothing else has a speller and no link.
+fn unlinked_speller(id: EntryId, evidence: Evidence, forest: Forest) -> Str? {
+  proved require are_targets(forest.links, evidence), evidence.survey.entries.has(id)
+  claim result == speller_in_doubt(id, evidence)
+
+  if forest.links.has(:entry(id)) { return none }
+  evidence.survey.entries[id].speller(evidence.survey.part)
+}
+
+// Returns the doubts' entries by speller, in order of the first entry of each.
+pub fn find_unresolved(evidence: Evidence, forest: Forest) -> List<UnresolvedSpeller> {
+  proved require are_targets(forest.links, evidence)
+  claim every unresolved in result { unresolved.is_exact(evidence) }
+  claim every id, _ in evidence.survey.entries {
+    if speller_in_doubt(id, evidence) is not none {
+      any unresolved in result { unresolved.used_in.has(id) }
+    }
+  }
+
+  var found = Map<Text, UnresolvedSpeller>()
+  ids = evidence.survey.entries.keys().sorted()
+  for at, id in ids {
+    invariant every speller, unresolved in found {
+      unresolved.speller == speller and unresolved.is_exact(evidence)
+    }
+
+    invariant every done in ids[..at] {
+      if speller_in_doubt(done, evidence) is some(speller) {
+        found.get(speller) is some(unresolved) and unresolved.used_in.has(done)
+      }
+    }
+
+    speller = unlinked_speller(id, evidence, forest) else continue
+    edit unresolved = found.get_or_insert_by(speller, () => {
+      UnresolvedSpeller { speller, readings: evidence.survey.readings[speller], used_in: [] }
+    })
+
+    unresolved.used_in.push(id)
+  }
+
+  found.values()
+}
+
 // Returns the doubts in order of their ids.
-pub fn find_doubts(evidence: Evidence, rhymes: [Rhyme]) -> List<Doubt> fails BadRhyme {
+pub fn find_doubts(evidence: Evidence, forest: Forest, rhymes: [Rhyme]) -> List<Doubt>
+    fails BadRhyme {
+  proved require are_targets(forest.links, evidence)
   claim succeeds == are_acceptable(rhymes, evidence.survey)
   claim if succeeds {
     every doubt in result { doubt.is_exact(evidence, rhymes) }
@@ -98,16 +153,13 @@ pub fn find_doubts(evidence: Evidence, rhymes: [Rhyme]) -> List<Doubt> fails Bad
       }
     }
 
-    entry = evidence.survey.entries[id]
-    speller = entry.speller(evidence.survey.part) else continue
+    speller = unlinked_speller(id, evidence, forest) else continue
     readings = evidence.survey.readings[speller]
-    if readings.size > 1 and evidence.chosen_reading(speller, id) is none {
-      (candidates, ruled_out) = sift(id, readings, names)
-      doubt = Doubt { entry, speller, candidates, ruled_out }
-      proof names_give_the_objections(doubt, readings, names, evidence.survey, rhymes)
-      prove doubt.is_exact(evidence, rhymes)
-      doubts.push(doubt)
-    }
+    (candidates, ruled_out) = sift(id, readings, names)
+    doubt = Doubt { entry: evidence.survey.entries[id], speller, candidates, ruled_out }
+    proof names_give_the_objections(doubt, readings, names, evidence.survey, rhymes)
+    prove doubt.is_exact(evidence, rhymes)
+    doubts.push(doubt)
   }
 
   doubts

@@ -1,13 +1,15 @@
 import /src/dictionary { Dictionary }
 import /src/evidence { Choice }
+import /src/links { link_targets }
 import /tests/books { book, ids, rhyme }
 
 // 中 has the readings 1 to 3, and is the ending speller of 3 to 5.
 fn doubts_with(rhymes: [(Int, Str)], choices: [Choice] = []) -> List<Doubt> {
   with Dictionary = book(["中 陟弓", "中 陟?", "中 直中", "蟲 直中", "風 方中", "終 職蟲"]) {
-    survey = Survey.gather("test", :ending, ["風", "終"])
+    evidence = Evidence.new(Survey.gather("test", :ending, ["風", "終"])).with_choices(choices)
     find_doubts(
-      Evidence.new(survey).with_choices(choices),
+      evidence,
+      Forest.new(link_targets(evidence)),
       rhymes.map(((id, name)) => rhyme(id, name)),
     )
   }

@@ -58,8 +58,7 @@ spec fn was_chosen(reading: EntryId, link: Link, evidence: Evidence) -> Bool {
   evidence.choices.get((link.speller, none)) == reading and reading != link.entry.id
 }
 
-// Returns none if the entry's speller is lost, or has several readings of which none was chosen for
-// it.
+// Returns none if the entry's speller is lost, or has several readings and no choice applies to it.
 pub fn link_from(id: EntryId, evidence: Evidence) -> Link? {
   require evidence.survey.entries.has(id)
   claim never panics
@@ -131,7 +130,7 @@ pub spec fn speller_at(node: Node, survey: Survey) -> Text? {
   }
 }
 
-// Returns the entry's speller, if that has several readings and none was chosen for the entry.
+// Returns the entry's speller, if that has several readings and no choice applies to the entry.
 pub spec fn speller_in_doubt(id: EntryId, evidence: Evidence) -> Text? {
   speller = try speller_at(:entry(id), evidence.survey)
   readings = try evidence.survey.readings.get(speller)

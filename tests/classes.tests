@@ -1,6 +1,7 @@
 import random
-import /sound_chains { Grouping, UnresolvedSpeller }
+import /sound_chains { Grouping }
 import /src/dictionary { Dictionary, EntryId, Part }
+import /src/doubts { UnresolvedSpeller }
 import ./books { Book, book, ids, words }
 import ./model { Letter, Lines, Model, World, book_of, members, model_of }
 
