@@ -1,72 +1,13 @@
-// Compares proposals and open doubts with a slow model, and tries the rules that must hold of them.
+// Compares proposals and open doubts with the slow model, and tries the rules that must hold of
+// them.
 
 import random
 import /sound_chains { Grouping }
-import /src/advice { Advice, OpenSpeller, Proposal }
+import /src/advice { Advice }
 import /src/dictionary { EntryId }
-import /src/doubts { Doubt, RuledOut }
 import /src/evidence { Choice }
 import /src/rhymes { Rhyme }
 import ./model { Letter, Line, Model, Pick, World, model_of }
-
-fn doubts_of(model: Model, rhymes: [Rhyme]) -> List<Doubt> {
-  model.book.rows.sorted_by(row => row.entry.id).filter_map(row => {
-    id = row.entry.id
-    speller = try model.speller(id)
-    if model.meaning(id) is not none { return none }
-
-    readings = model.readings(speller)
-    has_rhymes =
-      model.part is :ending and (readings + [id]).all(it => rhyme_of(it, rhymes) is not none)
-
-    itself = readings.filter(it => it == id)
-    elsewhere = readings.filter(it => has_rhymes and rhyme_of(it, rhymes) != rhyme_of(id, rhymes))
-    Doubt {
-      entry: row.entry,
-      speller,
-      candidates: readings.filter(it => not itself.has(it) and not elsewhere.has(it)),
-      ruled_out: itself.map(reading => RuledOut { reading, reason: :entry_itself })
-        + elsewhere.map(reading => RuledOut { reading, reason: :other_rhyme }),
-    }
-  })
-}
-
-fn rhyme_of(id: EntryId, rhymes: [Rhyme]) -> Text? {
-  rhymes.first_where(it => it.entry == id)?.name
-}
-
-// Works out the classes and the doubts afresh for each round.
-fn advice_of(start: Model, rhymes: [Rhyme], held: [EntryId] = []) -> Advice {
-  var model = start, proposals = List<Proposal>(), round = 1
-  loop {
-    groups = model.groups(model.ids())
-    doubts = doubts_of(model, rhymes)
-    ready = doubts
-      .filter(doubt => not held.has(doubt.entry.id))
-      .filter(doubt => groups.count(group => doubt.candidates.any(id => group.has(id))) == 1)
-    if ready.is_empty() { return Advice { proposals, open: open_of(doubts, groups) } }
-
-    for doubt in ready {
-      reading = doubt.candidates.sorted()[0]
-      choice = Choice { speller: doubt.speller, reading, only_in: doubt.entry.id }
-      proposals.push(Proposal { round, doubt, choice })
-      model.choices.push(choice)
-    }
-
-    round += 1
-  }
-}
-
-fn open_of(left: [Doubt], groups: [List<EntryId>]) -> List<OpenSpeller> {
-  spellers = Set.of(left.map(doubt => doubt.speller)).keys().sorted()
-  open = spellers.map(speller => {
-    doubts = left.filter(doubt => doubt.speller == speller)
-    touched = groups.filter(group => doubts.any(doubt => group.has(doubt.entry.id)))
-    OpenSpeller { speller, weight: touched.sum(group => group.size), doubts }
-  })
-
-  open.sorted_by(it => (-it.weight, it.doubts[0].entry.id))
-}
 
 // Tries the rules on the library alone, with the candidates that `rng` picks in place of the
 // lowest.
@@ -113,7 +54,7 @@ fn rhymes_for(model: Model, are_level: [Bool?]) -> List<Rhyme> {
 test "the advice is the model's" (world: World, are_level: [Bool?], seed: u64) {
   model = model_of(world)
   rhymes = rhymes_for(model, are_level)
-  expect model.grouped().propose(rhymes) == advice_of(model, rhymes)
+  expect model.grouped().propose(rhymes) == model.advice(rhymes)
 
   var rng = random.new(seed)
   expect_the_rules(model, rhymes, [], edit rng)
@@ -129,7 +70,7 @@ test "the advice is the model's with holds" (
   rhymes = rhymes_for(model, are_level)
   ids = model.ids()
   held = if ids.is_empty() { [] } else { picks.map(pick => ids[Int(pick) % ids.size]) }
-  expect model.grouped().propose_holding(rhymes, held) == advice_of(model, rhymes, held)
+  expect model.grouped().propose_holding(rhymes, held) == model.advice(rhymes, held)
 
   var rng = random.new(seed)
   expect_the_rules(model, rhymes, held, edit rng)
@@ -174,7 +115,7 @@ test "the advice is the model's where it takes many rounds" {
     model = model_of(layered_world(edit rng))
     rhymes = mostly_level_rhymes(model, edit rng)
     advice = model.grouped().propose(rhymes)
-    expect advice == advice_of(model, rhymes)
+    expect advice == model.advice(rhymes)
     expect_the_rules(model, rhymes, [], edit rng)
     last_rounds.add(advice.proposals.last()?.round else 0)
   }
@@ -190,7 +131,7 @@ test "the advice is the model's where holds get in the way of later rounds" {
     rhymes = mostly_level_rhymes(model, edit rng)
     held = model.ids().filter(_ => rng.below(5) == 0)
     advice = model.grouped().propose_holding(rhymes, held)
-    expect advice == advice_of(model, rhymes, held)
+    expect advice == model.advice(rhymes, held)
     expect_the_rules(model, rhymes, held, edit rng)
 
     otherwise = model.grouped().propose(rhymes).proposals

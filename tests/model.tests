@@ -1,9 +1,12 @@
 // Small generated dictionaries, and a slow model of the rules that uses none of the library's code.
 
 import /sound_chains { Grouping }
+import /src/advice { Advice, OpenSpeller, Proposal }
 import /src/classes { Class }
 import /src/dictionary { Entry, EntryId, Part }
+import /src/doubts { Doubt, RuledOut }
 import /src/evidence { Choice }
+import /src/rhymes { Rhyme }
 import ./books { Book, Row }
 
 // With so few characters, they're often shared, missing, or read in several ways. Some of them
@@ -139,6 +142,64 @@ pub fn Model.groups(self, among: [EntryId]) -> List<List<EntryId>> {
   }
 
   groups.sorted()
+}
+
+fn Model.doubts(self, rhymes: [Rhyme]) -> List<Doubt> {
+  @book.rows.sorted_by(row => row.entry.id).filter_map(row => {
+    id = row.entry.id
+    speller = try @speller(id)
+    if @meaning(id) is not none { return none }
+
+    readings = @readings(speller)
+    has_rhymes = @part is :ending and (readings + [id]).all(it => rhyme_of(it, rhymes) is not none)
+
+    itself = readings.filter(it => it == id)
+    elsewhere = readings.filter(it => has_rhymes and rhyme_of(it, rhymes) != rhyme_of(id, rhymes))
+    Doubt {
+      entry: row.entry,
+      speller,
+      candidates: readings.filter(it => not itself.has(it) and not elsewhere.has(it)),
+      ruled_out: itself.map(reading => RuledOut { reading, reason: :entry_itself })
+        + elsewhere.map(reading => RuledOut { reading, reason: :other_rhyme }),
+    }
+  })
+}
+
+fn rhyme_of(id: EntryId, rhymes: [Rhyme]) -> Text? {
+  rhymes.first_where(it => it.entry == id)?.name
+}
+
+// Works out the classes and the doubts afresh for each round.
+pub fn Model.advice(self, rhymes: [Rhyme], held: [EntryId] = []) -> Advice {
+  var model = copy self, proposals = List<Proposal>(), round = 1
+  loop {
+    groups = model.groups(model.ids())
+    doubts = model.doubts(rhymes)
+    ready = doubts
+      .filter(doubt => not held.has(doubt.entry.id))
+      .filter(doubt => groups.count(group => doubt.candidates.any(id => group.has(id))) == 1)
+    if ready.is_empty() { return Advice { proposals, open: open_of(doubts, groups) } }
+
+    for doubt in ready {
+      reading = doubt.candidates.sorted()[0]
+      choice = Choice { speller: doubt.speller, reading, only_in: doubt.entry.id }
+      proposals.push(Proposal { round, doubt, choice })
+      model.choices.push(choice)
+    }
+
+    round += 1
+  }
+}
+
+fn open_of(left: [Doubt], groups: [List<EntryId>]) -> List<OpenSpeller> {
+  spellers = Set.of(left.map(doubt => doubt.speller)).keys().sorted()
+  open = spellers.map(speller => {
+    doubts = left.filter(doubt => doubt.speller == speller)
+    touched = groups.filter(group => doubts.any(doubt => group.has(doubt.entry.id)))
+    OpenSpeller { speller, weight: touched.sum(group => group.size), doubts }
+  })
+
+  open.sorted_by(it => (-it.weight, it.doubts[0].entry.id))
 }
 
 // Returns the entries of each class.
