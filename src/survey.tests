@@ -31,25 +31,11 @@ test "an entry that's returned twice is one reading" {
 }
 
 test "a blank citation or speller is refused" {
-  blank = each("", " ", "\u{3000}")
+  // The last three are a zero-width space, a byte order mark, and a lone variation selector.
+  blank = each("", " ", "\u{3000}", "\u{200B}", "\u{FEFF}", "\u{E0100}")
   var uncited = book(["東 德紅"]), unspelled = book(["東 德紅"])
   uncited.rows[0].entry.citation = blank
   unspelled.rows[0].entry.opening = blank
-  with Dictionary = uncited {
-    expect Survey.gather("test", :opening, ["東"]) fails :uncited(EntryId(1))
-  }
-
-  with Dictionary = unspelled {
-    expect Survey.gather("test", :opening, ["東"]) fails :blank_speller(EntryId(1))
-  }
-}
-
-test "an invisible citation or speller is refused" {
-  // A zero-width space, a byte order mark, and a variation selector without its character.
-  invisible = each("\u{200B}", "\u{FEFF}", "\u{E0100}")
-  var uncited = book(["東 德紅"]), unspelled = book(["東 德紅"])
-  uncited.rows[0].entry.citation = invisible
-  unspelled.rows[0].entry.opening = invisible
   with Dictionary = uncited {
     expect Survey.gather("test", :opening, ["東"]) fails :uncited(EntryId(1))
   }

@@ -9,10 +9,19 @@ import /src/evidence { Choice }
 import /src/rhymes { Rhyme }
 import ./model { Letter, Line, Model, Pick, World, model_of }
 
+// Asks without the holds, and then with them.
+fn expect_the_advice(model: Model, rhymes: [Rhyme], held: [EntryId], edit rng: random.Rng) {
+  grouping = model.grouped()
+  expect grouping.propose(rhymes) == model.advice(rhymes)
+  expect_the_rules(grouping, rhymes, [], edit rng)
+
+  expect grouping.propose_holding(rhymes, held) == model.advice(rhymes, held)
+  expect_the_rules(grouping, rhymes, held, edit rng)
+}
+
 // Tries the rules on the library alone, with the candidates that `rng` picks in place of the
 // lowest.
-fn expect_the_rules(model: Model, rhymes: [Rhyme], held: [EntryId], edit rng: random.Rng) {
-  grouping = model.grouped()
+fn expect_the_rules(grouping: Grouping, rhymes: [Rhyme], held: [EntryId], edit rng: random.Rng) {
   advice = grouping.propose_holding(rhymes, held)
   expect advice.proposals.all(it => not held.has(it.doubt.entry.id))
   listed = advice.proposals.map(it => it.doubt) + advice.open.flat_map(it => it.doubts)
@@ -51,16 +60,7 @@ fn rhymes_for(model: Model, are_level: [Bool?]) -> List<Rhyme> {
   rhymes
 }
 
-test "the advice is the model's" (world: World, are_level: [Bool?], seed: u64) {
-  model = model_of(world)
-  rhymes = rhymes_for(model, are_level)
-  expect model.grouped().propose(rhymes) == model.advice(rhymes)
-
-  var rng = random.new(seed)
-  expect_the_rules(model, rhymes, [], edit rng)
-}
-
-test "the advice is the model's with holds" (
+test "the advice is the model's, with and without holds" (
   world: World,
   are_level: [Bool?],
   picks: [u8],
@@ -70,10 +70,8 @@ test "the advice is the model's with holds" (
   rhymes = rhymes_for(model, are_level)
   ids = model.ids()
   held = if ids.is_empty() { [] } else { picks.map(pick => ids[Int(pick) % ids.size]) }
-  expect model.grouped().propose_holding(rhymes, held) == model.advice(rhymes, held)
-
   var rng = random.new(seed)
-  expect_the_rules(model, rhymes, held, edit rng)
+  expect_the_advice(model, rhymes, held, edit rng)
 }
 
 // Most characters have two readings, and are spelled with one just before them, so that proposals
@@ -108,35 +106,21 @@ fn mostly_level_rhymes(model: Model, edit rng: random.Rng) -> List<Rhyme> {
   rhymes_for(model, are_level)
 }
 
-test "the advice is the model's where it takes many rounds" {
+test "the advice is the model's where it takes many rounds, and holds get in their way" {
   set_time_limit(120s)
-  var rng = random.new(1), last_rounds = Set<Int>()
-  for _ in 0..1_000 {
-    model = model_of(layered_world(edit rng))
-    rhymes = mostly_level_rhymes(model, edit rng)
-    advice = model.grouped().propose(rhymes)
-    expect advice == model.advice(rhymes)
-    expect_the_rules(model, rhymes, [], edit rng)
-    last_rounds.add(advice.proposals.last()?.round else 0)
-  }
-
-  expect last_rounds.has_all(Set.of([0, 1, 2, 3, 4, 5]))
-}
-
-test "the advice is the model's where holds get in the way of later rounds" {
-  set_time_limit(120s)
-  var rng = random.new(2), kept_waiting = 0
-  for _ in 0..1_000 {
+  var rng = random.new(1), last_rounds = Set<Int>(), kept_waiting = 0
+  for _ in 0..2_000 {
     model = model_of(layered_world(edit rng))
     rhymes = mostly_level_rhymes(model, edit rng)
     held = model.ids().filter(_ => rng.below(5) == 0)
-    advice = model.grouped().propose_holding(rhymes, held)
-    expect advice == model.advice(rhymes, held)
-    expect_the_rules(model, rhymes, held, edit rng)
+    expect_the_advice(model, rhymes, held, edit rng)
 
-    otherwise = model.grouped().propose(rhymes).proposals
-    kept_waiting += otherwise.count(it => not held.has(it.doubt.entry.id)) - advice.proposals.size
+    grouping = model.grouped()
+    unheld = grouping.propose(rhymes).proposals
+    last_rounds.add(unheld.last()?.round else 0)
+    kept_waiting += unheld.count(it => not held.has(it.doubt.entry.id))
+      - grouping.propose_holding(rhymes, held).proposals.size
   }
 
-  expect kept_waiting > 100
+  expect last_rounds.has_all(Set.of([0, 1, 2, 3, 4, 5])) and kept_waiting > 200
 }
