@@ -1,7 +1,7 @@
 import /src/dictionary { Dictionary }
 import /src/evidence { Choice }
 import /src/links { link_targets }
-import /tests/books { book, ids, rhyme }
+import /tests/books { book, everywhere, ids, just_in, rhyme }
 
 // 中 has the readings 1 to 3, and is the ending speller of 3 to 5.
 fn doubts_with(rhymes: [(Int, Str)], choices: [Choice] = []) -> List<Doubt> {
@@ -20,11 +20,9 @@ fn candidates_with(rhymes: [(Int, Str)]) -> List<List<EntryId>> {
 }
 
 test "a doubt is an entry whose speller has several readings and no choice" {
-  everywhere = Choice { speller: "中", reading: EntryId(1) }
-  just_in = Choice { ..everywhere, only_in: EntryId(4) }
   expect doubts_with([]).map(doubt => doubt.entry.id) == ids([3, 4, 5])
-  expect doubts_with([], [just_in]).map(doubt => doubt.entry.id) == ids([3, 5])
-  expect doubts_with([], [everywhere]).is_empty()
+  expect doubts_with([], [just_in(4, "中", 1)]).map(doubt => doubt.entry.id) == ids([3, 5])
+  expect doubts_with([], [everywhere("中", 1)]).is_empty()
 }
 
 test "without rhymes, only the entry itself is ruled out" {

@@ -1,8 +1,9 @@
-// A fake database, for the other tests.
+// A fake database, and short ways to write what the other tests give the library.
 
 import /src/dictionary { Dictionary, Entry, EntryId, Part }
 import /sound_chains { Grouping }
 import /src/classes { Class }
+import /src/evidence { Choice }
 import /src/rhymes { Rhyme }
 
 pub data Row { characters: List<Text>, entry: Entry }
@@ -43,6 +44,16 @@ fn legible(speller: Char) -> Text? {
 pub fn ids(numbers: [Int]) -> List<EntryId> { numbers.map(number => EntryId(number)) }
 
 pub fn rhyme(id: Int, name: Str) -> Rhyme { Rhyme { entry: EntryId(id), name } }
+
+// A choice for all of a speller's uses.
+pub fn everywhere(speller: Str, reading: Int) -> Choice {
+  Choice { speller, reading: EntryId(reading) }
+}
+
+// A choice for the entry `id` alone.
+pub fn just_in(id: Int, speller: Str, reading: Int) -> Choice {
+  Choice { speller, reading: EntryId(reading), only_in: EntryId(id) }
+}
 
 // Groups every character of the book.
 pub fn Book.grouped(self, part: Part) -> Grouping {

@@ -6,7 +6,7 @@ import /src/dictionary { EntryId }
 import /src/doubts { Doubt }
 import /src/evidence { Choice }
 import /src/rhymes { Rhyme }
-import ./books { book, ids, rhyme }
+import ./books { book, everywhere, ids, just_in, rhyme }
 import ./model { members }
 
 fn typed(choice: Choice) -> Text {
@@ -60,8 +60,7 @@ test "rhymes settle nothing while a reading has none" {
 }
 
 test "my own choice stands, even against the rhymes" {
-  mine = Choice { speller: "中", reading: EntryId(2), only_in: EntryId(3) }
-  grouping = endings().with_choices([mine])
+  grouping = endings().with_choices([just_in(3, "中", 2)])
   advice = grouping.propose(rhymes())
   expect proposed(advice) == ["round 1: 中=2@4 of [2] not 1 (other_rhyme)"]
   expect classes_after(grouping, advice) == [ids([1]), ids([2, 3, 4]), ids([5]), ids([6])]
@@ -186,12 +185,11 @@ test "a held doubt can be the reading that's proposed for another" {
   expect left_open(advice) == ["中 weighs 2: 3 of [1, 2]"]
 }
 
-fn in_all_uses(reading: Int) -> Choice { Choice { speller: "中", reading: EntryId(reading) } }
-
 fn self_spelled() -> Grouping { book(["中 陟弓", "中 中仲", "丁 中莖"]).grouped(:opening) }
 
 test "a choice for all uses leaves the entry that it names in doubt, and replaces an earlier one" {
-  grouping = self_spelled().with_choices(each([], [in_all_uses(1)])).with_choices([in_all_uses(2)])
+  grouping =
+    self_spelled().with_choices(each([], [everywhere("中", 1)])).with_choices([everywhere("中", 2)])
   expect members(grouping.classes()) == [ids([1]), ids([2, 3])]
   expect grouping.unresolved_spellers().map(it => (it.speller, it.used_in)) == [("中", ids([2]))]
 
@@ -202,22 +200,23 @@ test "a choice for all uses leaves the entry that it names in doubt, and replace
 }
 
 test "a choice for one entry alone may name that entry" {
-  alone = Choice { ..in_all_uses(2), only_in: EntryId(2) }
-  grouping = self_spelled().with_choices([in_all_uses(2), alone])
+  grouping = self_spelled().with_choices([everywhere("中", 2), just_in(2, "中", 2)])
   expect members(grouping.classes()) == [ids([1]), ids([2, 3])]
   expect grouping.unresolved_spellers().is_empty()
   expect grouping.propose([]) == Advice { proposals: [], open: [] }
 }
 
 test "the entry that a choice for all uses names can be left with no candidate" {
-  grouping = book(["中 陟弓", "中 陟中", "蟲 直中"]).grouped(:ending).with_choices([in_all_uses(2)])
+  grouping =
+    book(["中 陟弓", "中 陟中", "蟲 直中"]).grouped(:ending).with_choices([everywhere("中", 2)])
   advice = grouping.propose([rhyme(1, "東"), rhyme(2, "送"), rhyme(3, "送")])
   expect advice.proposals.is_empty()
   expect left_open(advice) == ["中 weighs 2: 2 of [] not 2 (entry_itself) not 1 (other_rhyme)"]
 }
 
 test "an entry that's its own speller's only reading is no doubt, whatever is chosen" {
-  grouping = book(["中 中仲", "丁 中莖"]).grouped(:opening).with_choices(each([], [in_all_uses(1)]))
+  grouping =
+    book(["中 中仲", "丁 中莖"]).grouped(:opening).with_choices(each([], [everywhere("中", 1)]))
   expect members(grouping.classes()) == [ids([1, 2])]
   expect grouping.unresolved_spellers().is_empty()
   expect grouping.propose([]) == Advice { proposals: [], open: [] }

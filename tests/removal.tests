@@ -1,7 +1,6 @@
 import /sound_chains { UnknownEntry }
 import /src/dictionary { EntryId, Part }
-import /src/evidence { Choice }
-import ./books { Book, book, words }
+import ./books { Book, book, everywhere, words }
 import ./model { Letter, Line, Model, Pick, World, members, model_of }
 
 fn critical(lines: [Str]) -> List<(Int, List<Int>)> {
@@ -34,21 +33,21 @@ test "removing one of a speller's readings doesn't move its uses to another" {
   unresolved = book(["都 當孤", "當 多郎", "當 丁浪", "多 ??"]).grouped(:opening)
   expect words(unresolved.effect_of_removing(EntryId(2)).after) == ["多"]
 
-  chosen = unresolved.with_choices([Choice { speller: "當", reading: EntryId(2) }])
+  chosen = unresolved.with_choices([everywhere("當", 2)])
   expect words(chosen.effect_of_removing(EntryId(2)).after) == ["都", "多"]
 }
 
 test "without its chosen reading, a speller that still has several joins nothing" {
   lines = ["都 當孤", "黨 當朗", "當 ??", "當 ??", "當 ??"]
-  choice = Choice { speller: "當", reading: EntryId(3) }
-  grouping = book(lines).grouped(:opening).with_choices([choice])
+  grouping = book(lines).grouped(:opening).with_choices([everywhere("當", 3)])
   expect words(grouping.effect_of_removing(EntryId(3)).after) == ["都", "黨"]
   expect grouping.critical_entries().map(it => (it.entry.id, it.pieces)) == [(EntryId(3), [1, 1])]
 }
 
 test "without its chosen reading, a speller that has just one other still joins its uses" {
-  choice = Choice { speller: "當", reading: EntryId(3) }
-  grouping = book(["都 當孤", "黨 當朗", "當 ??", "當 ??"]).grouped(:opening).with_choices([choice])
+  grouping = book(["都 當孤", "黨 當朗", "當 ??", "當 ??"])
+    .grouped(:opening)
+    .with_choices([everywhere("當", 3)])
   expect words(grouping.effect_of_removing(EntryId(3)).after) == ["都黨"]
   expect grouping.critical_entries().is_empty()
 }
