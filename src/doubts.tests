@@ -5,7 +5,7 @@ import /tests/books { book, everywhere, ids, just_in, rhyme }
 
 // 中 has the readings 1 to 3, and is the ending speller of 3 to 5.
 fn doubts_with(rhymes: [(Int, Str)], choices: [Choice] = []) -> List<Doubt> {
-  with Dictionary = book(["中 陟弓", "中 陟?", "中 直中", "蟲 直中", "風 方中", "終 職蟲"]) {
+  with Dictionary = book(["中 陟弓", "中 陟_", "中 直中", "蟲 直中", "風 方中", "終 職蟲"]) {
     evidence = Evidence.new(Survey.gather("test", :ending, ["風", "終"])).with_choices(choices)
     find_doubts(
       evidence,

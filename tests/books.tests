@@ -19,7 +19,7 @@ pub Book is Dictionary {
 }
 
 // Reads lines such as "洪紅 戶公", which has the characters of an entry and then its two spellers.
-// A ? is a lost speller. The entries are numbered from 1.
+// An _ is a lost speller. The entries are numbered from 1.
 pub fn book(lines: [Str]) -> Book {
   var rows = List<Row>()
   for index, line in lines {
@@ -27,8 +27,8 @@ pub fn book(lines: [Str]) -> Book {
     entry = Entry {
       id: EntryId(index + 1),
       citation: "line {index + 1}",
-      opening: legible(spellers[0]),
-      ending: legible(spellers[1]),
+      opening: unless_lost(spellers[0]),
+      ending: unless_lost(spellers[1]),
     }
 
     rows.push(Row { characters: characters.map(character => "{character}"), entry })
@@ -37,8 +37,8 @@ pub fn book(lines: [Str]) -> Book {
   Book { rows }
 }
 
-fn legible(speller: Char) -> Text? {
-  if speller == '?' { none } else { "{speller}" }
+fn unless_lost(speller: Char) -> Text? {
+  if speller == '_' { none } else { "{speller}" }
 }
 
 pub fn ids(numbers: [Int]) -> List<EntryId> { numbers.map(number => EntryId(number)) }

@@ -19,7 +19,7 @@ fn chain_text(grouping: Grouping, first: Int, second: Int) -> Text? {
 }
 
 test "a chain cites each entry on the way" {
-  grouping = book(["東 德紅", "德得 多則", "多 ??", "等 得改"]).grouped(:opening)
+  grouping = book(["東 德紅", "德得 多則", "多 __", "等 得改"]).grouped(:opening)
   expect chain_text(grouping, 1, 3) == "line 1 德, line 2 多, and at line 3"
   expect chain_text(grouping, 1, 4) == "line 1 德, and line 4 得, at line 2"
   expect chain_text(grouping, 1, 1) == "and at line 1"

@@ -6,7 +6,7 @@ import ./model { Model, Pick, World, members, model_of }
 
 // 當 is read one way in entry 3, and another in entry 4.
 fn sample() -> Grouping {
-  book(["都 當孤", "黨 當朗", "當 多郎", "當 丁浪", "多 ?當", "丁 ??"]).grouped(:opening)
+  book(["都 當孤", "黨 當朗", "當 多郎", "當 丁浪", "多 _當", "丁 __"]).grouped(:opening)
 }
 
 fn words_after(choices: [Choice]) -> List<Text> { words(sample().with_choices(choices).classes()) }
@@ -80,7 +80,7 @@ test "changing a choice can split one class and add to another" {
 }
 
 test "a choice within one class has no effect, and a bad one is refused" {
-  grouping = book(["都 當孤", "當 都郎", "當 ??"]).grouped(:opening)
+  grouping = book(["都 當孤", "當 都郎", "當 __"]).grouped(:opening)
   effect = grouping.effect_of([everywhere("當", 2)])
   expect effect.before.is_empty() and effect.after.is_empty()
   expect grouping.effect_of([everywhere("當", 1)]) fails :not_a_reading(_)
@@ -99,7 +99,7 @@ test "an effect is the difference that the choices make" (world: World, picks: [
 }
 
 test "the unresolved spellers are listed once each, in order of the entries that use them" {
-  grouping = book(["甲 當?", "乙 丁?", "丙 當?", "當丁 ??", "當丁 ??"]).grouped(:opening)
+  grouping = book(["甲 當_", "乙 丁_", "丙 當_", "當丁 __", "當丁 __"]).grouped(:opening)
   expect grouping.unresolved_spellers().map(it => (it.speller, it.used_in))
     == [("當", ids([1, 3])), ("丁", ids([2]))]
 }

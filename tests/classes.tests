@@ -6,9 +6,9 @@ import ./books { Book, book, ids, words }
 import ./model { Letter, Lines, Model, World, book_of, members, model_of }
 
 test "shared, mutual and successive spellers all link" {
-  shared = book(["冬 都宗", "當 都郎", "都 ??"])
+  shared = book(["冬 都宗", "當 都郎", "都 __"])
   mutual = book(["當 都郎", "都 當孤"])
-  successive = book(["東 德紅", "德 多則", "多 ??"])
+  successive = book(["東 德紅", "德 多則", "多 __"])
   expect words(shared.grouped(:opening).classes()) == ["冬當都"]
   expect words(mutual.grouped(:opening).classes()) == ["當都"]
   expect words(successive.grouped(:opening).classes()) == ["東德多"]
@@ -28,7 +28,7 @@ test "a speller with several readings joins nothing, not even the entries that s
 }
 
 test "a speller that the edition lacks joins the entries that share it, and a lost one doesn't" {
-  grouping = book(["東 德紅", "等 德改", "甲 ??", "乙 ??"]).grouped(:opening)
+  grouping = book(["東 德紅", "等 德改", "甲 __", "乙 __"]).grouped(:opening)
   expect words(grouping.classes()) == ["東等", "甲", "乙"]
   expect grouping.unlisted_characters() == ["德"] and grouping.unresolved_spellers().is_empty()
 }
@@ -51,7 +51,7 @@ test "the classes are the model's, and have each reading once" (world: World) {
 }
 
 test "an id may be any number" {
-  var dictionary = book(["東 德紅", "德 多則", "多 得何", "得 ??"])
+  var dictionary = book(["東 德紅", "德 多則", "多 得何", "得 __"])
   numbers = [Int.max_value(), -1, 0, Int.min_value()]
   for at, number in numbers { dictionary.rows[at].entry.id = EntryId(number) }
   grouping = dictionary.grouped(:opening)
@@ -61,7 +61,7 @@ test "an id may be any number" {
 }
 
 test "a class is in order of ids, and then of code points" {
-  dictionary = book(["𠀀\u{FA0C}東 ??", "a 東東"])
+  dictionary = book(["𠀀\u{FA0C}東 __", "a 東東"])
   expect words(dictionary.grouped(each(Part.all)).classes()) == ["東\u{FA0C}𠀀a"]
 }
 

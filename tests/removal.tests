@@ -8,7 +8,7 @@ fn critical(lines: [Str]) -> List<(Int, List<Int>)> {
 }
 
 test "an entry that carries a link onward is critical, and those at the ends aren't" {
-  lines = ["東 德紅", "等 德改", "德 多則", "多 ??"]
+  lines = ["東 德紅", "等 德改", "德 多則", "多 __"]
   expect critical(lines) == [(3, [2, 1])]
 
   effect = book(lines).grouped(:opening).effect_of_removing(EntryId(3))
@@ -16,21 +16,21 @@ test "an entry that carries a link onward is critical, and those at the ends are
 }
 
 test "entries that share a speller don't depend on its entry" {
-  expect critical(["東 德紅", "等 德改", each("德 ??", "德 德則", "德 東則", "德 多則")]).is_empty()
+  expect critical(["東 德紅", "等 德改", each("德 __", "德 德則", "德 東則", "德 多則")]).is_empty()
 }
 
 test "an entry is critical if it's all that makes two spellers alike" {
-  expect critical(["東 德紅", "多 得何", "德得 ??"]) == [(3, [1, 1])]
+  expect critical(["東 德紅", "多 得何", "德得 __"]) == [(3, [1, 1])]
   expect critical(["東 德紅", "多 得何", "德得 多則"]) == [(3, [1, 1])]
 }
 
 test "a loop survives the loss of any entry, but what hangs from it may not" {
-  expect critical(["甲 乙?", "乙 丙?", "丙 甲?"]).is_empty()
-  expect critical(["甲 乙?", "乙 丙?", "丙 甲?", "丁 甲?", "戊 丁?"]) == [(4, [3, 1])]
+  expect critical(["甲 乙_", "乙 丙_", "丙 甲_"]).is_empty()
+  expect critical(["甲 乙_", "乙 丙_", "丙 甲_", "丁 甲_", "戊 丁_"]) == [(4, [3, 1])]
 }
 
 test "removing one of a speller's readings doesn't move its uses to another" {
-  unresolved = book(["都 當孤", "當 多郎", "當 丁浪", "多 ??"]).grouped(:opening)
+  unresolved = book(["都 當孤", "當 多郎", "當 丁浪", "多 __"]).grouped(:opening)
   expect words(unresolved.effect_of_removing(EntryId(2)).after) == ["多"]
 
   chosen = unresolved.with_choices([everywhere("當", 2)])
@@ -38,14 +38,14 @@ test "removing one of a speller's readings doesn't move its uses to another" {
 }
 
 test "without its chosen reading, a speller that still has several joins nothing" {
-  lines = ["都 當孤", "黨 當朗", "當 ??", "當 ??", "當 ??"]
+  lines = ["都 當孤", "黨 當朗", "當 __", "當 __", "當 __"]
   grouping = book(lines).grouped(:opening).with_choices([everywhere("當", 3)])
   expect words(grouping.effect_of_removing(EntryId(3)).after) == ["都", "黨"]
   expect grouping.critical_entries().map(it => (it.entry.id, it.pieces)) == [(EntryId(3), [1, 1])]
 }
 
 test "without its chosen reading, a speller that has just one other still joins its uses" {
-  grouping = book(["都 當孤", "黨 當朗", "當 ??", "當 ??"])
+  grouping = book(["都 當孤", "黨 當朗", "當 __", "當 __"])
     .grouped(:opening)
     .with_choices([everywhere("當", 3)])
   expect words(grouping.effect_of_removing(EntryId(3)).after) == ["都黨"]
@@ -84,10 +84,10 @@ test "the critical entries are those whose removal splits the model's class" (wo
 test "in every small dictionary, deleting an entry splits a class just if it's critical" {
   set_time_limit(120s)
   heads = ["ab", "cd", "ef", "gh"]
-  spellers = "acz?bdefgh".char_list()
+  spellers = "acz_bdefgh".char_list()
   for code in 0..4_000 {
     picks = [code / 1000, code / 100 % 10, code / 10 % 10, code % 10]
-    lines = List.filled_by(4, at => "{heads[at]} {spellers[picks[at]]}?")
+    lines = List.filled_by(4, at => "{heads[at]} {spellers[picks[at]]}_")
     whole = book(lines.map(line => line[..]))
     grouping = whole.grouped(:opening)
     class_count = grouping.classes().size
