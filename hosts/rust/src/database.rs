@@ -1,5 +1,5 @@
 use crate::padding::unpadded;
-use std::collections::HashMap;
+use std::{array, collections::HashMap};
 use stet_sound_chains::{stet::BoxError, Dictionary, Entry, EntryId, Rhyme};
 
 /// Stands in for the phonologists' database.
@@ -15,6 +15,28 @@ struct Edition {
     /// The entries of each character.
     readings: HashMap<String, Vec<Entry>>,
     rhymes: Vec<Rhyme>,
+}
+
+/// A line's fields, without their padding.
+struct Row<'a> {
+    /// The last is the rhyme, which is empty if the line leaves it out.
+    fields: [&'a str; 7],
+    /// How many fields the line has, in words.
+    width: &'static str,
+}
+
+impl Row<'_> {
+    /// Returns none unless the line has six or seven fields.
+    fn split(line: &str) -> Option<Row<'_>> {
+        let mut fields: Vec<&str> = line.split('\t').map(unpadded).collect();
+        let width = match fields.len() {
+            6 => "six",
+            7 => "seven",
+            _ => return None,
+        };
+        fields.resize(7, "");
+        Some(Row { fields: array::from_fn(|at| fields[at]), width })
+    }
 }
 
 impl Database {
@@ -33,26 +55,26 @@ impl Database {
             if text.is_empty() || text.starts_with('#') {
                 continue;
             }
-            let fields: Vec<&str> = line.split('\t').map(unpadded).collect();
-            // Otherwise a row of seven fields that has lost one would pass for a row of six.
-            let (first, field_count) = *first_row.get_or_insert((number, fields.len()));
-            if fields.len() != field_count {
-                let count = if field_count == 6 { "six" } else { "seven" };
-                return Err(refusal(&format!("doesn't have {count} fields, as line {first} does")));
-            }
-            database.add_row(fields).map_err(refusal)?;
+            let row = match (Row::split(line), first_row) {
+                (Some(row), None) => row,
+                (Some(row), Some((_, width))) if row.width == width => row,
+                // Otherwise a row of seven fields that has lost one would pass for a row of six.
+                (_, Some((first, width))) => {
+                    return Err(refusal(&format!(
+                        "doesn't have {width} fields, as line {first} does"
+                    )));
+                }
+                (None, None) => return Err(refusal("doesn't have six or seven fields")),
+            };
+            first_row.get_or_insert((number, row.width));
+            database.add_row(row).map_err(refusal)?;
         }
         Ok(database)
     }
 
     /// Adds a row to its edition, or says what's wrong with it.
-    fn add_row(&mut self, mut fields: Vec<&str>) -> Result<(), &'static str> {
-        if fields.len() == 6 {
-            fields.push("");
-        }
-        let [edition, id, characters, opening, ending, citation, rhyme] = fields[..] else {
-            return Err("doesn't have six or seven fields");
-        };
+    fn add_row(&mut self, row: Row) -> Result<(), &'static str> {
+        let [edition, id, characters, opening, ending, citation, rhyme] = row.fields;
         if edition.is_empty() {
             return Err("has no edition");
         }
@@ -67,8 +89,8 @@ impl Database {
         let entry = Entry {
             id: EntryId(id),
             citation: citation.into(),
-            opening: legible(opening),
-            ending: legible(ending),
+            opening: unless_lost(opening),
+            ending: unless_lost(ending),
         };
         let position = self.editions.len();
         let edition = self
@@ -113,6 +135,6 @@ impl Dictionary for Database {
     }
 }
 
-fn legible(speller: &str) -> Option<String> {
+fn unless_lost(speller: &str) -> Option<String> {
     (!speller.is_empty()).then(|| speller.into())
 }
