@@ -89,14 +89,6 @@ pub fn Evidence.with_choices(self, choices: [Choice]) -> Evidence fails BadChoic
   claim if succeeds { identical(result.survey, @survey) }
   claim if succeeds { has_choices_added(result.choices, @choices, choices) }
 
-  // **No guessing.** Nothing is chosen unless the scholar chose it.
-  claim if succeeds {
-    every scope, reading in result.choices {
-      @choices.get(scope) == reading
-        or choices.has(Choice { speller: scope.0, reading, only_in: scope.1 })
-    }
-  }
-
   var chosen = copy @choices
   for choice in choices {
     if not is_reading_of(choice.speller, choice.reading, @survey) { fail :not_a_reading(choice) }

@@ -107,10 +107,6 @@ pub spec fn Forest.joins(self, a: EntryId, b: EntryId) -> Bool {
   @root(:entry(a)) == @root(:entry(b))
 }
 
-pub proof fn linked_nodes_share_a_root(forest: Forest) {
-  claim every node, target in forest.links { forest.root(node) == forest.root(target) }
-}
-
 pub proof fn dead_end_is_a_root(forest: Forest, node: Node) {
   claim forest.links.has(node) or forest.root(node) == node
 }

@@ -154,8 +154,7 @@ fn count_joined(ids: [EntryId], known: Size, edit classes: Merging) -> Size {
   proved require start_together(ids, known, classes)
   claim every node: Node { classes.label(node) == (old classes).label(node) }
   claim start_together(ids, result, classes)
-  claim classes.joins(ids[0], ids[0])
-  claim result == ids.size or not classes.joins(ids[0], ids[result])
+  claim result == ids.size or classes.label(:entry(ids[result])) != classes.label(:entry(ids[0]))
 
   class = classes.class_of(ids[0])
   var count = known

@@ -65,12 +65,7 @@ pub fn removal(grouping: &Grouping, id: EntryId) -> Result<String, BoxError> {
     Ok(change(&grouping.effect_of_removing(id)?))
 }
 
-/// Lists the choices that need no guess, and then the doubts that are left.
-pub fn advice(grouping: &Grouping, rhymes: &[Rhyme]) -> Result<String, BoxError> {
-    advice_holding(grouping, rhymes, &[])
-}
-
-/// Does the same with some entries held, and marks their doubts.
+/// Lists the choices that need no guess, and then the doubts that are left, marking the held ones.
 pub fn advice_holding(
     grouping: &Grouping,
     rhymes: &[Rhyme],
