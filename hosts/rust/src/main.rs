@@ -26,7 +26,8 @@ fn run() -> Result<(), BoxError> {
     for step in line.steps {
         session.apply(step?)?;
     }
-    print(&session.answer(line.command)?, &database)
+    let answer = session.answer(line.command)?;
+    print(&answer, &database)
 }
 
 fn arguments() -> Result<Vec<String>, String> {

@@ -23,6 +23,8 @@ impl<'a> Session<'a> {
     pub fn apply(&mut self, step: Step) -> Result<(), BoxError> {
         match step {
             Step::Hold(id) => self.held.push(id),
+            // The library would take the time to group everything again.
+            Step::Choose(typed) if typed.is_empty() => {}
             Step::Choose(typed) => {
                 let choices = self.admit(typed)?;
                 self.grouping = self.grouping.with_choices(&choices)?;
@@ -38,7 +40,7 @@ impl<'a> Session<'a> {
     }
 
     /// Returns the report that the command asks for.
-    pub fn answer(self, command: Command) -> Result<String, BoxError> {
+    pub fn answer(&mut self, command: Command) -> Result<String, BoxError> {
         match command {
             Command::Propose => report::advice_holding(&self.grouping, self.rhymes, &self.held),
             Command::Query(query) => {
@@ -48,7 +50,7 @@ impl<'a> Session<'a> {
         }
     }
 
-    fn answer_query(mut self, query: Query) -> Result<String, BoxError> {
+    fn answer_query(&mut self, query: Query) -> Result<String, BoxError> {
         match query {
             Query::Classes => report::classes(&self.grouping),
             Query::Chain(first, second) => report::chain(&self.grouping, first, second),
